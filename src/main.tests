@@ -1,0 +1,58 @@
+// These tests run the real main on a fake terminal. Time is simulated, so waiting takes no time.
+import sockets { FakeSignals }
+import system { FakeDisk, FakeEnv, FakeLog, FakeStdin, FakeStdout }
+import unix { FakeTerminal }
+
+fn disk_with_play() -> FakeDisk {
+  var disk = FakeDisk.new()
+  disk.files["play.txt"] = copy "ANN: Who left the gate open?\nBOB: It was the goat.".bytes
+  disk
+}
+
+with Env = FakeEnv { vars: Map(), arguments: ["play.txt"] },
+  Fs, Disk = disk_with_play(),
+  Log = FakeLog.new(),
+  Signals = FakeSignals.new(),
+  Stdin = FakeStdin { input: [], stays_open: true },
+  Stdout, Console = FakeStdout.new(),
+  Terminal = FakeTerminal.new()
+
+test "q quits, and the terminal is put back" {
+  // If the q were lost, the program would rightly keep running.
+  run_as_written()
+  Stdin.after(1s, " ")
+  Stdin.after(2s, "q")
+  expect main() == 0 and Terminal.mode is :normal
+  expect Stdout.out.contains("BOB")
+}
+
+test "Ctrl-C isn't a success" {
+  run_as_written()
+  Stdin.after(1s, "\x03")
+  expect main() == 130
+}
+
+test "the terminal is put back after SIGTERM" {
+  run_as_written()  // If the signal were lost, the program would rightly keep running.
+  Signals.after(1s, :term)
+  _ = main()
+  expect Terminal.mode is :normal and Signals.exit_signal == :term
+}
+
+test "it says so if there's no terminal" {
+  Terminal.attached = false
+  expect main() == 1 and Log.lines.any(line => line.contains("can't use the terminal"))
+}
+
+test "it says why a script can't be used" {
+  run_as_written()
+  (contents, reason) = each((copy "eggs".bytes, "no speeches"), (List.filled(1, u8(0xff)), "UTF-8"))
+  Fs.files["play.txt"] = contents
+  expect main() == 1 and Log.lines.any(line => line.contains(reason))
+}
+
+test "it says so if the script is missing" {
+  run_as_written()
+  Env.arguments = ["other.txt"]
+  expect main() == 1 and Log.lines.any(line => line.contains("no such file"))
+}
