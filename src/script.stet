@@ -1,5 +1,6 @@
 // A play, and how it's read from plain text.
 import unicode
+import ./words { Prose, Word }
 
 // A position in a script's `roles`.
 pub type Role = Size
@@ -8,18 +9,25 @@ pub data Speech {
   // The speaker as the script writes it, such as "MABEL & OTTO".
   label: Text,
   speakers: List<Role>,
-  text: Text,
+  words: List<Word>,
+  closing_direction: Text = "",
+  // A position in the script's `scenes`.
+  scene: Size,
   line_number: Int,
 }
 
-pub data Script { roles: List<Text> = [], speeches: List<Speech> = [] }
+// A scene has the script's speeches from `first` up to `end`, and there's at least one.
+pub data Scene { title: Text, setting: Text, first: Size, end: Size }
 
-pub type Problem = no_speeches
+pub data Script { roles: List<Text> = [], scenes: List<Scene> = [], speeches: List<Speech> = [] }
+
+pub type Problem = no_speeches | unclosed_bracket(line_number: Int)
 
 pub Problem is Shown {
   fn text(self) -> LogLine {
     match self {
       :no_speeches => "it has no speeches. Begin each with a name and a colon, as in OTTO: Hello."
+      :unclosed_bracket(line_number) => "a bracket on line {line_number} isn't closed"
     }
   }
 }
@@ -69,10 +77,39 @@ fn speaker_keys(lines: [Str]) -> Set<Text> {
   Set.of(speakers.map(name => unicode.name_key(name)))
 }
 
-// What has been read so far. The lines since the last name are in `body`.
+type Heading = act(Text) | scene(Text)
+
+const number_words = ["one", "two", "three", "four", "five", "six", "seven", "eight", "nine", "ten"]
+
+fn is_numeral(word: Str) -> Bool {
+  number_words.has(word.lower_ascii())
+    or (not word.is_empty() and word.bytes.all(b => b.is_digit() or "IVXLivxl".has(b)))
+}
+
+// Accepts "ACT II" and "Scene 3. A heath", but not "Act one more time".
+fn is_numbered(line: Str, kind: Str) -> Bool {
+  (word, some(rest)) = line.cut(' ') else return false
+  numeral = rest[..rest.find_in(ascii_set(".,:(-")) else rest.size].cut_text("—").0
+  word.equals_no_case_ascii(kind)
+    and not word.chars.all(c => unicode.is_lower(c))
+    and is_numeral(numeral.trim())
+}
+
+fn read_heading(line: Str) -> Heading? {
+  title = line.trim_chars("#").trim()
+  if line.starts_with("##") or is_numbered(line, "scene") { return :scene(title) }
+  if line.starts_with("#") or is_numbered(line, "act") { return :act(title) }
+  none
+}
+
+// What has been read so far. The lines since the last name or heading are in `body`.
 type Reader {
   script: Script = Script {},
   role_by_key: Map<Text, Role> = Map(),
+  act_title: Text = "",
+  scene_title: Text = "",
+  setting: Text = "",
+  scene_start: Size = 0,
   opener: Opener? = none,
   body: Text = "",
   body_line: Int = 1,
@@ -84,11 +121,35 @@ fn Reader.role_named(edit self, name: Str) -> Role {
   role
 }
 
+fn Reader.add_direction(edit self, text: Str) {
+  if @script.speeches.size > @scene_start and edit @script.speeches.last() is some(previous) {
+    words.add_spaced(edit previous.closing_direction, text)
+  } else {
+    for piece in unicode.words(text) { words.add_spaced(edit @setting, piece) }
+  }
+}
+
 fn Reader.finish_body(edit self) {
   text = replace(edit @body, "")
-  opener = @opener.take() else return
+  opener = @opener.take() else return @add_direction(text)
+  Prose { words: spoken, closing_direction } = words.split(text) catch e {
+    fail Problem.unclosed_bracket(@body_line + e.line_offset)
+  }
+
+  // There's nothing to type for "OTTO: (nods)", so it can't be an entrance.
+  if spoken.is_empty() {
+    return @add_direction("{opener.label} {closing_direction}".trim())
+  }
+
   speakers = opener.names.map(name => @role_named(name))
-  @script.speeches.push(Speech { label: opener.label, speakers, text, line_number: @body_line })
+  @script.speeches.push(Speech {
+    label: opener.label,
+    speakers,
+    words: spoken,
+    closing_direction,
+    scene: @script.scenes.size,
+    line_number: @body_line,
+  })
 }
 
 fn Reader.start_speech(edit self, opener: Opener, line_number: Int) {
@@ -96,12 +157,35 @@ fn Reader.start_speech(edit self, opener: Opener, line_number: Int) {
   (@opener, @body, @body_line) = (opener, opener.rest, line_number)
 }
 
+// A scene in which nobody speaks, such as a title page, is left out.
+fn Reader.finish_scene(edit self) {
+  @finish_body()
+  setting = replace(edit @setting, "")
+  end = @script.speeches.size
+  if end == @scene_start { return }
+
+  titles = [@act_title, @scene_title].filter(title => not title.is_empty())
+  title = if titles.is_empty() { "Scene {@script.scenes.size + 1}" } else { titles.join(", ") }
+  @script.scenes.push(Scene { title, setting, first: @scene_start, end })
+  @scene_start = end
+}
+
+fn Reader.start_scene(edit self, heading: Heading) {
+  @finish_scene()
+  match heading {
+    :act(title) => (@act_title, @scene_title) = (title, "")
+    :scene(title) => @scene_title = title
+  }
+}
+
 pub fn parse(text: Str) -> Script {
   lines = text.trim_prefix("\u{feff}").lines()
-  speakers = speaker_keys(lines)
+  speakers = speaker_keys(lines.filter(line => read_heading(line) is none))
   var reader = Reader {}
   for index, line in lines {
-    if read_opener(line) is some(opener)
+    if read_heading(line) is some(heading) {
+      reader.start_scene(heading)
+    } else if read_opener(line) is some(opener)
         and opener.names.all(name => speakers.has(unicode.name_key(name))) {
       reader.start_speech(opener, index + 1)
     } else {
@@ -109,7 +193,7 @@ pub fn parse(text: Str) -> Script {
     }
   }
 
-  reader.finish_body()
+  reader.finish_scene()
   if reader.script.speeches.is_empty() { fail Problem.no_speeches }
   reader.script
 }

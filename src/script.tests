@@ -24,3 +24,51 @@ test "names needn't be in capitals if most of them aren't" {
 
 expect parse("") fails :no_speeches
 expect parse("A shopping list\n12:30 eggs") fails :no_speeches
+expect parse("A: One.\nB: Two\nand (three.\nA: Four.)") fails :unclosed_bracket(3)
+
+test "a speech runs on over lines and paragraphs" {
+  [speech] =
+    parse("A (aside): One\ntwo.\n\n[Sits.]\n\nThree.\n[Exit.]").speeches else panic("split")
+  expect words.spoken_text(speech.words) == "One two. Three."
+  expect speech.words[0].direction == "(aside)" and speech.closing_direction == "[Exit.]"
+}
+
+test "a speech with no words is a direction" {
+  script = parse("B: ...\nA: One.\nB: (nods)\nA: Two.")
+  expect script.roles == ["A"] and script.speeches.size == 2
+  expect script.scenes[0].setting == "B ..." and script.speeches[0].closing_direction == "B (nods)"
+}
+
+test "headings divide the play into scenes" {
+  script = parse("""
+    A title page
+    ACT I
+    Scene 1: A heath
+    [Thunder.]
+    A: One.
+    Act one more time.
+    B: Two.
+    ## The cave
+    A: Three.
+    # Epilogue
+    B: Four.
+    """)
+  expect script.scenes == [
+    Scene { title: "ACT I, Scene 1: A heath", setting: "[Thunder.]", first: 0, end: 2 },
+    Scene { title: "ACT I, The cave", setting: "", first: 2, end: 3 },
+    Scene { title: "Epilogue", setting: "", first: 3, end: 4 },
+  ]
+  expect parse("A: One.").scenes[0].title == "Scene 1"
+}
+
+const pieces = ["\n", "\nA:", "\nB & A: ", "\nACT I\n", "\n## ", "(", ")", " word", "—", "é", ":"]
+
+test "every speech has words and is in one scene" (choices: List<u8>, noise: Text) {
+  text = choices.map(choice => pieces[choice % pieces.size]).join("") + noise
+  script = parse(text) catch _ { return }
+  expect script.scenes.sum(scene => scene.end - scene.first) == script.speeches.size
+  for index, speech in script.speeches {
+    scene = script.scenes[speech.scene]
+    expect scene.first <= index < scene.end and not speech.words.is_empty()
+  }
+}
