@@ -1,5 +1,6 @@
 // A play, and how it's read from plain text.
 import unicode
+import ./wording { Wording }
 import ./words { Prose, Word }
 
 // A position in a script's `roles`.
@@ -10,6 +11,7 @@ pub data Speech {
   label: Text,
   speakers: List<Role>,
   words: List<Word>,
+  wording: Wording,
   closing_direction: Text = "",
   // A position in the script's `scenes`.
   scene: Size,
@@ -146,6 +148,7 @@ fn Reader.finish_body(edit self) {
     label: opener.label,
     speakers,
     words: spoken,
+    wording: Wording.of(spoken),
     closing_direction,
     scene: @script.scenes.size,
     line_number: @body_line,

@@ -1,0 +1,91 @@
+// The actor's part, and how much of a speech he has to type to show that he knows which it is.
+import ./script { Role, Script, Speech }
+import ./wording { Wording }
+
+pub data Part { script: Frozen<Script>, roles: List<Role> }
+
+pub data Answer {
+  // What he typed, after `words.letters_of`.
+  letters: Text,
+  // He says that this is all of the speech. Only that can tell "Yes" from "Yes, my lord".
+  is_whole: Bool = false,
+}
+
+pub fn Part.plays(self, speech: Speech) -> Bool {
+  claim result == any role in speech.speakers { @roles.has(role) }
+
+  speech.speakers.any(role => @roles.has(role))
+}
+
+// Whether two different speeches of his begin with these letters.
+fn Part.is_ambiguous(self, letters: Str) -> Bool {
+  first = @script.speeches.first_where(speech => {
+    @plays(speech) and speech.wording.begins_with(letters)
+  }) else return false
+
+  @script.speeches.any(speech => {
+    @plays(speech)
+      and speech.wording.begins_with(letters)
+      and speech.wording.letters != first.wording.letters
+  })
+}
+
+fn is_enough(answer: Answer, wording: Wording, is_ambiguous: Bool) -> Bool {
+  (answer.is_whole and answer.letters == wording.letters)
+    or (wording.opens_with(answer.letters) and not is_ambiguous)
+}
+
+pub fn Part.accepts(self, answer: Answer, speech: Speech) -> Bool {
+  // Only the speech's own opening is accepted.
+  claim if result { speech.wording.letters.starts_with(answer.letters) }
+
+  // Someone who knows the whole speech is never refused.
+  claim if answer.is_whole and answer.letters == speech.wording.letters { result }
+
+  // Nor is an opening that none of his different speeches has.
+  claim if speech.wording.opens_with(answer.letters)
+      and (every other in @script.speeches {
+        if @plays(other) and other.wording.letters.starts_with(answer.letters) {
+          other.wording.letters == speech.wording.letters
+        }
+      }) {
+    result
+  }
+
+  is_enough(answer, speech.wording, @is_ambiguous(answer.letters))
+}
+
+// Nothing that he can type would pass for two different speeches of his.
+pub proof fn no_answer_fits_two_speeches(part: Part, answer: Answer, one: Size, other: Size) {
+  require one < part.script.speeches.size, other < part.script.speeches.size
+  require part.plays(part.script.speeches[one]), part.plays(part.script.speeches[other])
+  require part.accepts(answer, part.script.speeches[one])
+  require part.accepts(answer, part.script.speeches[other])
+
+  claim part.script.speeches[one].wording.letters == part.script.speeches[other].wording.letters
+}
+
+// Returns the position in the script of his first speech that the answer would be accepted for.
+pub fn Part.identify(self, answer: Answer) -> Size? {
+  is_ambiguous = @is_ambiguous(answer.letters)
+  @script.speeches.find_where(speech => {
+    @plays(speech) and is_enough(answer, speech.wording, is_ambiguous)
+  })
+}
+
+// Whether these letters begin a speech of his, but stop too soon. This doesn't depend on which
+// speech is due, so asking him to go on doesn't tell him that he's right so far.
+pub fn Part.needs_more(self, letters: Str) -> Bool {
+  @identify(Answer { letters }) is none and @script.speeches.any(speech => {
+    @plays(speech) and speech.wording.letters.starts_with(letters)
+  })
+}
+
+// How many of the speech's words he has to type.
+pub fn Part.required_words(self, speech: Speech) -> Size {
+  for index, end in speech.wording.word_ends {
+    if @accepts(Answer { letters: speech.wording.letters[..end] }, speech) { return index + 1 }
+  }
+
+  speech.words.size
+}

@@ -1,0 +1,40 @@
+// A speech as it's compared with what the actor types.
+import ./words { Word }
+
+// He types at least this many words, unless the speech is shorter.
+const least_words = 3
+
+// The letters of all the words, run together, so that "good-bye" can be typed as "good bye" or as
+// "goodbye". Two speeches are different if their letters are.
+pub data Wording {
+  letters: Text,
+  // Where in `letters` each word ends.
+  word_ends: List<Size>,
+}
+
+pub fn Wording.of(spoken: [Word]) -> Wording {
+  var letters = "", word_ends = List<Size>()
+  for word in spoken {
+    letters.add(word.letters)
+    word_ends.push(letters.size)
+  }
+
+  Wording { letters, word_ends }
+}
+
+// Whether these letters are the speech's first word, its first two words, and so on.
+pub fn Wording.begins_with(self, letters: Str) -> Bool {
+  claim if result { @letters.starts_with(letters) }
+
+  @letters == letters or (@letters.starts_with(letters) and @word_ends.has(letters.size))
+}
+
+// How many whole words are in that many letters.
+pub fn Wording.word_count(self, letter_count: Size) -> Size {
+  @word_ends.count(end => end <= letter_count)
+}
+
+// Whether these letters would be enough of the speech if no other began like it.
+pub fn Wording.opens_with(self, letters: Str) -> Bool {
+  @begins_with(letters) and (@letters == letters or @word_count(letters.size) >= least_words)
+}
