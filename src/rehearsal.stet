@@ -1,10 +1,18 @@
-// One run through a scene. The caller says how much time has passed.
+// One run through a scene, and the grading of its entrances. The caller says how much time has
+// passed, and what the actor has typed.
 //
 // The speeches still to come are private to this module, so the screen can't show one by mistake.
 import ./lineup
+import ./marks { Delivery, FalseStart, Mark }
 import ./pace { Pace }
-import ./part { Part }
+import ./part { Answer, Part }
 import ./script { Speech }
+import ./words { Word }
+
+// What he's typing. He came in at its first letter, so typing slowly doesn't make him late.
+pub data Attempt { typed: Text, late_by: Duration?, was_asked_for_more: Bool = false }
+
+data Prompt { late_by: Duration?, word_count: Size }
 
 pub type Rehearsal {
   part: Part,
@@ -15,8 +23,31 @@ pub type Rehearsal {
   pub readonly spoken: Size = 1,
   since_last_word: Duration = 0s,
   pub readonly is_over: Bool = false,
+  pub readonly attempt: Attempt? = none,
+  prompt: Prompt? = none,
+  // These will count against his next entrance.
+  pub readonly false_starts: List<FalseStart> = [],
+  // False starts with no entrance after them.
+  pub readonly strays: List<FalseStart> = [],
+  pub readonly marks: List<Mark> = [],
 }
   claim @turn < @turns.size
+
+  // **Graded once.** Each entrance that has been reached has one mark, and nothing else has any.
+  claim every index in 0..@turns.size {
+    @marks.count(mark => mark.turn == index)
+      == if index <= @turn and @part.plays(@turns[index]) { 1 } else { 0 }
+  }
+
+  claim every mark in @marks { mark.turn <= @turn }
+
+  // The scene isn't over until every entrance has been reached.
+  claim if @is_over { @turn + 1 == @turns.size }
+
+  // A mark is never changed or taken back.
+  claim every method {
+    (old @marks).size <= @marks.size and @marks[..(old @marks).size] == old @marks
+  }
 
 pub fn Rehearsal.new(take part: Part, take turns: List<Speech>, pace: Pace) -> Rehearsal {
   require turns.size > 0 and lineup.is_call(turns[0])
@@ -25,7 +56,16 @@ pub fn Rehearsal.new(take part: Part, take turns: List<Speech>, pace: Pace) -> R
 }
 
 // The turns that have begun. The last is still being spoken.
-pub fn Rehearsal.heard(self) -> [Speech] { @turns.value[..@turn + 1] }
+pub fn Rehearsal.heard(self) -> [Speech] {
+  // **Hidden.** A speech of his is only here once it has been graded.
+  claim every index in 0..result.size {
+    if @part.plays(result[index]) { @marks.count(mark => mark.turn == index) == 1 }
+  }
+
+  @turns.value[..@turn + 1]
+}
+
+pub fn Rehearsal.entrance_count(self) -> Size { @turns.value.count(speech => @part.plays(speech)) }
 
 fn Rehearsal.words_left(self) -> Int { @turns[@turn].words.size - @spoken }
 
@@ -33,8 +73,25 @@ fn Rehearsal.is_next_mine(self) -> Bool {
   @turn + 1 < @turns.size and @part.plays(@turns[@turn + 1])
 }
 
+// He may come in over the last word of his cue, but no sooner.
+fn Rehearsal.is_due(self) -> Bool { @is_next_mine() and @words_left() <= 1 }
+
+// How long the stage has waited for him, if that's longer than anyone else would have taken.
+pub fn Rehearsal.lateness(self) -> Duration? {
+  is_late = @is_due() and @words_left() <= 0 and @since_last_word >= pace.pause(@pace)
+  if is_late { @since_last_word } else { none }
+}
+
+// The other players stop if he breaks in on them.
+fn Rehearsal.is_interrupted(self) -> Bool { @attempt is not none and not @is_due() }
+
+// No entrance follows the pending false starts, so they can't count against one.
+pub fn Rehearsal.end_passage(edit self) { @strays.append(replace(edit @false_starts, [])) }
+
 // Plays the next word if its time has come, and returns whether it did.
 fn Rehearsal.play_word(edit self) -> Bool {
+  claim @marks == old @marks
+
   if @words_left() > 0 {
     wait = pace.word_time(@pace, @turns[@turn].words[@spoken - 1])
     if @since_last_word < wait { return false }
@@ -46,17 +103,103 @@ fn Rehearsal.play_word(edit self) -> Bool {
   if @is_next_mine() or @since_last_word < pace.pause(@pace) { return false }
   if @turn + 1 == @turns.size {
     @is_over = true
+    @end_passage()
     return false
   }
 
   @since_last_word -= pace.pause(@pace)
   (@turn, @spoken) = (@turn + 1, 1)
+  if lineup.is_call(@turns[@turn]) { @end_passage() }
   true
 }
 
 // Lets time pass. The scene stops short of his next speech, however long he takes.
 pub fn Rehearsal.advance(edit self, time: Duration) {
-  if @is_over { return }
+  claim @marks == old @marks
+
+  if @is_over or @is_interrupted() { return }
   @since_last_word += time
   while @play_word() {}
+}
+
+// A letter or a digit breaks in. Other characters only count after one.
+pub fn Rehearsal.type_char(edit self, char: Char) {
+  claim @marks == old @marks
+
+  if edit @attempt is some(attempt) {
+    attempt.typed.push_char(char)
+    attempt.was_asked_for_more = false
+  } else if not @is_over and not words.letters_of("{char}").is_empty() {
+    @attempt = Attempt { typed: "{char}", late_by: @lateness() }
+  }
+}
+
+// Erasing everything takes the attempt back, so that a stray key costs nothing.
+pub fn Rehearsal.erase_char(edit self) {
+  claim @marks == old @marks
+
+  edit attempt = @attempt else return
+  _ = attempt.typed.pop()
+  attempt.was_asked_for_more = false
+  if attempt.typed.is_empty() { @attempt = none }
+}
+
+fn Rehearsal.note_false_start(edit self, take said: Text?) {
+  @false_starts.push(FalseStart { turn: @turn, spoken: @spoken, said })
+  @attempt = none
+}
+
+// Grades his entrance, and goes on with his speech from the last of its first `word_count` words.
+fn Rehearsal.enter(edit self, take delivery: Delivery, word_count: Size) {
+  proved require @is_due()
+
+  late_by = if @prompt is some(prompt) { prompt.late_by } else { @attempt?.late_by }
+  @marks.push(Mark {
+    turn: @turn + 1,
+    false_starts: replace(edit @false_starts, []),
+    late_by,
+    was_prompted: @prompt is not none,
+    delivery,
+  })
+
+  (@turn, @spoken, @since_last_word) = (@turn + 1, word_count, 0s)
+  (@attempt, @prompt) = (none, none)
+}
+
+// Judges what he has typed. If that stops too soon he's asked for more, and submitting it again
+// says that it's the whole speech.
+pub fn Rehearsal.submit(edit self) {
+  claim if old @attempt is none or not (old self).is_due() { @marks == old @marks }
+
+  attempt = @attempt else return
+  if not @is_due() { return @note_false_start(attempt.typed) }
+
+  answer = Answer { letters: words.letters_of(attempt.typed), is_whole: attempt.was_asked_for_more }
+  speech = @turns[@turn + 1]
+  if @part.accepts(answer, speech) {
+    @enter(:right, speech.wording.word_count(answer.letters.size))
+  } else if not answer.is_whole and @part.needs_more(answer.letters) {
+    @attempt = Attempt { ..attempt, was_asked_for_more: true }
+  } else {
+    @enter(:wrong(attempt.typed, @part.identify(answer)), @part.required_words(speech))
+  }
+}
+
+// The first request gets him the words that he has to type, and the second gives up on the speech.
+pub fn Rehearsal.ask_for_prompt(edit self) {
+  if @is_over { return }
+  if not @is_due() { return @note_false_start(@attempt?.typed) }
+  if @prompt is some(prompt) { return @enter(:gave_up, prompt.word_count) }
+
+  late_by = if @attempt is some(attempt) { attempt.late_by } else { @lateness() }
+  @prompt = Prompt { late_by, word_count: @part.required_words(@turns[@turn + 1]) }
+  @attempt = none
+}
+
+// The opening of his next speech, if he has asked for it.
+pub fn Rehearsal.prompted_words(self) -> [Word] {
+  claim if @prompt is none { result.is_empty() }
+
+  prompt = @prompt else return []
+  @turns[@turn + 1].words[..prompt.word_count]
 }

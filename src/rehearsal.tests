@@ -56,3 +56,132 @@ test "the scene waits for him, and keeps his speech hidden" {
   run.advance(24h)
   expect run.heard().map(speech => speech.label) == ["Stage manager", "ANN"] and not run.is_over
 }
+
+fn Rehearsal.press(edit self, keys: Str) {
+  for key in keys.chars {
+    match key {
+      '\r' => @submit()
+      '\t' => @ask_for_prompt()
+      '\x7f' => @erase_char()
+      else => @type_char(key)
+    }
+  }
+}
+
+// Bob's first cue has five words.
+fn bob_at(word: Size) -> Rehearsal {
+  var run = rehearse(play, ["BOB"])
+  run.play_to(1, word)
+  run
+}
+
+test "he's on cue from the last word but one until the pause is over" {
+  (word, wait) = each((4, 0ms), (5, 0ms), (5, 1999ms))
+  var run = bob_at(word)
+  run.advance(wait)
+  run.press("i")
+  run.advance(1m)
+  run.press("t is open\r")
+  expect run.marks == [Mark { turn: 2 }] and (run.turn, run.spoken) == (2, 3)
+}
+
+test "after the pause he's late, even if he held his place with a letter" {
+  var run = bob_at(5)
+  run.press(each("", "x", " ."))
+  run.advance(2s)
+  run.press("\x7fit is open\r")
+  expect run.marks == [Mark { turn: 2, late_by: 2s }] and run.marks[0].grade() is :late
+}
+
+test "a false start stops the scene, shows nothing, and counts against the next entrance" {
+  var run = bob_at(3)
+  run.press("it is open")
+  run.advance(1m)
+  run.press("\r")
+  expect run.marks.is_empty() and (run.turn, run.spoken) == (1, 3)
+
+  run.play_to(1, 5)
+  run.press("it is open\r")
+  false_start = FalseStart { turn: 1, spoken: 3, said: "it is open" }
+  expect run.marks == [Mark { turn: 2, false_starts: [false_start] }]
+  expect run.marks[0].grade() is :early and run.false_starts.is_empty()
+}
+
+test "a false start after his last entrance changes no grade" {
+  var run = rehearse(play, ["CY"])
+  run.play_to(2, 5)
+  run.press("then shut that\r")
+  run.play_to(4, 3)
+  run.press("and\r")
+  run.advance(1h)
+  expect run.is_over and run.marks == [Mark { turn: 3 }]
+  expect run.strays == [FalseStart { turn: 4, spoken: 3, said: "and" }]
+}
+
+test "the wrong words are a mistake, and another speech of his is recognized" {
+  (said, instead) = each(("it is shut", some(6)), ("it is ajar", none), ("it is open now", none))
+  var run = bob_at(5)
+  run.press("{said}\r")
+  expect run.marks == [Mark { turn: 2, delivery: :wrong(said, instead) }]
+  expect run.marks[0].grade() is :mistaken
+}
+
+test "too few words aren't graded until he goes on or insists" {
+  (more, grade) = each((" open\r", marks.Grade.on_cue), ("\r", marks.Grade.mistaken))
+  var run = bob_at(5)
+  run.press("it is\r")
+  expect run.marks.is_empty() and run.attempt?.was_asked_for_more == true
+  run.press(more)
+  expect run.marks.map(mark => mark.grade()) == [grade]
+}
+
+test "a prompt gives only the words that he needs" {
+  var run = bob_at(5)
+  expect run.prompted_words().is_empty()
+  run.press("\t")
+  expect words.spoken_text(run.prompted_words()) == "It is open" and run.turn == 1
+  run.advance(1m)
+  (keys, delivery) = each(("it is open\r", Delivery.right), ("\t", Delivery.gave_up))
+  run.press(keys)
+  expect run.marks == [Mark { turn: 2, was_prompted: true, delivery }]
+  expect run.marks[0].grade() is :prompted and run.prompted_words().is_empty()
+}
+
+test "asking for a prompt before his cue is a false start" {
+  var run = bob_at(3)
+  run.press("\t\t")
+  expect run.prompted_words().is_empty() and run.marks.is_empty() and run.false_starts.size == 2
+}
+
+test "a puppeteer can open the scene, and cue himself" {
+  var run = rehearse("A: Yes.\nB: Yes, my lord.\nA & C: Go.", ["A", "B"])
+  run.play_to(0, 6)
+  run.press("yes\r\ryes my lord\rgo\r")
+  run.advance(2s)
+  expect run.is_over and run.marks == [Mark { turn: 1 }, Mark { turn: 2 }, Mark { turn: 3 }]
+}
+
+type Step = wait(tenths: u8) | right | other | letter | erase | enter | prompt
+
+test "whatever he does, each entrance is graded once" (steps: List<Step>, plays_ann: Bool) {
+  var run = rehearse(play, if plays_ann { ["ANN", "BOB"][..] } else { ["BOB"][..] })
+  for step in steps {
+    match step {
+      :wait(tenths) => run.advance(100ms * Int(tenths))
+      :right => run.press("it is open\r")
+      :other => run.press("i have lost\r")
+      :letter => run.press("i")
+      :erase => run.press("\x7f")
+      :enter => run.press("\r")
+      :prompt => run.press("\t")
+    }
+  }
+
+  for _ in 0..7 {
+    run.press("\t\t")
+    run.advance(1m)
+  }
+
+  expected: List<Size> = if plays_ann { [1, 2, 4, 5, 6] } else { [2, 5] }
+  expect run.is_over and run.marks.map(mark => mark.turn) == expected
+}

@@ -1,0 +1,34 @@
+// The grade that an entrance gets.
+
+// He broke in after `spoken` words of a turn that wasn't yet his cue. `said` is none if he asked
+// for a prompt.
+pub data FalseStart { turn: Size, spoken: Size, said: Text? }
+
+pub type Delivery =
+  | right
+  // `instead` is the position in the script of the speech that he gave, if it's one of his.
+  | wrong(said: Text, instead: Size?)
+  | gave_up
+
+pub data Mark {
+  turn: Size,
+  false_starts: List<FalseStart> = [],
+  // If he was late, how long after the cue's last word he came in.
+  late_by: Duration? = none,
+  was_prompted: Bool = false,
+  delivery: Delivery = :right,
+}
+
+// From worst to best.
+pub type Grade = mistaken | prompted | early | late | on_cue
+
+// An entrance with several faults is graded by the worst.
+pub fn Mark.grade(self) -> Grade {
+  claim (result is :on_cue)
+    == (@delivery is :right and not @was_prompted and @false_starts.is_empty() and @late_by is none)
+
+  if @delivery is :wrong(_, _) { return :mistaken }
+  if @was_prompted or @delivery is :gave_up { return :prompted }
+  if not @false_starts.is_empty() { return :early }
+  if @late_by is not none { :late } else { :on_cue }
+}
