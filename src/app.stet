@@ -1,19 +1,76 @@
 // Which screen is showing, and what the actor can do there. This module doesn't draw or read keys.
-import ./script { Role, Script }
+import ./lineup { Passage }
+import ./pace { Pace }
+import ./part { Part }
+import ./rehearsal { Rehearsal }
+import ./script { Role }
+
+// Something that he can rehearse.
+pub data Exercise { title: Text, detail: Text, passages: List<Passage> }
+
+pub type Screen = cast | menu | stage(Rehearsal)
 
 pub data App {
-  script: Frozen<Script>,
-  roles: List<Role> = [],
-  // The highlighted row of the list of roles.
+  part: Part,
+  pace: Pace,
+  screen: Screen = :cast,
+  exercises: Frozen<List<Exercise>> = Frozen.of(List<Exercise>()),
+  // The highlighted rows of the cast list and the menu.
   selected_role: Role = 0,
+  selected_exercise: Size = 0,
+  is_paused: Bool = false,
 }
 
-pub fn App.new(take script: Script) -> App { App { script: Frozen.of(script) } }
+// If he has already chosen his roles, it starts at the menu.
+pub fn App.new(take part: Part, pace: Pace) -> App {
+  var app = App { part, pace }
+  if not app.part.roles.is_empty() { app.confirm_roles() }
+  app
+}
 
 pub fn App.toggle_role(edit self) {
-  if @roles.find(@selected_role) is some(at) {
-    _ = @roles.remove(at)
+  if @part.roles.find(@selected_role) is some(at) {
+    _ = @part.roles.remove(at)
   } else {
-    @roles.push(@selected_role)
+    @part.roles.push(@selected_role)
   }
+}
+
+// The scenes in which he speaks.
+fn scenes_for(part: Part) -> List<Exercise> {
+  var exercises = List<Exercise>()
+  for index, scene in part.script.scenes {
+    count = part.script.speeches[scene.first..scene.end].count(speech => part.plays(speech))
+    if count == 0 { continue }
+    passages: List<Passage> = [lineup.whole_scene(part.script.value, index)]
+    exercises.push(Exercise {
+      title: scene.title,
+      detail: count.with_noun("entrance", "entrances"),
+      passages,
+    })
+  }
+
+  exercises
+}
+
+// If he has ticked no role, he gets the highlighted one.
+pub fn App.confirm_roles(edit self) {
+  if @part.roles.is_empty() { @toggle_role() }
+  @exercises = Frozen.of(scenes_for(@part))
+  (@screen, @selected_exercise) = (:menu, 0)
+}
+
+// Every role has a speech, so the menu is never empty.
+pub fn App.exercise(self) -> read Exercise { @exercises[@selected_exercise] }
+
+pub fn App.start(edit self) {
+  turns = lineup.of(@part.script.value, @exercise().passages)
+  (@screen, @is_paused) = (:stage(Rehearsal.new(@part, turns, @pace)), false)
+}
+
+// The next rehearsal starts at the pace that this one ended with.
+pub fn App.leave_stage(edit self) {
+  :stage(run) = @screen else return
+  @pace = run.pace
+  @screen = :menu
 }

@@ -1,4 +1,4 @@
-// cue SCRIPT
+// cue SCRIPT [--role NAME]... [--pace N]
 //
 // Reads a script, and rehearses it on the terminal until the actor quits.
 import cli
@@ -7,13 +7,21 @@ import screen_io { ScreenIo }
 import terminal
 import extra/term_ui as ui
 import ./app { App }
-import ./script
+import ./pace { Pace }
+import ./part { Part }
+import ./script { Role }
 import ./view
 
 // Plays the other roles in SCRIPT, and tests whether you know your cues.
-data Options { script: cli.File }
+data Options {
+  script: cli.File,
+  roles: List<Text>,        // a role to play, in place of choosing from the cast list
+  pace: Pace = pace.usual,  // words a minute, from 60 to 400
+}
 
-Options is cli.Cli { script as "SCRIPT" }
+Options is cli.Cli {
+  script as "SCRIPT", roles as "-r --role NAME", pace as "-p --pace"
+}
 
 // How long the program has to finish after a signal such as SIGTERM.
 const time_to_stop = 5s
@@ -35,7 +43,15 @@ fn main() -> u8 {
   options = cli.read<Options>("cue") catch e { return cli.report(e) }
   text = io.read_text(options.script.path()) catch e { return io.report(1, "cue: {e}") }
   play = script.parse(text) catch e { return io.report(1, "cue: can't read the script: {e}") }
-  var app = App.new(play)
+  var roles = List<Role>()
+  for name in options.roles {
+    role = play.find_role(name)
+      else return io.report(2, "cue: there's no role {name}. The roles are {play.roles.join(", ")}")
+
+    roles.push_unique(role)
+  }
+
+  var app = App.new(Part { script: Frozen.of(play), roles }, options.pace)
   ending = run_on_screen(edit app) catch e {
     return io.report(1, "cue: can't use the terminal: {e}")
   }

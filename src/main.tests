@@ -56,3 +56,19 @@ test "it says so if the script is missing" {
   Env.arguments = ["other.txt"]
   expect main() == 1 and Log.lines.any(line => line.contains("no such file"))
 }
+
+test "a role on the command line goes straight to the menu, and the scene plays in time" {
+  run_as_written()
+  Env.arguments = ["play.txt", "--role", "bob", "--pace", "120"]
+  Stdin.after(1s, "\r")
+  Stdin.after(9500ms, "it was the\r")
+  Stdin.after(10s, "\x03")
+  expect main() == 130 and Stdout.out.contains("On cue.")
+}
+
+test "a role that isn't in the script, or a pace that's out of range, is refused" {
+  run_as_written()
+  (option, value, reason) = each(("--role", "Cy", "ANN, BOB"), ("--pace", "0", "60 to 400"))
+  Env.arguments = ["play.txt", option, value]
+  expect main() == 2 and Log.lines.any(line => line.contains(reason))
+}

@@ -1,22 +1,53 @@
-// What the screen shows, and what each key does.
+// What the screens show, and what each key does.
 import extra/term_ui as ui
 import extra/tui { Style }
 import ./app { App }
+import ./stage_view
 
 const heading = Style { bold: true }
+const muted = Style { dim: true }
 
 // This runs again after every key or timer, so the state only changes inside a handler.
 pub fn show(edit app: App) {
-  ui.column(gap: 1, padding: (2, 1), () => choose_roles(edit app))
+  ui.column(gap: 1, padding: (2, 1), () => {
+    match app.screen {
+      :cast => choose_roles(edit app)
+      :menu => choose_exercise(edit app)
+      :stage(_) => stage_view.show(edit app)
+    }
+
+    ui.key_help()
+  })
 }
 
 fn choose_roles(edit app: App) {
+  roles = app.part.script.roles
   ui.label("Pick Up Your Cue: who are you playing?", style: heading)
-  app.selected_role = ui.list("roles", app.script.roles.size, app.selected_role, role => {
-    ui.label("[{if app.roles.has(role) { "x" } else { " " }}] {app.script.roles[role]}")
+  app.selected_role = ui.list("roles", roles.size, app.selected_role, role => {
+    ui.label("[{if app.part.roles.has(role) { "x" } else { " " }}] {roles[role]}")
   })
 
   if ui.is_pressed(:char(' '), help: "take or drop a role") { app.toggle_role() }
+  if ui.is_pressed(:enter, help: "go on") { app.confirm_roles() }
   if ui.is_pressed(:char('q'), help: "quit") { ui.quit() }
-  ui.key_help()
+}
+
+fn choose_exercise(edit app: App) {
+  names = app.part.roles.map(role => app.part.script.roles[role]).join(" and ")
+  ui.label("You're playing {names}. What shall we rehearse?", style: heading)
+  app.selected_exercise = ui.list("menu", app.exercises.size, app.selected_exercise, index => {
+    exercise = app.exercises[index]
+    ui.row(gap: 2, () => {
+      ui.label(exercise.title, width: :fill)
+      ui.label(exercise.detail)
+    })
+  })
+
+  ui.text(
+    "When you hear your cue, break in by typing the first three words of your speech, and then Enter. Your first letter is what's timed.",
+    style: muted,
+  )
+  if ui.is_pressed(:enter, help: "start") { app.start() }
+  if ui.is_pressed(:escape, help: "change roles") { app.screen = :cast }
+  if ui.is_pressed(:char('q'), help: "quit") { ui.quit() }
 }

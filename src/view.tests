@@ -1,18 +1,29 @@
 // A Session runs the view with no terminal.
+import ./part { Part }
 import ./script
 
+const up = "\x1b[A"
 const down = "\x1b[B"
+const escape = "\x1b"
 
 const play = """
+  ACT I
+  [A field.]
   ANN: Who left the gate open?
-  BOB: It was the goat, I think.
+  BOB: (hotly) Blame the goat, madam, as usual.
   CY: It was not.
+  ACT II
+  ANN: And now the door open!
+  BOB: Blame the weather this time.
+  ACT III
+  CY: Farewell.
   """
 
 type Seat { app: App, session: ui.Session }
 
-fn Seat.new(text: Str) -> Seat {
-  Seat { app: App.new(script.parse(text)), session: ui.Session.new((80, 24)) }
+fn Seat.new(text: Str, roles: List<Size> = [], size: (Int, Int) = (80, 24)) -> Seat {
+  part = Part { script: Frozen.of(script.parse(text)), roles }
+  Seat { app: App.new(part, 120), session: ui.Session.new(size) }
 }
 
 // Types the keys, and returns the text that's then on the screen.
@@ -22,8 +33,114 @@ fn Seat.press(edit self, keys: Str) -> Text {
   frame.text()
 }
 
+// Returns the screen after that much time.
+fn Seat.wait(edit self, time: Duration) -> Text {
+  for _ in 0..time / 50ms {
+    @session.advance(50ms)
+    _ = @press("")
+  }
+
+  @press("")
+}
+
+fn Seat.wait_for(edit self, text: Str) {
+  for _ in 0..2000 {
+    if @wait(50ms).contains(text) { return }
+  }
+
+  panic("it never showed {text}, but {@press("")}")
+}
+
+// Bob, just as the last word of his first cue appears.
+fn bob_on_cue() -> Seat {
+  var seat = Seat.new(play, [1])
+  _ = seat.press("\r")
+  seat.wait_for("gate open?")
+  seat
+}
+
 test "Space takes a role, and drops it again" {
   var seat = Seat.new(play)
   screen = seat.press(" {down} {down}  ")
   expect screen.contains("[x] ANN") and screen.contains("[x] BOB") and screen.contains("[ ] CY")
+  expect seat.press("\r").contains("You're playing ANN and BOB")
+}
+
+test "Enter takes the highlighted role, and the menu has the scenes that he speaks in" {
+  var seat = Seat.new(play)
+  screen = seat.press("{down}\r")
+  expect screen.contains("playing BOB.")
+    and screen.contains("ACT II")
+    and screen.contains("1 entrance")
+  expect not screen.contains("ACT III")
+}
+
+test "his speech is hidden until he attempts it" {
+  var seat = bob_on_cue()
+  screen = seat.wait(10s)
+  expect screen.contains("[A field.]") and screen.contains("Everyone is looking at you")
+  expect not screen.contains("Blame")
+    and not screen.contains("hotly")
+    and not screen.contains("BOB")
+  expect seat.press("blame the goat\r").contains("but late")
+  seat.wait_for("BOB  (hotly) Blame the goat, madam, as usual.")
+}
+
+test "the screen doesn't give away that a speech is his cue" {
+  var bob = Seat.new("ANN: Who is there?\nBOB: Me.\nCY: Me too.", [1])
+  var cy = Seat.new("ANN: Who is there?\nBOB: Me.\nCY: Me too.", [2])
+  _ = (bob.press("\r"), cy.press("\r"))
+  while bob.wait(50ms) == cy.wait(50ms) {}
+  expect bob.press("").contains("looking at you") and cy.press("").contains("BOB  Me.")
+}
+
+test "Tab gives him the opening, and no more" {
+  var seat = bob_on_cue()
+  screen = seat.press("\t")
+  expect screen.contains("“Blame the goat,”") and not screen.contains("madam")
+}
+
+test "he's told how an attempt went" {
+  (keys, message) = each(
+    ("blame the goat\r", "On cue."),
+    ("blame the goay\x7ft\r", "On cue."),
+    ("blame the\r", "Go on"),
+    ("blame the weather\r", "another of your speeches"),
+    ("quite so\r", "isn't how it goes"),
+  )
+  var seat = bob_on_cue()
+  expect seat.press(keys).contains(message)
+}
+
+test "breaking in too soon gets a warning, even after his last entrance" {
+  var seat = Seat.new(play, [1])
+  expect seat.press("\rblame\r").contains("That was too soon.")
+  seat.wait_for("gate open?")
+  _ = seat.press("blame the goat\r")
+  seat.wait_for("It was")
+  expect seat.press("blame\r").contains("That was too soon.")
+}
+
+test "a pause stops the clock" {
+  var seat = bob_on_cue()
+  _ = seat.press(escape)
+  expect seat.wait(5s).contains("Paused")
+  _ = seat.press(escape)
+  expect seat.press("blame the goat\r").contains("On cue.")
+}
+
+test "the pace that he sets is kept for the next scene" {
+  var seat = bob_on_cue()
+  _ = seat.press("{up}{up}{down}{escape}")
+  _ = seat.press("\r")
+  expect seat.app.pace == 130
+}
+
+test "any keys work on a screen of any size" (choices: List<u8>, columns: u8, rows: u8) {
+  keys = ["\r", "\t", " ", "b", "é", "\x7f", escape, up, down, "blame the goat\r"]
+  var seat = Seat.new(play, size: (columns % 100, rows % 30))
+  for choice in choices.first_items(40) {
+    _ = seat.press(keys[choice % keys.size])
+    if edit seat.app.screen is :stage(run) { run.advance(100ms * Int(choice)) }
+  }
 }

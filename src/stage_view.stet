@@ -1,0 +1,161 @@
+// The screen for a rehearsal: the scene as it's spoken, and a line for the actor to type on.
+import unicode
+import extra/term_ui as ui
+import extra/tui { Frame, Run, Style }
+import ./app { App }
+import ./lineup
+import ./marks { Grade }
+import ./pace
+import ./rehearsal { Rehearsal }
+import ./script { Speech }
+import ./words
+
+// The scene's time is counted in ticks, so it stands still while the program is suspended.
+const tick = 50ms
+const max_label_width = 16
+
+const muted = Style { dim: true }
+const direction_style = Style { dim: true, italic: true }
+const warning = Style { color: :yellow }
+
+pub table grade_style(grade: Grade) -> Style {
+  :mistaken       => Style { color: :red, bold: true }
+  :prompted       => Style { color: :magenta, bold: true }
+  :early or :late => Style { color: :yellow, bold: true }
+  :on_cue         => Style { color: :green, bold: true }
+}
+
+pub fn show(edit app: App) {
+  :stage(run) = edit app.screen else return
+  ui.row(gap: 2, () => {
+    scene = app.part.script.scenes[run.heard()[run.turn].scene]
+    ui.label(scene.title, style: Style { bold: true }, width: :fill)
+    ui.label("{run.pace} words a minute", style: muted)
+  })
+
+  ui.canvas((edit frame) => draw_transcript(edit frame, run))
+  ui.column(() => {
+    ui.separator()
+    ui.styled_text([status(run, app.is_paused)])
+    typing_line(run.attempt?.typed else "")
+  })
+
+  // No letter is a shortcut here, since he may still be typing when the scene ends.
+  if run.is_over {
+    if ui.is_pressed(:enter, help: "go on") { app.leave_stage() }
+  } else if app.is_paused {
+    if ui.is_pressed(:escape, help: "carry on") { app.is_paused = false }
+    if ui.is_pressed(:enter, help: "stop here") { app.leave_stage() }
+  } else {
+    play(edit run)
+    if ui.is_pressed(:escape, help: "pause") { app.is_paused = true }
+  }
+}
+
+fn play(edit run: Rehearsal) {
+  if ui.every("tick", tick) { run.advance(tick) }
+  if ui.is_pressed(:enter, help: "speak") { run.submit() }
+  if ui.is_pressed(:tab, help: "prompt") { run.ask_for_prompt() }
+  if ui.is_pressed(:up, help: "faster") { run.pace = pace.faster(run.pace) }
+  if ui.is_pressed(:down, help: "slower") { run.pace = pace.slower(run.pace) }
+  if ui.is_pressed(:backspace) { run.erase_char() }
+  ui.on_event(event => {
+    :key(:char(char), :plain) = event else return false
+    run.type_char(char)
+    true
+  })
+}
+
+// If it's too long for the row, the end is shown.
+fn typing_line(typed: Str) {
+  ui.canvas(height: :fixed(1), (edit frame) => {
+    line = "> {unicode.truncate_start(typed, frame.columns - 3)}"
+    frame.put(0, 0, line, Style { bold: true })
+    frame.cursor = (tui.display_width(line), 0)
+  })
+}
+
+// Nothing here changes when his cue comes, until he's late.
+fn status(run: Rehearsal, is_paused: Bool) -> Run {
+  if run.is_over { return Run { text: "Curtain." } }
+  if is_paused { return Run { text: "Paused.", style: warning } }
+  if run.attempt?.was_asked_for_more == true {
+    return Run { text: "Go on, or press Enter again if that's the whole speech.", style: warning }
+  }
+
+  if not run.prompted_words().is_empty() {
+    opening = words.spoken_text(run.prompted_words())
+    return Run {
+      text: "Prompt: “{opening}”  Type it, or Tab to go on.",
+      style: grade_style(:prompted),
+    }
+  }
+
+  if run.attempt is none and run.lateness() is not none {
+    return Run { text: "Everyone is looking at you.", style: warning }
+  }
+
+  false_start = run.false_starts.last()
+  if false_start?.turn == run.turn { return Run { text: "That was too soon.", style: warning } }
+  if run.marks.last() is some(mark) and run.turn <= mark.turn + 1 {
+    return Run { text: verdict(mark), style: grade_style(mark.grade()) }
+  }
+
+  Run { text: " " }
+}
+
+fn verdict(mark: marks.Mark) -> Text {
+  match mark.grade() {
+    :mistaken if mark.delivery is :wrong(_, some(_)) => "That's another of your speeches."
+    :mistaken => "That isn't how it goes."
+    :prompted => "With a prompt."
+    :early => "The right speech, after a false start."
+    :late => "The right speech, but late."
+    :on_cue => "On cue."
+  }
+}
+
+// The newest row is at the bottom, so that his eyes can stay in one place.
+fn draw_transcript(edit frame: Frame, run: Rehearsal) {
+  label_width = min(max_label_width, frame.columns / 4)
+  var bottom: Int = frame.rows
+  for turn, speech in reverse run.heard() {
+    is_current = turn == run.turn
+    runs = speech_runs(speech, if is_current { run.spoken } else { speech.words.size })
+    rows = tui.wrap(runs, max(frame.columns - label_width - 2, 1))
+    top = bottom - rows.size
+    for index, row in rows { frame.put_row(label_width + 2, top + index, row) }
+
+    label = unicode.pad_start(unicode.truncate(speech.label, label_width), label_width)
+    frame.put(0, max(top, 0), label, label_style(run, turn))
+
+    bottom = top - 1
+    if bottom <= 0 or lineup.is_call(speech) { return }
+  }
+}
+
+fn label_style(run: Rehearsal, turn: Size) -> Style {
+  if run.marks.last_where(mark => mark.turn == turn) is some(mark) {
+    return grade_style(mark.grade())
+  }
+
+  if lineup.is_call(run.heard()[turn]) { muted } else { Style { color: :cyan } }
+}
+
+fn speech_runs(speech: Speech, spoken: Size) -> List<Run> {
+  var runs = List<Run>()
+  for word in speech.words[..spoken] {
+    if not word.direction.is_empty() {
+      gap = if lineup.is_call(speech) { "\n" } else { " " }
+      runs.push(Run { text: word.direction + gap, style: direction_style })
+    }
+
+    runs.push(Run { text: "{word.text} " })
+  }
+
+  if spoken == speech.words.size and not speech.closing_direction.is_empty() {
+    runs.push(Run { text: "\n{speech.closing_direction}", style: direction_style })
+  }
+
+  runs
+}
