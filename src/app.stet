@@ -1,5 +1,6 @@
 // Which screen is showing, and what the actor can do there. This module doesn't draw or read keys.
 import ./lineup { Passage }
+import ./notes { Notes }
 import ./pace { Pace }
 import ./part { Part }
 import ./rehearsal { Rehearsal }
@@ -8,7 +9,7 @@ import ./script { Role }
 // Something that he can rehearse.
 pub data Exercise { title: Text, detail: Text, passages: List<Passage> }
 
-pub type Screen = cast | menu | stage(Rehearsal)
+pub type Screen = cast | menu | stage(Rehearsal) | notes(Frozen<Notes>)
 
 pub data App {
   part: Part,
@@ -72,5 +73,5 @@ pub fn App.start(edit self) {
 pub fn App.leave_stage(edit self) {
   :stage(run) = @screen else return
   @pace = run.pace
-  @screen = :menu
+  @screen = :notes(Frozen.of(notes.of(run)))
 }

@@ -20,7 +20,13 @@ pub data Mark {
 }
 
 // From worst to best.
-pub type Grade = mistaken | prompted | early | late | on_cue
+pub table Grade | label: Str {
+  mistaken      | "mistaken"
+  prompted      | "prompted"
+  early         | "early"
+  late          | "late"
+  on_cue        | "on cue"
+}
 
 // An entrance with several faults is graded by the worst.
 pub fn Mark.grade(self) -> Grade {

@@ -1,7 +1,8 @@
 // One run through a scene, and the grading of its entrances. The caller says how much time has
 // passed, and what the actor has typed.
 //
-// The speeches still to come are private to this module, so the screen can't show one by mistake.
+// The screen and the notes take their speeches from `heard` and `prompted_words`, and never from
+// the script, so that his lines stay hidden.
 import ./lineup
 import ./marks { Delivery, FalseStart, Mark }
 import ./pace { Pace }
@@ -15,7 +16,7 @@ pub data Attempt { typed: Text, late_by: Duration?, was_asked_for_more: Bool = f
 data Prompt { late_by: Duration?, word_count: Size }
 
 pub type Rehearsal {
-  part: Part,
+  pub readonly part: Part,
   turns: Frozen<List<Speech>>,
   pub pace: Pace,
   // The turn that's being spoken, and how many of its words are out.
@@ -86,7 +87,7 @@ pub fn Rehearsal.lateness(self) -> Duration? {
 fn Rehearsal.is_interrupted(self) -> Bool { @attempt is not none and not @is_due() }
 
 // No entrance follows the pending false starts, so they can't count against one.
-pub fn Rehearsal.end_passage(edit self) { @strays.append(replace(edit @false_starts, [])) }
+fn Rehearsal.end_passage(edit self) { @strays.append(replace(edit @false_starts, [])) }
 
 // Plays the next word if its time has come, and returns whether it did.
 fn Rehearsal.play_word(edit self) -> Bool {

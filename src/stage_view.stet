@@ -42,7 +42,7 @@ pub fn show(edit app: App) {
 
   // No letter is a shortcut here, since he may still be typing when the scene ends.
   if run.is_over {
-    if ui.is_pressed(:enter, help: "go on") { app.leave_stage() }
+    if ui.is_pressed(:enter, help: "see your notes") { app.leave_stage() }
   } else if app.is_paused {
     if ui.is_pressed(:escape, help: "carry on") { app.is_paused = false }
     if ui.is_pressed(:enter, help: "stop here") { app.leave_stage() }

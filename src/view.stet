@@ -2,6 +2,7 @@
 import extra/term_ui as ui
 import extra/tui { Style }
 import ./app { App }
+import ./notes { Note }
 import ./stage_view
 
 const heading = Style { bold: true }
@@ -14,6 +15,7 @@ pub fn show(edit app: App) {
       :cast => choose_roles(edit app)
       :menu => choose_exercise(edit app)
       :stage(_) => stage_view.show(edit app)
+      :notes(_) => read_notes(edit app)
     }
 
     ui.key_help()
@@ -50,4 +52,35 @@ fn choose_exercise(edit app: App) {
   if ui.is_pressed(:enter, help: "start") { app.start() }
   if ui.is_pressed(:escape, help: "change roles") { app.screen = :cast }
   if ui.is_pressed(:char('q'), help: "quit") { ui.quit() }
+}
+
+fn read_notes(edit app: App) {
+  :notes(notes) = app.screen else return
+  ui.column(() => {
+    ui.label("Notes on {app.exercise().title}", style: heading)
+    ui.text(notes.tally)
+  })
+
+  if notes.items.is_empty() {
+    ui.text("No notes.", style: stage_view.grade_style(:on_cue))
+    ui.spacer()
+  } else {
+    ui.scroll_list("notes", notes.items.size, index => show_note(notes.items[index]))
+  }
+
+  if ui.is_pressed(:char('r'), help: "run it again") { app.start() }
+  if ui.is_pressed(:escape, help: "menu") { app.screen = :menu }
+  if ui.is_pressed(:char('q'), help: "quit") { ui.quit() }
+}
+
+fn show_note(note: Note) {
+  ui.row(gap: 2, () => {
+    style = stage_view.grade_style(note.grade else :early)
+    ui.label((note.grade?.label else "stray").upper_ascii(), style: style, width: :fixed(8))
+    ui.column(width: :fill, () => {
+      ui.text(note.place, style: muted)
+      for line in note.lines { ui.text(line) }
+      ui.label("")
+    })
+  })
 }

@@ -136,6 +136,17 @@ test "the pace that he sets is kept for the next scene" {
   expect seat.app.pace == 130
 }
 
+test "the notes follow the curtain, and the scene can be run again with his speech hidden" {
+  var seat = bob_on_cue()
+  _ = seat.press("blame the weather\r")
+  seat.wait_for("Curtain.")
+  notes = seat.press("qr\r")
+  expect notes.contains("1 entrance: 1 mistaken.") and notes.contains("MISTAKEN  ACT I, line 4")
+  expect not notes.contains("this time") and not seat.session.has_quit()
+  _ = seat.press("r")
+  expect not seat.wait(20s).contains("Blame")
+}
+
 test "any keys work on a screen of any size" (choices: List<u8>, columns: u8, rows: u8) {
   keys = ["\r", "\t", " ", "b", "é", "\x7f", escape, up, down, "blame the goat\r"]
   var seat = Seat.new(play, size: (columns % 100, rows % 30))

@@ -1,0 +1,90 @@
+import ./lineup
+import ./part { Part }
+import ./script
+
+const play = """
+  ANN: One two three four five six seven eight nine.
+  BOB: First of all, madam.
+  ANN: Open that gate will you?
+  BOB: Second thoughts are best.
+  ANN: Then shut it.
+  BOB: Third time lucky, they say.
+  ANN: Go away.
+  ACT II
+  BOB: Secrets are kept under the mat.
+  """
+
+fn bob() -> Rehearsal {
+  parsed = script.parse(play)
+  turns = lineup.of(parsed, [lineup.whole_scene(parsed, 0)])
+  Rehearsal.new(Part { script: Frozen.of(parsed), roles: [1] }, turns, 120)
+}
+
+// Says this once the word appears, and `delay` has passed.
+fn say(edit run: Rehearsal, turn: Size, word: Size, text: Str, delay: Duration = 0s) {
+  for _ in 0..10_000 {
+    if (run.turn, run.spoken) != (turn, word) { run.advance(12500us) }
+  }
+
+  run.advance(delay)
+  for char in text.chars { run.type_char(char) }
+  run.submit()
+}
+
+test "late, early and mistaken entrances are listed with their cues" {
+  var run = bob()
+  say(edit run, 1, 9, "first of all", 3200ms)
+  say(edit run, 3, 2, "second")
+  say(edit run, 3, 5, "second thoughts are")
+  say(edit run, 5, 3, "secrets are kept", 2s)
+  say(edit run, 7, 1, "no")
+  run.advance(1m)
+  notes = of(run)
+  expect notes.tally == "3 entrances: 1 late, 1 early, 1 mistaken."
+  expect notes.items == [
+    Note {
+      grade: :late,
+      place: "Scene 1, line 2",
+      lines: [
+        "ANN: “…two three four five six seven eight nine.”",
+        "BOB: “First of all, madam.”",
+        "Late: you came in 3.2 seconds after the cue.",
+      ],
+    },
+    Note {
+      grade: :early,
+      place: "Scene 1, line 4",
+      lines: [
+        "ANN: “Open that gate will you?”",
+        "BOB: “Second thoughts are best.”",
+        "Early: you came in with “second” after ANN: “Open that”",
+      ],
+    },
+    Note {
+      grade: :mistaken,
+      place: "Scene 1, line 6",
+      lines: [
+        "ANN: “Then shut it.”",
+        "BOB: “Third time lucky, they say.”",
+        "Late: you came in 2.0 seconds after the cue.",
+        "Mistaken: you said “secrets are kept”, which is your speech in ACT II, line 9.",
+      ],
+    },
+    Note {
+      grade: none,
+      place: "Scene 1, line 7",
+      lines: ["Early: you came in with “no” after ANN: “Go”"],
+    },
+  ]
+}
+
+test "stopping partway keeps a false start, and quotes nothing that wasn't reached" {
+  var run = bob()
+  say(edit run, 1, 9, "first of all")
+  say(edit run, 3, 1, "")
+  run.ask_for_prompt()
+  notes = of(run)
+  expect notes.tally == "3 entrances: 1 on cue, 2 not reached."
+  expect notes.items.flat_map(note => note.lines)
+    == ["Early: you asked for a prompt after ANN: “Open”"]
+}
