@@ -1,4 +1,6 @@
 // Which screen is showing, and what the actor can do there. This module doesn't draw or read keys.
+import random
+import ./drills { Drill }
 import ./lineup { Passage }
 import ./notes { Notes }
 import ./pace { Pace }
@@ -14,6 +16,7 @@ pub type Screen = cast | menu | stage(Rehearsal) | notes(Frozen<Notes>)
 pub data App {
   part: Part,
   pace: Pace,
+  rng: random.Rng,
   screen: Screen = :cast,
   exercises: Frozen<List<Exercise>> = Frozen.of(List<Exercise>()),
   // The highlighted rows of the cast list and the menu.
@@ -23,8 +26,8 @@ pub data App {
 }
 
 // If he has already chosen his roles, it starts at the menu.
-pub fn App.new(take part: Part, pace: Pace) -> App {
-  var app = App { part, pace }
+pub fn App.new(take part: Part, pace: Pace, seed: Int) -> App {
+  var app = App { part, pace, rng: random.new(seed) }
   if not app.part.roles.is_empty() { app.confirm_roles() }
   app
 }
@@ -54,18 +57,35 @@ fn scenes_for(part: Part) -> List<Exercise> {
   exercises
 }
 
+fn drill_exercise(drill: Drill) -> Exercise {
+  cues = if drill.ending is some(ending) {
+    "cues that end “{ending}”"
+  } else {
+    "your own lines that end alike"
+  }
+
+  Exercise {
+    title: "Drill: {cues}",
+    detail: "{drill.entrances.size} cues",
+    passages: drill.passages,
+  }
+}
+
 // If he has ticked no role, he gets the highlighted one.
 pub fn App.confirm_roles(edit self) {
   if @part.roles.is_empty() { @toggle_role() }
-  @exercises = Frozen.of(scenes_for(@part))
+  @exercises = Frozen.of(scenes_for(@part) + drills.find(@part).map(drill => drill_exercise(drill)))
   (@screen, @selected_exercise) = (:menu, 0)
 }
 
 // Every role has a speech, so the menu is never empty.
 pub fn App.exercise(self) -> read Exercise { @exercises[@selected_exercise] }
 
+// A drill's passages are shuffled, so that he has to go by the cues and not by their order.
 pub fn App.start(edit self) {
-  turns = lineup.of(@part.script.value, @exercise().passages)
+  var passages = copy @exercise().passages
+  @rng.shuffle(edit passages)
+  turns = lineup.of(@part.script.value, passages)
   (@screen, @is_paused) = (:stage(Rehearsal.new(@part, turns, @pace)), false)
 }
 

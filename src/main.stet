@@ -51,7 +51,8 @@ fn main() -> u8 {
     roles.push_unique(role)
   }
 
-  var app = App.new(Part { script: Frozen.of(play), roles }, options.pace)
+  var app =
+    App.new(Part { script: Frozen.of(play), roles }, options.pace, Random.below(Int.max_value()))
   ending = run_on_screen(edit app) catch e {
     return io.report(1, "cue: can't use the terminal: {e}")
   }

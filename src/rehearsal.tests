@@ -161,6 +161,18 @@ test "a puppeteer can open the scene, and cue himself" {
   expect run.is_over and run.marks == [Mark { turn: 1 }, Mark { turn: 2 }, Mark { turn: 3 }]
 }
 
+test "a false start at the end of a passage doesn't count against the next passage" {
+  parsed = script.parse(play)
+  turns =
+    lineup.of(parsed, [lineup.Passage { first: 0, end: 2 }, lineup.Passage { first: 3, end: 5 }])
+  var run = Rehearsal.new(Part { script: Frozen.of(parsed), roles: [1] }, turns, test_pace)
+  run.play_to(1, 5)
+  run.press("it is open\ralready\r")
+  run.play_to(4, 3)
+  run.press("i have lost\r")
+  expect run.marks == [Mark { turn: 2 }, Mark { turn: 5 }] and run.strays.size == 1
+}
+
 type Step = wait(tenths: u8) | right | other | letter | erase | enter | prompt
 
 test "whatever he does, each entrance is graded once" (steps: List<Step>, plays_ann: Bool) {

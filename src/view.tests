@@ -13,7 +13,7 @@ const play = """
   BOB: (hotly) Blame the goat, madam, as usual.
   CY: It was not.
   ACT II
-  ANN: And now the door open!
+  ANN: And now the barn gate, open!
   BOB: Blame the weather this time.
   ACT III
   CY: Farewell.
@@ -23,7 +23,7 @@ type Seat { app: App, session: ui.Session }
 
 fn Seat.new(text: Str, roles: List<Size> = [], size: (Int, Int) = (80, 24)) -> Seat {
   part = Part { script: Frozen.of(script.parse(text)), roles }
-  Seat { app: App.new(part, 120), session: ui.Session.new(size) }
+  Seat { app: App.new(part, 120, 0), session: ui.Session.new(size) }
 }
 
 // Types the keys, and returns the text that's then on the screen.
@@ -145,6 +145,29 @@ test "the notes follow the curtain, and the scene can be run again with his spee
   expect not notes.contains("this time") and not seat.session.has_quit()
   _ = seat.press("r")
   expect not seat.wait(20s).contains("Blame")
+}
+
+test "a drill plays alike cues from different acts, in a changing order" {
+  var seat = Seat.new(play, [1]), openers = Set<Bool>()
+  expect seat.press("{down}{down}").contains("Drill: cues that end “gate open?”")
+  _ = seat.press("\r")
+  for _ in 0..6 {
+    openers.add(seat.press("").contains("ACT II"))
+    for _ in 0..2 {
+      seat.wait_for("Stage manager")
+      seat.wait_for("open")
+      expect not seat.press("").contains("Blame")
+      _ = seat.press("blame the goat\r")
+      while seat.wait(50ms).contains("Blame") and not seat.press("").contains("Curtain.") {}
+    }
+
+    notes = seat.press("\r")
+    expect notes.contains("2 entrances: 1 on cue, 1 mistaken.")
+    expect notes.words().list().join(" ").contains("which is your speech in ACT I, line 4")
+    _ = seat.press("r")
+  }
+
+  expect openers.size == 2
 }
 
 test "any keys work on a screen of any size" (choices: List<u8>, columns: u8, rows: u8) {
