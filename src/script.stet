@@ -49,7 +49,7 @@ fn is_name(text: Str) -> Bool {
   not unicode.is_lower(first)
     and text.chars.any(c => unicode.is_letter(c))
     and not text.chars.any(c => c is '!' | '?' | ';' | '"' | '(' | '[')
-    and text.words().count() <= max_name_words
+    and (is_in_capitals(text) or text.words().count() <= max_name_words)
 }
 
 fn is_in_capitals(text: Str) -> Bool { not text.chars.any(c => unicode.is_lower(c)) }
@@ -59,9 +59,8 @@ fn split_names(label: Str) -> List<Text> {
   joined.split('&').map(name => name.words().list().join(" ")).filter(name => not name.is_empty())
 }
 
-// Reads "OTTO: Hello" or "OTTO (aside): Hello". An indented line never begins a speech.
+// Reads "OTTO: Hello" or "OTTO (aside): Hello".
 fn read_opener(line: Str) -> Opener? {
-  if line.trim_start().size != line.size { return none }
   (head, some(rest)) = line.cut(':') else return none
   manner_at = head.find_in(ascii_set("([")) else head.size
   label = head[..manner_at].trim()
@@ -70,10 +69,16 @@ fn read_opener(line: Str) -> Opener? {
   Opener { label, names, rest: "{head[manner_at..]} {rest}" }
 }
 
+fn names_in(lines: [Str]) -> List<Text> {
+  lines.filter_map(line => read_opener(line)).flat_map(opener => opener.names)
+}
+
 // In a script that writes its names in capitals, a line such as "Listen: I won't" is the middle of
-// a speech. So there a name only counts if it's written in capitals somewhere.
+// a speech. So there a name only counts if it's written in capitals somewhere. An indented
+// line can't bring in a new name either, unless every speech is indented.
 fn speaker_keys(lines: [Str]) -> Set<Text> {
-  names = lines.filter_map(line => read_opener(line)).flat_map(opener => opener.names)
+  unindented = names_in(lines.filter(line => line.trim_start().size == line.size))
+  names = if unindented.is_empty() { names_in(lines) } else { unindented }
   capitals = names.filter(name => is_in_capitals(name))
   speakers = if capitals.size * 2 >= names.size { capitals } else { names }
   Set.of(speakers.map(name => unicode.name_key(name)))

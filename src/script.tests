@@ -18,6 +18,13 @@ test "a colon in the middle of a speech doesn't begin another" {
   expect labels("Ann: One\nthing: this.\nI tell you once more: no.\nBob: Two.") == ["Ann", "Bob"]
 }
 
+// Otherwise his line would be shown as part of someone else's speech.
+test "a speech is still found if it's indented, or its speaker has a long name" {
+  expect labels("A: One.\nB: Two.\n  A: Three.") == ["A", "B", "A"]
+  expect labels("  A: One.\n\tB: Two.") == ["A", "B"]
+  expect labels("A: One.\nTHE OLD MAN OF THE SEA: Two.") == ["A", "THE OLD MAN OF THE SEA"]
+}
+
 test "names needn't be in capitals if most of them aren't" {
   expect labels("Ann: One.\nBob: Two.\nALL: Three.") == ["Ann", "Bob", "ALL"]
 }
