@@ -54,6 +54,8 @@ fn describe_faults(run: Rehearsal, mark: Mark) -> List<Text> {
 }
 
 fn entrance_note(run: Rehearsal, mark: Mark) -> Note {
+  claim result.grade == some(mark.grade())
+
   cue = run.heard()[mark.turn - 1]
   speech = run.heard()[mark.turn]
   opening = quote_start(speech.words, max(quoted_words, run.part.required_words(speech)))
@@ -66,6 +68,8 @@ fn entrance_note(run: Rehearsal, mark: Mark) -> Note {
 }
 
 fn stray_note(run: Rehearsal, start: FalseStart) -> Note {
+  claim result.grade is none
+
   place = place_of(run.part.script.value, run.heard()[start.turn])
   Note { grade: none, place, lines: [describe_false_start(run, start)] }
 }

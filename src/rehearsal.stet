@@ -13,12 +13,16 @@ import ./words { Word }
 // What he's typing. He came in at its first letter, so typing slowly doesn't make him late.
 pub data Attempt { typed: Text, late_by: Duration?, was_asked_for_more: Bool = false }
 
+fn Attempt.answer(self) -> Answer {
+  Answer { letters: words.letters_of(@typed), is_whole: @was_asked_for_more }
+}
+
 data Prompt { late_by: Duration?, word_count: Size }
 
 pub type Rehearsal {
   pub readonly part: Part,
   turns: Frozen<List<Speech>>,
-  pub pace: Pace,
+  pub readonly pace: Pace,
   // The turn that's being spoken, and how many of its words are out.
   pub readonly turn: Size = 0,
   pub readonly spoken: Size = 1,
@@ -45,6 +49,9 @@ pub type Rehearsal {
   // The scene isn't over until every entrance has been reached.
   claim if @is_over { @turn + 1 == @turns.size }
 
+  // A prompt is always for the entrance that's due.
+  claim @prompt is none or @is_due()
+
   // A mark is never changed or taken back.
   claim every method {
     (old @marks).size <= @marks.size and @marks[..(old @marks).size] == old @marks
@@ -55,6 +62,8 @@ pub fn Rehearsal.new(take part: Part, take turns: List<Speech>, pace: Pace) -> R
 
   Rehearsal { part, turns: Frozen.of(turns), pace }
 }
+
+pub fn Rehearsal.set_pace(edit self, pace: Pace) { @pace = pace }
 
 // The turns that have begun. The last is still being spoken.
 pub fn Rehearsal.heard(self) -> [Speech] {
@@ -91,7 +100,7 @@ fn Rehearsal.end_passage(edit self) { @strays.append(replace(edit @false_starts,
 
 // Plays the next word if its time has come, and returns whether it did.
 fn Rehearsal.play_word(edit self) -> Bool {
-  claim @marks == old @marks
+  claim @marks == old @marks and @prompt == old @prompt
 
   if @words_left() > 0 {
     wait = pace.word_time(@pace, @turns[@turn].words[@spoken - 1])
@@ -116,7 +125,7 @@ fn Rehearsal.play_word(edit self) -> Bool {
 
 // Lets time pass. The scene stops short of his next speech, however long he takes.
 pub fn Rehearsal.advance(edit self, time: Duration) {
-  claim @marks == old @marks
+  claim @marks == old @marks and @prompt == old @prompt
 
   if @is_over or @is_interrupted() { return }
   @since_last_word += time
@@ -125,7 +134,7 @@ pub fn Rehearsal.advance(edit self, time: Duration) {
 
 // A letter or a digit breaks in. Other characters only count after one.
 pub fn Rehearsal.type_char(edit self, char: Char) {
-  claim @marks == old @marks
+  claim @marks == old @marks and @prompt == old @prompt
 
   if edit @attempt is some(attempt) {
     attempt.typed.push_char(char)
@@ -137,7 +146,7 @@ pub fn Rehearsal.type_char(edit self, char: Char) {
 
 // Erasing everything takes the attempt back, so that a stray key costs nothing.
 pub fn Rehearsal.erase_char(edit self) {
-  claim @marks == old @marks
+  claim @marks == old @marks and @prompt == old @prompt
 
   edit attempt = @attempt else return
   _ = attempt.typed.pop()
@@ -171,11 +180,18 @@ fn Rehearsal.enter(edit self, take delivery: Delivery, word_count: Size) {
 // says that it's the whole speech.
 pub fn Rehearsal.submit(edit self) {
   claim if old @attempt is none or not (old self).is_due() { @marks == old @marks }
+  claim if old @prompt is none { @prompt is none }
+
+  // On his cue, the entrance is marked right exactly when his part accepts what he typed.
+  claim if old @attempt is some(tried) and (old self).is_due() {
+    (@marks.size > (old @marks).size and @marks[@marks.size - 1].delivery is :right)
+      == @part.accepts(tried.answer(), @turns[old @turn + 1])
+  }
 
   attempt = @attempt else return
   if not @is_due() { return @note_false_start(attempt.typed) }
 
-  answer = Answer { letters: words.letters_of(attempt.typed), is_whole: attempt.was_asked_for_more }
+  answer = attempt.answer()
   speech = @turns[@turn + 1]
   if @part.accepts(answer, speech) {
     @enter(:right, speech.wording.word_count(answer.letters.size))

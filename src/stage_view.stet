@@ -56,8 +56,8 @@ fn play(edit run: Rehearsal) {
   if ui.every("tick", tick) { run.advance(tick) }
   if ui.is_pressed(:enter, help: "speak") { run.submit() }
   if ui.is_pressed(:tab, help: "prompt") { run.ask_for_prompt() }
-  if ui.is_pressed(:up, help: "faster") { run.pace = pace.faster(run.pace) }
-  if ui.is_pressed(:down, help: "slower") { run.pace = pace.slower(run.pace) }
+  if ui.is_pressed(:up, help: "faster") { run.set_pace(pace.faster(run.pace)) }
+  if ui.is_pressed(:down, help: "slower") { run.set_pace(pace.slower(run.pace)) }
   if ui.is_pressed(:backspace) { run.erase_char() }
   ui.on_event(event => {
     :key(:char(char), :plain) = event else return false
