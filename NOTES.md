@@ -16,3 +16,26 @@
 5. If I come in on my cue I'm never called early or late, and if I don't, I am.
 6. Cues that end alike and call for different speeches are drilled against each other.
 7. Every late, early or mistaken entrance is in the notes afterward.
+
+## Other rules
+- All of his roles count as one part. Two speeches are different if their letters and digits are.
+- Every word that he types has to be right, even beyond those required, and he has to end on a whole
+  word. A spelling mistake that he doesn't erase makes the entrance mistaken.
+- An entrance with several faults is graded by the worst (mistaken, prompted, early, late), and its
+  note gives them all.
+- The pause after a speech is as long as four average words, so a slower pace gives him longer.
+- The scene waits for ever at his entrance. After any graded attempt, his speech is played in full.
+- The others stop while he types out of turn. Erasing it all takes the attempt back, at no cost.
+- Asking for a prompt before his cue is a false start, and shows nothing.
+- A false start with no entrance after it is listed as a stray, and changes no grade.
+- If he stops partway, the entrances left are counted as not reached, and stay hidden.
+- A stage manager's call is the cue for a scene's first speech. Such an entrance is in no drill.
+- A drill's passage starts at the cue, or further back if that cue is his own or is repeated in its
+  scene. Any entrances on the way are graded too, so with every role he starts from the top.
+- The menu only has the scenes in which he speaks. Nothing is saved between runs.
+- If at least half of a script's names are in capitals, a name that's never in capitals isn't one.
+  A name that's only ever indented isn't one either, unless they all are.
+- `&`, `and`, `/` and a comma separate the speakers of a shared speech. ALL is a role like any other.
+- Text before a scene's first speech is its setting, and a speech with no words is a direction.
+- A script with no speeches or with an unclosed bracket is refused.
+- Words end at spaces and dashes, so in a language without spaces he types up to a space.

@@ -1,3 +1,66 @@
 # Pick Up Your Cue
 A rehearsal partner for the terminal. It plays every other role in a script, and tests whether you
 know when to come in and with which speech.
+
+    stet build
+    tmp/main plays/goose.txt
+    tmp/main plays/goose.txt --role mabel --role goose --pace 140
+
+## Rehearsing
+Choose one or more roles, and then a scene or a drill. The other parts appear a word at a time. When
+you hear your cue, type the opening of your speech and press Enter.
+
+- **When.** Your first letter is what's timed. You may come in over the last word of the cue, or in
+  the pause after it. Everyone else takes that same pause, so if you wait to see whether the silence
+  is yours, you're late.
+- **What.** Type three words, or all of a shorter speech. If a different speech of yours begins the
+  same way, keep going until they part. Case, accents, spaces and punctuation don't matter.
+- **Drills.** Cues that end alike but call for different speeches are taken from all over the play,
+  and given to you one after another in a random order.
+- **Notes.** Afterward you get a list of the entrances that were late, early, mistaken or prompted.
+  If you gave another of your speeches, it says where that one belongs.
+
+| Key | On stage |
+|-|-|
+| Enter | Say what you've typed. If you're asked for more, Enter again means "that's the whole speech" |
+| Tab | Ask for a prompt. A second Tab gives up on the speech |
+| Up, Down | Change the pace |
+| Esc | Pause, and then Enter stops the scene |
+
+## Scripts
+A script is a plain text file in UTF-8. plays/goose.txt is a short farce to try.
+
+    ACT I
+    SCENE 1. The kitchen
+    [Night. Enter OTTO.]
+    OTTO: A speech begins with a name and a colon,
+    and runs on until the next one.
+    MABEL: (aside) Whatever is in brackets is a stage direction.
+    MABEL & OTTO: This speech belongs to both.
+
+`# Title` also begins an act, and `## Title` a scene.
+
+## What's proved
+- Nothing that you can type passes for two different speeches of yours. An answer is only accepted
+  if it's how the speech begins, and the whole speech, given as whole, always is. An entrance is
+  marked right exactly when its answer is accepted. Splitting text into words and letters is only
+  tested.
+- Each entrance that the scene has reached has exactly one mark, which never changes, and the curtain
+  doesn't fall until it has reached them all.
+- A speech of yours only joins the scene once it has been marked. Waiting, or typing without Enter,
+  never does that, and never brings a prompt. That the screen draws nothing else of yours is only
+  tested.
+- The notes have one entry for each entrance that wasn't on cue, under its grade. Their wording is
+  only tested.
+
+Reading scripts, the timing of early and late, finding drills and the screens are only tested.
+Indexes and arithmetic that the compiler can't prove safe are checked at run time.
+
+## The code
+| In src/ | What it has |
+|-|-|
+| script, words | Reading a script |
+| wording, part | How much of a speech has to be typed |
+| lineup, pace, rehearsal, marks | Playing a scene and grading its entrances |
+| drills, notes | Cues that end alike, and the list afterward |
+| app, view, stage_view, main | The screens, the keys and the command line |

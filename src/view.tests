@@ -6,6 +6,8 @@ const up = "\x1b[A"
 const down = "\x1b[B"
 const escape = "\x1b"
 
+const sample_play: [u8] = embed "../plays/goose.txt"
+
 const play = """
   ACT I
   [A field.]
@@ -177,4 +179,19 @@ test "any keys work on a screen of any size" (choices: List<u8>, columns: u8, ro
     _ = seat.press(keys[choice % keys.size])
     if edit seat.app.screen is :stage(run) { run.advance(100ms * Int(choice)) }
   }
+}
+
+test "the sample play has four scenes and three drills for Mabel" {
+  var seat = Seat.new(sample_play.utf8() else panic("it isn't UTF-8"), [1])
+  screen = seat.press("")
+  expect screen.contains("playing MABEL")
+    and screen.count("ACT I") == 4
+    and screen.count("Drill") == 3
+}
+
+test "a script can't send commands to the terminal" {
+  var seat = Seat.new("# \x1b[2J\nANN: Hush\x1b[2J] now\x07 then.\nBOB: No.", [1])
+  _ = seat.press("\r")
+  seat.wait_for("then.")
+  expect not seat.press("").contains("\x1b") and not seat.press("").contains("\x07")
 }

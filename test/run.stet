@@ -1,6 +1,4 @@
-// Types into the built program, PROGRAM, on a terminal of its own, and checks what it draws.
-//
-// Keep this to starting, a key or two and quitting. Test whole screens with a ui.Session.
+// Rehearses a scene of a very long play in the built program, PROGRAM, on a terminal of its own.
 import exec
 import io
 import net
@@ -16,6 +14,18 @@ fn wait_for(terminal: net.Conn, edit screen: tui.Pane, text: Str) {
   }
 }
 
+// One short scene, and then 100,000 speeches, in which thousands of cues end alike.
+fn long_play() -> Text {
+  var text = "ANN: Who left the gate open?\nBOB: It was the goat.\n"
+  for number in 0..50_000 {
+    if number % 500 == 0 { text.add("# Another act\n") }
+    text.add("ANN: Tell me, for time {number}, about gate {number % 5000}.\n")
+    text.add("BOB: It was the sheep, number {number}, that opened it.\n")
+  }
+
+  text
+}
+
 fn main() {
   program = settings.program("PROGRAM") else panic("PROGRAM isn't set")
   options = exec.Start {
@@ -26,13 +36,20 @@ fn main() {
     input_permit: exec.any_input(),
   }
 
-  io.save("play.txt", "ANN: Who left the gate open?\nBOB: It was the goat.")
+  io.save("play.txt", long_play())
   :started(child) = exec.start("{program} play.txt", options) else panic("it didn't start")
   terminal = Exec.stream(child, :input) else panic("it has no terminal")
   var screen = tui.Pane.new(80, 24, 0)
   wait_for(terminal, edit screen, "[ ] ANN")
-  terminal.add(" ".bytes)
-  wait_for(terminal, edit screen, "[x] ANN")
+  terminal.add("\x1b[B\r\r".bytes)
+  wait_for(terminal, edit screen, "Everyone is looking at you.")
+  if screen.frame(0).text().contains("goat") { panic("it showed his speech") }
+  terminal.add("it was the\r".bytes)
+  wait_for(terminal, edit screen, "Go on")
+  terminal.add(" goat\r".bytes)
+  wait_for(terminal, edit screen, "Curtain.")
+  terminal.add("\r".bytes)
+  wait_for(terminal, edit screen, "1 entrance: 1 late.")
   terminal.add("q".bytes)
 
   // Read to the end, since it can't end while the terminal's buffer is full.
