@@ -68,6 +68,33 @@ test "headings divide the play into scenes" {
   expect parse("A: One.").scenes[0].title == "Scene 1"
 }
 
+// The titles of scenes with these headings, in each of which two people speak.
+fn titles(headings: [Str]) -> List<Text> {
+  text = headings.map(heading => "{heading}\nANN: Ready?\nBOB: Yes.\n").join("")
+  parse(text).scenes.map(scene => scene.title)
+}
+
+test "one line can begin an act and a scene, and later scenes belong to that act" {
+  expect titles(["Act One Scene Two. The mill", "Scene Three", "ACT II, SCENE 1", "SCENE 2"])
+    == ["Act One Scene Two. The mill", "Act One, Scene Three", "ACT II, SCENE 1", "ACT II, SCENE 2"]
+}
+
+test "a number in words goes up to ninety-nine" {
+  expect titles(["SCENE TEN", "SCENE ELEVEN", "SCENE TWENTY-ONE", "Scene Ninety Nine"])
+    == ["SCENE TEN", "SCENE ELEVEN", "SCENE TWENTY-ONE", "Scene Ninety Nine"]
+}
+
+test "a sentence that begins with Act or Scene stays in its speech" {
+  script = parse("""
+    ANN: We can only
+    Act one scene at a time, dear.
+    Scene twenty was bad enough.
+    BOB: True.
+    """)
+  expect script.scenes.size == 1
+  expect script.speeches.map(speech => speech.words.size) == [15, 1]
+}
+
 const pieces = ["\n", "\nA:", "\nB & A: ", "\nACT I\n", "\n## ", "(", ")", " word", "—", "é", ":"]
 
 test "every speech has words and is in one scene" (choices: List<u8>, noise: Text) {

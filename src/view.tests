@@ -189,6 +189,25 @@ test "the sample play has four scenes and three drills for Mabel" {
     and screen.count("Drill") == 3
 }
 
+test "a heading with an act and a scene is in the menu, and not in his speech" {
+  var seat = Seat.new(
+    """
+      ACT 1 SCENE 1
+      ANN: Are you coming?
+      BOB: Not yet.
+      ACT 1 SCENE 2
+      ANN: And now?
+      BOB: Now I am ready.
+      """,
+    [1],
+  )
+  menu = seat.press("").words().list().join(" ")
+  expect menu.contains("ACT 1 SCENE 1 1 entrance") and menu.contains("ACT 1 SCENE 2 1 entrance")
+  _ = seat.press("\r")
+  seat.wait_for("coming?")
+  expect seat.press("not yet\r").contains("On cue.")
+}
+
 test "a script can't send commands to the terminal" {
   var seat = Seat.new("# \x1b[2J\nANN: Hush\x1b[2J] now\x07 then.\nBOB: No.", [1])
   _ = seat.press("\r")
