@@ -106,3 +106,149 @@ test "every speech has words and is in one scene" (choices: List<u8>, noise: Tex
     expect scene.first <= index < scene.end and not speech.words.is_empty()
   }
 }
+
+// The tests below write a play as README.md describes, and expect to read the same play back.
+
+type Number = Int where 1 <= it <= 99
+type Notation = digits | roman | hyphenated | spaced
+
+fn spell(number: Number, notation: Notation) -> Text {
+  small = """
+    Zero One Two Three Four Five Six Seven Eight Nine
+    Ten Eleven Twelve Thirteen Fourteen Fifteen Sixteen Seventeen Eighteen Nineteen
+    """.words()
+    .list()
+  round = "Twenty Thirty Forty Fifty Sixty Seventy Eighty Ninety".words().list()
+  (high, low) = (number / 10, number % 10)
+  match notation {
+    :digits => "{number}"
+    :roman => ["", "X", "XX", "XXX", "XL", "L", "LX", "LXX", "LXXX", "XC"][high]
+      + ["", "I", "II", "III", "IV", "V", "VI", "VII", "VIII", "IX"][low]
+    _ if number < 20 => small[number]
+    _ if low == 0 => round[high - 2]
+    :hyphenated => "{round[high - 2]}-{small[low]}"
+    :spaced => "{round[high - 2]} {small[low]}"
+  }
+}
+
+type Lettering = capitals | title | sentence
+data Count { number: Number, notation: Notation, lettering: Lettering }
+
+// Returns a text such as "Act Twenty-One".
+fn Count.after(self, word: Str) -> Text {
+  number = spell(@number, @notation)
+  match @lettering {
+    :capitals => "{word} {number}".upper_ascii()
+    :title => "{word} {number}"
+    :sentence => "{word} {number.lower_ascii()}"
+  }
+}
+
+fn pick(options: [Str], choice: u8) -> Text { options[choice % options.size] }
+
+const partings = [" ", "   ", "\t", ", ", ",", ". ", ": ", "-", " - ", " -- ", "—", " – ", ".—"]
+const place_names = ["", ".", ". The mill", ": A heath", ", the yard", " - One day on", " (Night)"]
+
+type Entry =
+  | act(Count, name: u8)
+  | scene(Count, name: u8)
+  | act_and_scene(act: Count, parting: u8, scene: Count, name: u8)
+  | speech(speaker: u8)
+  // A speech whose second line begins like a heading.
+  | remark(speaker: u8, Count, form: u8)
+
+// What a speech should be read as.
+data Said { scene: Size, title: Text, speakers: List<Text>, text: Text }
+
+type Playwright {
+  text: Text = "",
+  said: List<Said> = [],
+  act: Text = "",
+  title: Text = "Scene 1",
+  scene: Size = 0,
+}
+
+fn Playwright.head(edit self, line: Str, title: Str) {
+  @text.add("{line}\n")
+  @title = title
+  if @said.last() is some(last) { @scene = last.scene + 1 }
+}
+
+fn Playwright.speak(edit self, speaker: u8, more: Str) {
+  name = pick(["ANN", "BOB", "MRS. DALE"], speaker)
+  lines = "Speech {@said.size}.\n{more}".trim()
+  @text.add("{name}: {lines}\n")
+  @said.push(Said {
+    scene: @scene,
+    title: @title,
+    speakers: [name],
+    text: lines.replace("\n", " "),
+  })
+}
+
+fn Playwright.write(edit self, entry: Entry) {
+  match entry {
+    :act(count, name) => {
+      line = count.after("Act") + pick(place_names, name)
+      @act = line
+      @head(line, line)
+    }
+    :scene(count, name) => {
+      line = count.after("Scene") + pick(place_names, name)
+      @head(line, if @act.is_empty() { line } else { "{@act}, {line}" })
+    }
+    :act_and_scene(act, parting, scene, name) => {
+      @act = act.after("Act")
+      line = @act + pick(partings, parting) + scene.after("Scene") + pick(place_names, name)
+      @head(line, line)
+    }
+    :speech(speaker) => @speak(speaker, "")
+    :remark(speaker, count, form) => {
+      (act, scene) = (count.after("Act"), count.after("Scene"))
+      sentences: List<Text> = [
+        "{scene} was bad enough.",
+        "{act} scene at a time, dear.",
+        "{act} {scene} was dull.",
+        "{act}, {count.after("scene").lower_ascii()} was dull.",
+        "{act}, {scene}.".lower_ascii(),
+        "Act your age.",
+        "Scenery, at last.",
+      ]
+      @speak(speaker, sentences[form % sentences.size])
+    }
+  }
+}
+
+fn expect_read_back(entries: [Entry]) {
+  var playwright = Playwright {}
+  for entry in entries { playwright.write(entry) }
+  playwright.write(:speech(0))
+
+  script = parse(playwright.text)
+  expect playwright.said == script.speeches.map(speech => Said {
+    scene: speech.scene,
+    title: script.scenes[speech.scene].title,
+    speakers: speech.speakers.map(role => script.roles[role]),
+    text: words.spoken_text(speech.words),
+  })
+}
+
+test "each speech has its own words, speakers and scene" (entries: List<Entry>) {
+  expect_read_back(entries)
+}
+
+test "every number can head an act or a scene, or be part of a sentence" {
+  (notation, lettering) = (each(Notation.all), each(Lettering.all))
+  for number in 1..=99 {
+    count = Count { number, notation, lettering }
+    choice = u8(number)
+    expect_read_back([
+      :remark(0, count, 0),
+      :act(count, choice),
+      :remark(1, count, choice),
+      :act_and_scene(count, choice, count, choice),
+      :speech(2),
+      :scene(count, choice),
+    ])
+  }
+}
