@@ -6,6 +6,8 @@
   records the false start.
 - **How alike must two cues be?** Here their last two words are the same, or one cue is a single
   word and the other ends with it.
+- **Is `Scene twenty, I think, was worse.` a heading?** Here it is, because a scene's name may follow
+  a comma, as in `Scene twenty, the mill`, and nothing in the text tells them apart.
 
 ## Rules that must always hold
 1. I don't see a line of mine until I've attempted it or asked for a prompt.
@@ -16,6 +18,8 @@
 5. If I come in on my cue I'm never called early or late, and if I don't, I am.
 6. Cues that end alike and call for different speeches are drilled against each other.
 7. Every late, early or mistaken entrance is in the notes afterward.
+8. A heading or a speaker's name, written as README.md describes, is never part of anybody's speech.
+9. Each speech belongs to the speaker and the scene that the script gives it.
 
 ## Other rules
 - All of his roles count as one part. Two speeches are different if their letters and digits are.
@@ -33,6 +37,9 @@
 - A drill's passage starts at the cue, or further back if that cue is his own or is repeated in its
   scene. Any entrances on the way are graded too, so with every role he starts from the top.
 - The menu only has the scenes in which he speaks. Nothing is saved between runs.
+- A line that gives an act and a scene begins both, even after `#` or `##`. With a mark between
+  them, anything may follow, as in `ACT I, SCENE 2 continued`. But if `scene` and the word after its
+  number both begin with small letters, as in `Act one, scene two was dull`, it's a sentence.
 - If at least half of a script's names are in capitals, a name that's never in capitals isn't one.
   A name that's only ever indented isn't one either, unless they all are.
 - `&`, `and`, `/` and a comma separate the speakers of a shared speech. ALL is a role like any other.

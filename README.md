@@ -38,7 +38,18 @@ A script is a plain text file in UTF-8. plays/goose.txt is a short farce to try.
     MABEL: (aside) Whatever is in brackets is a stage direction.
     MABEL & OTTO: This speech belongs to both.
 
-`# Title` also begins an act, and `## Title` a scene.
+### Headings
+- A heading has a line to itself, and isn't indented. It begins with `ACT` or `Act`, or `SCENE` or
+  `Scene`, and then a number.
+- The number is in digits, in Roman numerals made of I, V, X and L, or in words up to ninety-nine,
+  with a hyphen or a space, as in `SCENE TWENTY-ONE` or `Scene Ninety Nine`.
+- A name may follow the number, after a comma, full stop, colon, dash or `(`. A line that runs
+  straight on, such as `Scene twenty was bad enough` or `Act one, scene two was dull`, stays in its
+  speech. But `Scene two, I think, was worse` is read as a heading, so indent such a line.
+- One line can begin an act and a scene, as in `ACT 1 SCENE 2` or `Act One, Scene Two. The mill`.
+  Spaces, a comma, a full stop, a colon or a dash may part them. That line is the scene's title, and
+  a later `SCENE 3` is listed as "ACT 1, SCENE 3".
+- `# Title` also begins an act, and `## Title` a scene.
 
 ## What's proved
 - Nothing that you can type passes for two different speeches of yours. An answer is only accepted

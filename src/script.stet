@@ -84,29 +84,73 @@ fn speaker_keys(lines: [Str]) -> Set<Text> {
   Set.of(speakers.map(name => unicode.name_key(name)))
 }
 
-type Heading = act(Text) | scene(Text)
+// In `act_and_scene`, `act` is just the act and its number, such as "ACT II".
+type Heading = act(Text) | scene(Text) | act_and_scene(act: Text, title: Text)
 
-const number_words = ["one", "two", "three", "four", "five", "six", "seven", "eight", "nine", "ten"]
+const units = ["one", "two", "three", "four", "five", "six", "seven", "eight", "nine"]
+
+const teens = [
+  "ten", "eleven", "twelve", "thirteen", "fourteen", "fifteen", "sixteen", "seventeen", "eighteen",
+  "nineteen",
+]
+
+const tens = ["twenty", "thirty", "forty", "fifty", "sixty", "seventy", "eighty", "ninety"]
 
 fn is_numeral(word: Str) -> Bool {
-  number_words.has(word.lower_ascii())
-    or (not word.is_empty() and word.bytes.all(b => b.is_digit() or "IVXLivxl".has(b)))
+  not word.is_empty() and word.bytes.all(b => b.is_digit() or "IVXLivxl".has(b))
 }
 
-// Accepts "ACT II" and "Scene 3. A heath", but not "Act one more time".
-fn is_numbered(line: Str, kind: Str) -> Bool {
-  (word, some(rest)) = line.cut(' ') else return false
-  numeral = rest[..rest.find_in(ascii_set(".,:(-")) else rest.size].cut_text("—").0
-  word.equals_no_case_ascii(kind)
-    and not word.chars.all(c => unicode.is_lower(c))
-    and is_numeral(numeral.trim())
+fn is_separator(c: Char) -> Bool { c is ',' | '.' | ':' | '-' | '–' | '—' }
+
+fn skip_spaces(text: Str) -> Str { unicode.split_prefix_where(text, c => c.is_space()).1 }
+
+// Returns the word at the very start of `text`, in small letters, and what follows it.
+fn cut_word(text: Str) -> (Text, Str) {
+  (word, rest) = unicode.split_prefix_where(text, c => unicode.is_letter(c) or c.is_digit())
+  (word.lower_ascii(), rest)
+}
+
+// If `text` begins with `kind` and a number, as in "Scene twenty-one", returns what follows.
+fn after_number(text: Str, kind: Str) -> Str? {
+  (word, after_word) = cut_word(text)
+  if word != kind { return none }
+  (number, rest) = cut_word(skip_spaces(after_word))
+  if tens.has(number) {
+    (unit, after_unit) = cut_word(rest.strip_prefix("-") else skip_spaces(rest))
+    return if units.has(unit) { after_unit } else { rest }
+  }
+
+  if is_numeral(number) or units.has(number) or teens.has(number) { rest } else { none }
+}
+
+// A heading ends at its number, or has a mark before its name. A sentence runs straight on.
+fn is_set_off(rest: Str) -> Bool {
+  next = skip_spaces(rest).chars.first() else return true
+  is_separator(next) or next == '('
+}
+
+fn begins_small(text: Str) -> Bool { text.chars.first() is some(c) and unicode.is_lower(c) }
+
+// Accepts "ACT II", "Scene 3. A heath" and "ACT 1 SCENE 2", but not "Act one more time".
+fn read_numbered(line: Str) -> Heading? {
+  if line.starts_with("act") or line.starts_with("scene") { return none }
+  if after_number(line, "scene") is some(rest) and is_set_off(rest) { return :scene(line.trim()) }
+  after_act = try after_number(line, "act")
+  scene = unicode.split_prefix_where(after_act, c => c.is_space() or is_separator(c)).1
+  after_scene = after_number(scene, "scene")
+    else return if is_set_off(after_act) { :act(line.trim()) } else { none }
+
+  // The comma makes a heading of "ACT I, SCENE 2 continued", but not "Act one, scene two was dull".
+  is_sentence = scene.starts_with("scene") and begins_small(skip_spaces(after_scene))
+  if is_sentence or not (is_set_off(after_act) or is_set_off(after_scene)) { return none }
+  :act_and_scene(line.trim_suffix(after_act), line.trim())
 }
 
 fn read_heading(line: Str) -> Heading? {
+  if not line.starts_with("#") { return read_numbered(line) }
   title = line.trim_chars("#").trim()
-  if line.starts_with("##") or is_numbered(line, "scene") { return :scene(title) }
-  if line.starts_with("#") or is_numbered(line, "act") { return :act(title) }
-  none
+  if read_numbered(title) is some(heading) and heading is :act_and_scene(_, _) { return heading }
+  if line.starts_with("##") { :scene(title) } else { :act(title) }
 }
 
 // What has been read so far. The lines since the last name or heading are in `body`.
@@ -114,7 +158,8 @@ type Reader {
   script: Script = Script {},
   role_by_key: Map<Text, Role> = Map(),
   act_title: Text = "",
-  scene_title: Text = "",
+  // The current scene's whole title, with its act.
+  title: Text = "",
   setting: Text = "",
   scene_start: Size = 0,
   opener: Opener? = none,
@@ -172,8 +217,7 @@ fn Reader.finish_scene(edit self) {
   end = @script.speeches.size
   if end == @scene_start { return }
 
-  titles = [@act_title, @scene_title].filter(title => not title.is_empty())
-  title = if titles.is_empty() { "Scene {@script.scenes.size + 1}" } else { titles.join(", ") }
+  title = if @title.is_empty() { "Scene {@script.scenes.size + 1}" } else { @title }
   @script.scenes.push(Scene { title, setting, first: @scene_start, end })
   @scene_start = end
 }
@@ -181,8 +225,9 @@ fn Reader.finish_scene(edit self) {
 fn Reader.start_scene(edit self, heading: Heading) {
   @finish_scene()
   match heading {
-    :act(title) => (@act_title, @scene_title) = (title, "")
-    :scene(title) => @scene_title = title
+    :act(title) => (@act_title, @title) = (title, title)
+    :scene(title) => @title = [@act_title, title].filter(part => not part.is_empty()).join(", ")
+    :act_and_scene(act, title) => (@act_title, @title) = (act, title)
   }
 }
 

@@ -84,6 +84,21 @@ test "a number in words goes up to ninety-nine" {
     == ["SCENE TEN", "SCENE ELEVEN", "SCENE TWENTY-ONE", "Scene Ninety Nine"]
 }
 
+test "an act and a scene on one line may follow a #, or have more after them" {
+  (line, title, next) = each(
+    ("# Act 1 Scene 1", "Act 1 Scene 1", "Act 1, Scene 2"),
+    ("## Act 1, Scene 1", "Act 1, Scene 1", "Act 1, Scene 2"),
+    ("Act 1, scene 1", "Act 1, scene 1", "Act 1, Scene 2"),
+    ("ACT I, SCENE 1 continued", "ACT I, SCENE 1 continued", "ACT I, Scene 2"),
+    (
+      "ACT I. Scene of the crime",
+      "ACT I. Scene of the crime",
+      "ACT I. Scene of the crime, Scene 2",
+    ),
+  )
+  expect titles([line, "Scene 2"]) == [title, next]
+}
+
 test "a sentence that begins with Act or Scene stays in its speech" {
   script = parse("""
     ANN: We can only
@@ -122,7 +137,8 @@ fn spell(number: Number, notation: Notation) -> Text {
   (high, low) = (number / 10, number % 10)
   match notation {
     :digits => "{number}"
-    :roman => ["", "X", "XX", "XXX", "XL", "L", "LX", "LXX", "LXXX", "XC"][high]
+    :roman if number >= 90 => "{number}"  // A heading's numeral has no C.
+    :roman => ["", "X", "XX", "XXX", "XL", "L", "LX", "LXX", "LXXX"][high]
       + ["", "I", "II", "III", "IV", "V", "VI", "VII", "VIII", "IX"][low]
     _ if number < 20 => small[number]
     _ if low == 0 => round[high - 2]
@@ -212,6 +228,7 @@ fn Playwright.write(edit self, entry: Entry) {
         "{act}, {count.after("scene").lower_ascii()} was dull.",
         "{act}, {scene}.".lower_ascii(),
         "Act your age.",
+        "Act civil.",
         "Scenery, at last.",
       ]
       @speak(speaker, sentences[form % sentences.size])
