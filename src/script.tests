@@ -25,6 +25,37 @@ test "a speech is still found if it's indented, or its speaker has a long name" 
   expect labels("A: One.\nTHE OLD MAN OF THE SEA: Two.") == ["A", "THE OLD MAN OF THE SEA"]
 }
 
+test "a name may have more capitals than small letters" {
+  script = parse("""
+    NORA: Who is at the door?
+    Dr. RANK: Only an old friend.
+    NORA: Come in.
+    1st PORTER: Sixpence, please.
+    HELMER: Pay the man.
+    McGEE: I will.
+    """)
+  expect script.roles == ["NORA", "Dr. RANK", "1st PORTER", "HELMER", "McGEE"]
+  expect script.speeches.map(speech => speech.speakers) == [[0], [1], [0], [2], [3], [4]]
+}
+
+test "such a name can share a speech, and an ordinary word still isn't a name" {
+  script = parse("""
+    ANN: Sit down.
+    Listen: I won't ask twice.
+    BOB: Why?
+    ANN: Because.
+    Mrs. LINDE & BOB: Very well.
+    """)
+  expect script.roles == ["ANN", "BOB", "Mrs. LINDE"]
+  expect words.spoken_text(script.speeches[0].words) == "Sit down. Listen: I won't ask twice."
+  expect script.speeches.map(speech => speech.speakers) == [[0], [1], [0], [2, 1]]
+}
+
+test "such a name doesn't push the others out of the cast" {
+  script = parse("Mr. T: Hello there.\nBob: Good day.\nMr. T: Goodbye.\nBob: So long.")
+  expect script.roles == ["Mr. T", "Bob"]
+}
+
 test "names needn't be in capitals if most of them aren't" {
   expect labels("Ann: One.\nBob: Two.\nALL: Three.") == ["Ann", "Bob", "ALL"]
 }

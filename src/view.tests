@@ -208,6 +208,37 @@ test "a heading with an act and a scene is in the menu, and not in his speech" {
   expect seat.press("not yet\r").contains("On cue.")
 }
 
+const visitors = """
+  NORA: Who is at the door?
+  Dr. RANK: Only an old friend.
+  NORA: Come in.
+  1st PORTER: Sixpence, please.
+  HELMER: Pay the man.
+  McGEE: I will.
+  """
+
+test "the next speaker's name and words aren't part of his speech" {
+  var seat = Seat.new(visitors, [0])
+  _ = seat.press("\r")
+  seat.wait_for("curtain up.")
+  _ = seat.press("who is at\r")
+  seat.wait_for("friend.")
+  _ = seat.press("come in\r")
+  seat.wait_for("Curtain.")
+  expect seat.press("\r").contains("2 entrances: 2 on cue.")
+}
+
+test "a role with small letters in its name can be rehearsed" {
+  role = script.parse(visitors).find_role("dr. rank") else panic("he isn't in the cast")
+  var seat = Seat.new(visitors, [role])
+  expect seat.press("").contains("1 entrance")
+  _ = seat.press("\r")
+  seat.wait_for("door?")
+  expect not seat.wait(10s).contains("Only")
+  _ = seat.press("only an old\r")
+  seat.wait_for("Dr. RANK  Only an old friend.")
+}
+
 test "a script can't send commands to the terminal" {
   var seat = Seat.new("# \x1b[2J\nANN: Hush\x1b[2J] now\x07 then.\nBOB: No.", [1])
   _ = seat.press("\r")
