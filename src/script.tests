@@ -196,13 +196,27 @@ fn pick(options: [Str], choice: u8) -> Text { options[choice % options.size] }
 const partings = [" ", "   ", "\t", ", ", ",", ". ", ": ", "-", " - ", " -- ", "—", " – ", ".—"]
 const place_names = ["", ".", ". The mill", ": A heath", ", the yard", " - One day on", " (Night)"]
 
+// Each of these names has more capital letters than small ones.
+data Name { prefix: u8, surname: u8 }
+
+fn Name.spell(self) -> Text {
+  pick(["", "Dr. ", "Mrs. ", "1st ", "Mc", "Mac", "The "], @prefix)
+    + pick(["RANK", "O'NEIL", "ÉLÈVE", "ИВАН", "OLD MAN OF THE SEA"], @surname)
+}
+
+// In a script that writes its names in capitals, none of these is a name.
+const not_names = ["Listen", "Mrs. X", "Ééé OK", "de WINTER", "Well, RANK", "I tell you once more"]
+
 type Entry =
   | act(Count, name: u8)
   | scene(Count, name: u8)
   | act_and_scene(act: Count, parting: u8, scene: Count, name: u8)
-  | speech(speaker: u8)
+  | speech(Name)
+  | shared_speech(Name, Name)
   // A speech whose second line begins like a heading.
-  | remark(speaker: u8, Count, form: u8)
+  | remark(Name, Count, form: u8)
+  // A speech whose second line begins like another speech.
+  | aside(Name, form: u8)
 
 // What a speech should be read as.
 data Said { scene: Size, title: Text, speakers: List<Text>, text: Text }
@@ -221,16 +235,11 @@ fn Playwright.head(edit self, line: Str, title: Str) {
   if @said.last() is some(last) { @scene = last.scene + 1 }
 }
 
-fn Playwright.speak(edit self, speaker: u8, more: Str) {
-  name = pick(["ANN", "BOB", "MRS. DALE"], speaker)
+fn Playwright.speak(edit self, names: [Name], more: Str = "") {
+  speakers = names.map(name => name.spell())
   lines = "Speech {@said.size}.\n{more}".trim()
-  @text.add("{name}: {lines}\n")
-  @said.push(Said {
-    scene: @scene,
-    title: @title,
-    speakers: [name],
-    text: lines.replace("\n", " "),
-  })
+  @text.add("{speakers.join(" & ")}: {lines}\n")
+  @said.push(Said { scene: @scene, title: @title, speakers, text: lines.replace("\n", " ") })
 }
 
 fn Playwright.write(edit self, entry: Entry) {
@@ -249,8 +258,10 @@ fn Playwright.write(edit self, entry: Entry) {
       line = @act + pick(partings, parting) + scene.after("Scene") + pick(place_names, name)
       @head(line, line)
     }
-    :speech(speaker) => @speak(speaker, "")
-    :remark(speaker, count, form) => {
+    :speech(name) => @speak([name])
+    :shared_speech(one, other) => @speak([one, other])
+    :aside(name, form) => @speak([name], "{pick(not_names, form)}: no.")
+    :remark(name, count, form) => {
       (act, scene) = (count.after("Act"), count.after("Scene"))
       sentences: List<Text> = [
         "{scene} was bad enough.",
@@ -262,15 +273,20 @@ fn Playwright.write(edit self, entry: Entry) {
         "Act civil.",
         "Scenery, at last.",
       ]
-      @speak(speaker, sentences[form % sentences.size])
+      @speak([name], sentences[form % sentences.size])
     }
   }
 }
 
+const rank = Name { prefix: 0, surname: 0 }
+
 fn expect_read_back(entries: [Entry]) {
   var playwright = Playwright {}
   for entry in entries { playwright.write(entry) }
-  playwright.write(:speech(0))
+
+  // An aside only stays in its speech if at least half of the names are all capitals.
+  closing_count = if entries.any(entry => entry is :aside(_, _)) { entries.size * 3 } else { 1 }
+  for _ in 0..closing_count { playwright.write(:speech(rank)) }
 
   script = parse(playwright.text)
   expect playwright.said == script.speeches.map(speech => Said {
@@ -291,12 +307,18 @@ test "every number can head an act or a scene, or be part of a sentence" {
     count = Count { number, notation, lettering }
     choice = u8(number)
     expect_read_back([
-      :remark(0, count, 0),
+      :remark(rank, count, 0),
       :act(count, choice),
-      :remark(1, count, choice),
+      :remark(rank, count, choice),
       :act_and_scene(count, choice, count, choice),
-      :speech(2),
+      :speech(rank),
       :scene(count, choice),
     ])
   }
+}
+
+test "every kind of name can speak, whether such names are many or few" {
+  name = Name { prefix: u8(each(0..7)), surname: u8(each(0..5)) }
+  expect_read_back([:speech(name), :speech(name), :shared_speech(rank, name), :speech(name)])
+  for form in 0..not_names.size { expect_read_back([:speech(rank), :aside(name, u8(form))]) }
 }
