@@ -40,8 +40,9 @@
 - A line that gives an act and a scene begins both, even after `#` or `##`. With a mark between
   them, anything may follow, as in `ACT I, SCENE 2 continued`. But if `scene` and the word after its
   number both begin with small letters, as in `Act one, scene two was dull`, it's a sentence.
-- If at least half of a script's names are in capitals, a name that's never in capitals isn't one.
-  A name that's only ever indented isn't one either, unless they all are.
+- To tell how a script writes its names, each is counted as often as it begins a line. Ordinary names
+  are ruled out if at least half have no small letters. A name of over four words with some small
+  letters is left out of that count, and is also a name if at least half are mostly capitals.
 - `&`, `and`, `/` and a comma separate the speakers of a shared speech. ALL is a role like any other.
 - Text before a scene's first speech is its setting, and a speech with no words is a direction.
 - A script with no speeches or with an unclosed bracket is refused.

@@ -38,6 +38,16 @@ A script is a plain text file in UTF-8. plays/goose.txt is a short farce to try.
     MABEL: (aside) Whatever is in brackets is a stage direction.
     MABEL & OTTO: This speech belongs to both.
 
+### Names
+- A name needs a letter, can't begin with a small one, and can't have `!`, `?`, `;` or `"` in it.
+- In a script that writes at least half of its names in capitals, a name counts if it has more
+  capital letters than small ones, as `Dr. RANK`, `1st PORTER` and `McGEE` do. `Listen:` and
+  `Mrs. X:` don't, and stay in the speech before them.
+- In any other script, a name counts if it's all capitals or has at most four words. A name such as
+  `Dr. RANK` never makes another stop counting, so where they're the majority, `Listen:` is a name.
+- A name has to be unindented somewhere, unless every speech is indented. Once it counts, it may be
+  indented, or written as `Otto` for `OTTO`.
+
 ### Headings
 - A heading has a line to itself, and isn't indented. It begins with `ACT` or `Act`, or `SCENE` or
   `Scene`, and then a number.

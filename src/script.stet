@@ -49,10 +49,21 @@ fn is_name(text: Str) -> Bool {
   not unicode.is_lower(first)
     and text.chars.any(c => unicode.is_letter(c))
     and not text.chars.any(c => c is '!' | '?' | ';' | '"' | '(' | '[')
-    and (is_in_capitals(text) or text.words().count() <= max_name_words)
+    and (is_plain(text) or is_mostly_capitals(text))
+}
+
+// Whether this could be a name in any script.
+fn is_plain(text: Str) -> Bool {
+  is_in_capitals(text) or text.words().count() <= max_name_words
 }
 
 fn is_in_capitals(text: Str) -> Bool { not text.chars.any(c => unicode.is_lower(c)) }
+
+fn is_mostly_capitals(text: Str) -> Bool {
+  if is_in_capitals(text) { return true }
+  chars = text.char_list()
+  chars.count(c => unicode.is_upper(c)) > chars.count(c => unicode.is_lower(c))
+}
 
 fn split_names(label: Str) -> List<Text> {
   joined = label.replace(" and ", "&").replace(" AND ", "&").replace("/", "&").replace(",", "&")
@@ -69,18 +80,37 @@ fn read_opener(line: Str) -> Opener? {
   Opener { label, names, rest: "{head[manner_at..]} {rest}" }
 }
 
-fn names_in(lines: [Str]) -> List<Text> {
-  lines.filter_map(line => read_opener(line)).flat_map(opener => opener.names)
+// The names on the lines that may begin a speech, and on those of them that have only plain names.
+data Names { all: List<Text> = [], plain: List<Text> = [] }
+
+fn names_in(lines: [Str]) -> Names {
+  var names = Names {}
+  for line in lines {
+    opener = read_opener(line) else continue
+    if opener.names.all(name => is_plain(name)) { names.plain.extend(opener.names) }
+    names.all.extend(opener.names)
+  }
+
+  names
 }
 
 // In a script that writes its names in capitals, a line such as "Listen: I won't" is the middle of
-// a speech. So there a name only counts if it's written in capitals somewhere. An indented
+// a speech. So there a name only counts if it's written mostly in capitals somewhere. An indented
 // line can't bring in a new name either, unless every speech is indented.
 fn speaker_keys(lines: [Str]) -> Set<Text> {
   unindented = names_in(lines.filter(line => line.trim_start().size == line.size))
-  names = if unindented.is_empty() { names_in(lines) } else { unindented }
-  capitals = names.filter(name => is_in_capitals(name))
-  speakers = if capitals.size * 2 >= names.size { capitals } else { names }
+  names = if unindented.plain.is_empty() { names_in(lines) } else { unindented }
+  capitals = names.all.filter(name => is_mostly_capitals(name))
+
+  // Only names with no small letters can rule out the others, or "Mr. T" would cost "Bob" his part.
+  speakers = if names.plain.count(name => is_in_capitals(name)) * 2 >= names.plain.size {
+    capitals
+  } else if capitals.size * 2 >= names.all.size {
+    names.all
+  } else {
+    names.plain
+  }
+
   Set.of(speakers.map(name => unicode.name_key(name)))
 }
 

@@ -56,6 +56,12 @@ test "such a name doesn't push the others out of the cast" {
   expect script.roles == ["Mr. T", "Bob"]
 }
 
+test "a long line that's mostly capitals isn't a name among ordinary ones, and hides no other" {
+  shout = "I HAVE TOLD YOU TEN times: no."
+  expect labels("Ann: One.\n{shout}\nBob: Two.") == ["Ann", "Bob"]
+  expect labels("{shout}\n  ANN: One.\n  BOB: Two.").last_items(2) == ["ANN", "BOB"]
+}
+
 test "names needn't be in capitals if most of them aren't" {
   expect labels("Ann: One.\nBob: Two.\nALL: Three.") == ["Ann", "Bob", "ALL"]
 }
@@ -205,7 +211,7 @@ fn Name.spell(self) -> Text {
 }
 
 // In a script that writes its names in capitals, none of these is a name.
-const not_names = ["Listen", "Mrs. X", "Ééé OK", "de WINTER", "Well, RANK", "I tell you once more"]
+const not_names = ["Listen", "Mrs. X", "Éééé OK", "de WINTER", "Well, RANK", "I tell you once more"]
 
 type Entry =
   | act(Count, name: u8)
