@@ -43,6 +43,9 @@
 - To tell how a script writes its names, each is counted as often as it begins a line. Ordinary names
   are ruled out if at least half have no small letters. A name of over four words with some small
   letters is left out of that count, and is also a name if at least half are mostly capitals.
+- So that no script loses a role, a heading such as `Scene Eleven: The mill` or `Act 1 Scene 2: The
+  mill` goes into that count as an ordinary name. It doesn't if it begins with `#`, or if its first
+  number is a numeral or a word up to ten, and has a mark after it.
 - `&`, `and`, `/` and a comma separate the speakers of a shared speech. ALL is a role like any other.
 - Text before a scene's first speech is its setting, and a speech with no words is a direction.
 - A script with no speeches or with an unclosed bracket is refused.
