@@ -1,11 +1,6 @@
 # Notes
 
 ## Open questions
-- **Does coming in early use up the entrance?** Here it doesn't. The scene goes on, the speech stays
-  hidden, and he has to come in again at the real cue. The entrance then gets its one grade, which
-  records the false start.
-- **How alike must two cues be?** Here their last two words are the same, or one cue is a single
-  word and the other ends with it.
 - **Is `Scene twenty, I think, was worse.` a heading?** Here it is, because a scene's name may follow
   a comma, as in `Scene twenty, the mill`, and nothing in the text tells them apart.
 
@@ -30,9 +25,14 @@
 - The pause after a speech is as long as four average words, so a slower pace gives him longer.
 - The scene waits for ever at his entrance. After any graded attempt, his speech is played in full.
 - The others stop while he types out of turn. Erasing it all takes the attempt back, at no cost.
+- A false start doesn't use up the entrance. The scene goes on, the speech stays hidden, and he has
+  to come in again at the real cue. The entrance then gets its one grade, which records the
+  false start.
 - Asking for a prompt before his cue is a false start, and shows nothing.
 - A false start with no entrance after it is listed as a stray, and changes no grade.
 - If he stops partway, the entrances left are counted as not reached, and stay hidden.
+- Two cues are alike if their last two words are the same, or if one is a single word and the other
+  ends with it.
 - A stage manager's call is the cue for a scene's first speech. Such an entrance is in no drill.
 - A drill's passage starts at the cue, or further back if that cue is his own or is repeated in its
   scene. Any entrances on the way are graded too, so with every role he starts from the top.
