@@ -3,6 +3,9 @@
 ## Open questions
 - **Is `Scene twenty, I think, was worse.` a heading?** Here it is, because a scene's name may follow
   a comma, as in `Scene twenty, the mill`, and nothing in the text tells them apart.
+- **May headings be left out of the count of a script's names?** Here a few with a colon are counted
+  (see Other rules), since every name that was found has to stay found. Leaving them out would be
+  simpler, but a script with only just half of its names in capitals could lose the others.
 
 ## Rules that must always hold
 1. I don't see a line of mine until I've attempted it or asked for a prompt.
