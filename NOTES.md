@@ -1,6 +1,9 @@
 # Notes
 
 ## Open questions
+- **Is he early if he comes in over the cue's last word but one?** Here he is, as README.md has always
+  said, since he hasn't heard his cue yet. The program used to call that on cue. To allow it again,
+  change `Rehearsal.is_due` and the claims on it.
 - **Is `Scene twenty, I think, was worse.` a heading?** Here it is, because a scene's name may follow
   a comma, as in `Scene twenty, the mill`, and nothing in the text tells them apart.
 - **May headings be left out of the count of a script's names?** Here a few with a colon are counted

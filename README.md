@@ -10,9 +10,9 @@ know when to come in and with which speech.
 Choose one or more roles, and then a scene or a drill. The other parts appear a word at a time. When
 you hear your cue, type the opening of your speech and press Enter.
 
-- **When.** Your first letter is what's timed. You may come in over the last word of the cue, or in
-  the pause after it. Everyone else takes that same pause, so if you wait to see whether the silence
-  is yours, you're late.
+- **When.** Your first letter is what's timed. You may come in over the last word of the cue, as
+  soon as it appears, or in the pause after it. Everyone else takes that same pause, so if you wait
+  to see whether the silence is yours, you're late.
 - **What.** Type three words, or all of a shorter speech. If a different speech of yours begins the
   same way, keep going until they part. Case, accents, spaces and punctuation don't matter.
 - **Drills.** Cues that end alike but call for different speeches are taken from all over the play,

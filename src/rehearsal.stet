@@ -83,12 +83,13 @@ fn Rehearsal.is_next_mine(self) -> Bool {
   @turn + 1 < @turns.size and @part.plays(@turns[@turn + 1])
 }
 
-// He may come in over the last word of his cue, but no sooner.
-fn Rehearsal.is_due(self) -> Bool { @is_next_mine() and @words_left() <= 1 }
+// He may come in over the last word of his cue, but no sooner. A word is being spoken from the
+// moment that it appears.
+fn Rehearsal.is_due(self) -> Bool { @is_next_mine() and @words_left() <= 0 }
 
 // How long the stage has waited for him, if that's longer than anyone else would have taken.
 pub fn Rehearsal.lateness(self) -> Duration? {
-  is_late = @is_due() and @words_left() <= 0 and @since_last_word >= pace.pause(@pace)
+  is_late = @is_due() and @since_last_word >= pace.pause(@pace)
   if is_late { @since_last_word } else { none }
 }
 

@@ -75,14 +75,21 @@ fn bob_at(word: Size) -> Rehearsal {
   run
 }
 
-test "he's on cue from the last word but one until the pause is over" {
-  (word, wait) = each((4, 0ms), (5, 0ms), (5, 1999ms))
-  var run = bob_at(word)
-  run.advance(wait)
+test "he's on cue from the last word until the pause is over" {
+  var run = bob_at(5)
+  run.advance(each(0ms, 1999ms))
   run.press("i")
   run.advance(1m)
   run.press("t is open\r")
   expect run.marks == [Mark { turn: 2 }] and (run.turn, run.spoken) == (2, 3)
+}
+
+test "he's early until the last word appears" {
+  var run = bob_at(4)
+  run.advance(each(0ms, 499ms))
+  run.press("it is open\r")
+  expect run.marks.is_empty()
+  expect run.false_starts == [FalseStart { turn: 1, spoken: 4, said: "it is open" }]
 }
 
 test "after the pause he's late, even if he held his place with a letter" {
