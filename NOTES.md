@@ -29,6 +29,7 @@
 - An entrance with several faults is graded by the worst (mistaken, prompted, early, late), and its
   note gives them all.
 - The pause after a speech is as long as four average words, so a slower pace gives him longer.
+  Once he's late, slowing down doesn't undo it.
 - The scene waits for ever at his entrance. After any graded attempt, his speech is played in full.
 - The others stop while he types out of turn. Erasing it all takes the attempt back, at no cost.
 - A false start doesn't use up the entrance. The scene goes on, the speech stays hidden, and he has

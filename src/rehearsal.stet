@@ -27,6 +27,8 @@ pub type Rehearsal {
   pub readonly turn: Size = 0,
   pub readonly spoken: Size = 1,
   since_last_word: Duration = 0s,
+  // He was already late when the pace last changed.
+  was_late: Bool = false,
   pub readonly is_over: Bool = false,
   pub readonly attempt: Attempt? = none,
   prompt: Prompt? = none,
@@ -63,7 +65,10 @@ pub fn Rehearsal.new(take part: Part, take turns: List<Speech>, pace: Pace) -> R
   Rehearsal { part, turns: Frozen.of(turns), pace }
 }
 
-pub fn Rehearsal.set_pace(edit self, pace: Pace) { @pace = pace }
+// A slower pace makes the pause longer, but can't bring back one that he has missed.
+pub fn Rehearsal.set_pace(edit self, pace: Pace) {
+  (@was_late, @pace) = (@lateness() is not none, pace)
+}
 
 // The turns that have begun. The last is still being spoken.
 pub fn Rehearsal.heard(self) -> [Speech] {
@@ -89,7 +94,7 @@ fn Rehearsal.is_due(self) -> Bool { @is_next_mine() and @words_left() <= 0 }
 
 // How long the stage has waited for him, if that's longer than anyone else would have taken.
 pub fn Rehearsal.lateness(self) -> Duration? {
-  is_late = @is_due() and @since_last_word >= pace.pause(@pace)
+  is_late = @is_due() and (@was_late or @since_last_word >= pace.pause(@pace))
   if is_late { @since_last_word } else { none }
 }
 
@@ -174,7 +179,7 @@ fn Rehearsal.enter(edit self, take delivery: Delivery, word_count: Size) {
   })
 
   (@turn, @spoken, @since_last_word) = (@turn + 1, word_count, 0s)
-  (@attempt, @prompt) = (none, none)
+  (@attempt, @prompt, @was_late) = (none, none, false)
 }
 
 // Judges what he has typed. If that stops too soon he's asked for more, and submitting it again

@@ -100,6 +100,27 @@ test "after the pause he's late, even if he held his place with a letter" {
   expect run.marks == [Mark { turn: 2, late_by: 2s }] and run.marks[0].grade() is :late
 }
 
+test "slowing down gives him longer, but not once he's late" {
+  (wait, grade) = each((1999ms, marks.Grade.on_cue), (2s, marks.Grade.late))
+  var run = bob_at(5)
+  run.advance(wait)
+  run.set_pace(100)
+  run.set_pace(60)
+  run.advance(1s)
+  run.press("it is open\r")
+  expect run.marks.map(mark => mark.grade()) == [grade]
+}
+
+test "being late once doesn't make him late again" {
+  var run = bob_at(5)
+  run.advance(2s)
+  run.set_pace(test_pace)
+  run.press("it is open\r")
+  run.play_to(4, 3)
+  run.press("i have lost\r")
+  expect run.marks == [Mark { turn: 2, late_by: 2s }, Mark { turn: 5 }]
+}
+
 test "a false start stops the scene, shows nothing, and counts against the next entrance" {
   var run = bob_at(3)
   run.press("it is open")
