@@ -32,6 +32,15 @@ pub table Grade | label: Str {
 pub fn Mark.grade(self) -> Grade {
   claim (result is :on_cue)
     == (@delivery is :right and not @was_prompted and @false_starts.is_empty() and @late_by is none)
+  claim (result is :mistaken) == (@delivery is :wrong(_, _))
+
+  // If he had the words without help, only his timing counts.
+  claim (result is :early) == (@delivery is :right and not @was_prompted and @false_starts.size > 0)
+  claim (result is :late)
+    == (@delivery is :right
+      and not @was_prompted
+      and @false_starts.is_empty()
+      and @late_by is not none)
 
   if @delivery is :wrong(_, _) { return :mistaken }
   if @was_prompted or @delivery is :gave_up { return :prompted }

@@ -27,7 +27,12 @@ pub fn word_time(pace: Pace, word: Word) -> Duration {
 
 // The time from a speech's last word to the next speech. The actor has just as long to come in as
 // anyone else takes, so by the time that the silence tells him it's his turn, he's late.
-pub fn pause(pace: Pace) -> Duration { beat(pace) * 4 }
+pub fn pause(pace: Pace) -> Duration {
+  // It's as long as four average words, to within rounding.
+  claim 4m - 2ms < result * pace <= 4m
+
+  beat(pace) * 4
+}
 
 expect word_time(120, Word { text: "goat", letters: "goat" }) == 500ms
 expect word_time(120, Word { text: "goat,", letters: "goat" }) == 750ms

@@ -52,12 +52,67 @@ pub type Rehearsal {
   claim if @is_over { @turn + 1 == @turns.size }
 
   // A prompt is always for the entrance that's due.
-  claim @prompt is none or @is_due()
+  claim @prompt is none or @is_cue_out()
+
+  // Nothing makes him late before his cue.
+  claim if @was_late { @is_cue_out() }
+
+  // **Timed by the first letter.** However long he goes on typing, the scene stays where he broke
+  // in, and he gets no later.
+  claim every method {
+    if old @attempt is some(before) and @attempt is some(after) {
+      (@turn, @spoken) == (old @turn, old @spoken) and after.late_by == before.late_by
+    }
+  }
 
   // A mark is never changed or taken back.
   claim every method {
     (old @marks).size <= @marks.size and @marks[..(old @marks).size] == old @marks
   }
+
+// The next speech is his, and every word of the one before it has appeared.
+spec fn Rehearsal.is_cue_out(self) -> Bool {
+  @turn + 1 < @turns.size and @part.plays(@turns[@turn + 1]) and @spoken >= @turns[@turn].words.size
+}
+
+spec fn Rehearsal.is_overdue(self) -> Bool {
+  @is_cue_out() and (@was_late or @since_last_word >= pace.pause(@pace))
+}
+
+// How late he is for this entrance. That's settled when he asks for a prompt or begins to type.
+spec fn Rehearsal.delay(self) -> Duration? {
+  if @prompt is some(prompt) { return prompt.late_by }
+  if @attempt is some(attempt) { return attempt.late_by }
+  if @is_overdue() { @since_last_word } else { none }
+}
+
+// He has made the entrance that was due `before`, and its mark has just the faults of timing that
+// he had made by then.
+spec fn Rehearsal.has_entered(self, before: Rehearsal) -> Bool {
+  @marks.size == before.marks.size + 1
+    and @marks.last() is some(mark)
+    and mark.turn == before.turn + 1
+    and mark.late_by == before.delay()
+    and mark.false_starts == before.false_starts
+    and mark.was_prompted == (before.prompt is not none)
+    and @false_starts.is_empty()
+    and @strays == before.strays
+    and @attempt is none
+    and @prompt is none
+    and not @was_late
+    and @since_last_word == 0s
+}
+
+// Nothing has changed but that what he was typing has become a false start.
+spec fn Rehearsal.has_started_falsely(self, before: Rehearsal) -> Bool {
+  @false_starts.size == before.false_starts.size + 1
+    and @false_starts.last() is some(start)
+    and (start.turn, start.spoken) == (before.turn, before.spoken)
+    and start.said == before.attempt?.typed
+    and before.false_starts.is_prefix_of(@false_starts)
+    and @attempt is none
+    and identical(self, Rehearsal { ..before, attempt: @attempt, false_starts: @false_starts })
+}
 
 pub fn Rehearsal.new(take part: Part, take turns: List<Speech>, pace: Pace) -> Rehearsal {
   require turns.size > 0 and lineup.is_call(turns[0])
@@ -67,6 +122,8 @@ pub fn Rehearsal.new(take part: Part, take turns: List<Speech>, pace: Pace) -> R
 
 // A slower pace makes the pause longer, but can't bring back one that he has missed.
 pub fn Rehearsal.set_pace(edit self, pace: Pace) {
+  claim identical(self, Rehearsal { ..old self, pace, was_late: (old self).is_overdue() })
+
   (@was_late, @pace) = (@lateness() is not none, pace)
 }
 
@@ -90,10 +147,16 @@ fn Rehearsal.is_next_mine(self) -> Bool {
 
 // He may come in over the last word of his cue, but no sooner. A word is being spoken from the
 // moment that it appears.
-fn Rehearsal.is_due(self) -> Bool { @is_next_mine() and @words_left() <= 0 }
+fn Rehearsal.is_due(self) -> Bool {
+  claim result == @is_cue_out()
+
+  @is_next_mine() and @words_left() <= 0
+}
 
 // How long the stage has waited for him, if that's longer than anyone else would have taken.
 pub fn Rehearsal.lateness(self) -> Duration? {
+  claim result == if @is_overdue() { some(@since_last_word) } else { none }
+
   is_late = @is_due() and (@was_late or @since_last_word >= pace.pause(@pace))
   if is_late { @since_last_word } else { none }
 }
@@ -106,7 +169,10 @@ fn Rehearsal.end_passage(edit self) { @strays.append(replace(edit @false_starts,
 
 // Plays the next word if its time has come, and returns whether it did.
 fn Rehearsal.play_word(edit self) -> Bool {
-  claim @marks == old @marks and @prompt == old @prompt
+  proved require not @is_interrupted()
+  claim @marks == old @marks and @prompt == old @prompt and @attempt == old @attempt
+  claim @strays + @false_starts == old @strays + old @false_starts
+  claim if (old self).is_cue_out() { not result and identical(self, old self) }
 
   if @words_left() > 0 {
     wait = pace.word_time(@pace, @turns[@turn].words[@spoken - 1])
@@ -131,16 +197,39 @@ fn Rehearsal.play_word(edit self) -> Bool {
 
 // Lets time pass. The scene stops short of his next speech, however long he takes.
 pub fn Rehearsal.advance(edit self, time: Duration) {
-  claim @marks == old @marks and @prompt == old @prompt
+  claim @marks == old @marks and @prompt == old @prompt and @attempt == old @attempt
+
+  // Once his cue is out, all of the time that passes counts toward his being late.
+  claim if (old self).is_cue_out() {
+    identical(self, Rehearsal { ..old self, since_last_word: old @since_last_word + time })
+  }
+
+  // Waiting neither makes a false start nor loses one.
+  claim @strays + @false_starts == old @strays + old @false_starts
+
+  // One is only taken off his next entrance if the passage ends first.
+  claim @strays == old @strays
+    or @is_over
+    or any index in old @turn + 1..=@turn { lineup.is_call(@turns[index]) }
 
   if @is_over or @is_interrupted() { return }
   @since_last_word += time
-  while @play_word() {}
+  while @play_word() {
+    invariant @turn >= old @turn
+    invariant @strays == old @strays
+      or @is_over
+      or any index in old @turn + 1..=@turn { lineup.is_call(@turns[index]) }
+  }
 }
 
 // A letter or a digit breaks in. Other characters only count after one.
 pub fn Rehearsal.type_char(edit self, char: Char) {
-  claim @marks == old @marks and @prompt == old @prompt
+  claim identical(self, Rehearsal { ..old self, attempt: @attempt })
+
+  // His first letter is late exactly if the pause after his cue is over.
+  claim @delay() == (old self).delay()
+  claim (@attempt is none)
+    == (old @attempt is none and (@is_over or words.letters_of("{char}").is_empty()))
 
   if edit @attempt is some(attempt) {
     attempt.typed.push_char(char)
@@ -152,7 +241,8 @@ pub fn Rehearsal.type_char(edit self, char: Char) {
 
 // Erasing everything takes the attempt back, so that a stray key costs nothing.
 pub fn Rehearsal.erase_char(edit self) {
-  claim @marks == old @marks and @prompt == old @prompt
+  claim identical(self, Rehearsal { ..old self, attempt: @attempt })
+  claim if old @attempt is none { @attempt is none }
 
   edit attempt = @attempt else return
   _ = attempt.typed.pop()
@@ -185,11 +275,21 @@ fn Rehearsal.enter(edit self, take delivery: Delivery, word_count: Size) {
 // Judges what he has typed. If that stops too soon he's asked for more, and submitting it again
 // says that it's the whole speech.
 pub fn Rehearsal.submit(edit self) {
-  claim if old @attempt is none or not (old self).is_due() { @marks == old @marks }
-  claim if old @prompt is none { @prompt is none }
+  claim if old @attempt is none { identical(self, old self) }
+
+  // **Early or late.** Before his cue it's a false start. After it, he's graded by when he began,
+  // unless he's asked for more.
+  claim if old @attempt is not none {
+    if (old self).is_cue_out() {
+      @has_entered(old self)
+        or (@attempt is not none and identical(self, Rehearsal { ..old self, attempt: @attempt }))
+    } else {
+      @has_started_falsely(old self)
+    }
+  }
 
   // On his cue, the entrance is marked right exactly when his part accepts what he typed.
-  claim if old @attempt is some(tried) and (old self).is_due() {
+  claim if old @attempt is some(tried) and (old self).is_cue_out() {
     (@marks.size > (old @marks).size and @marks[@marks.size - 1].delivery is :right)
       == @part.accepts(tried.answer(), @turns[old @turn + 1])
   }
@@ -210,6 +310,18 @@ pub fn Rehearsal.submit(edit self) {
 
 // The first request gets him the words that he has to type, and the second gives up on the speech.
 pub fn Rehearsal.ask_for_prompt(edit self) {
+  claim if old @is_over {
+    identical(self, old self)
+  } else if not (old self).is_cue_out() {
+    @has_started_falsely(old self)
+  } else if old @prompt is none {
+    @prompt is not none
+      and @delay() == (old self).delay()
+      and identical(self, Rehearsal { ..old self, prompt: @prompt, attempt: none })
+  } else {
+    @has_entered(old self) and @marks.last()?.delivery == some(:gave_up)
+  }
+
   if @is_over { return }
   if not @is_due() { return @note_false_start(@attempt?.typed) }
   if @prompt is some(prompt) { return @enter(:gave_up, prompt.word_count) }

@@ -225,3 +225,70 @@ test "whatever he does, each entrance is graded once" (steps: List<Step>, plays_
   expected: List<Size> = if plays_ann { [1, 2, 4, 5, 6] } else { [2, 5] }
   expect run.is_over and run.marks.map(mark => mark.turn) == expected
 }
+
+// The test below works out from the script alone when each cue ends, and comes in by that clock.
+
+type WordCount = Int where 1 <= it <= 5
+type Beats = Int where -3 <= it <= 6
+type Nudge = Int where -1 <= it <= 1
+
+// If the speech is his, he comes in that many beats and milliseconds after his cue's last word.
+data Line { is_mine: Bool, word_count: WordCount, beats: Beats, nudge: Nudge, typing_seconds: u8 }
+
+// Each word has four letters, so it takes one beat, and no two speeches begin alike.
+fn words_of(index: Size, count: Size) -> Text {
+  List.filled(count, "w{index.zero_pad(3)}").join(" ")
+}
+
+fn expect_timed_by_the_clock(lines: [Line], pace: Pace) {
+  text = List.filled_by(lines.size, index => {
+    "{if lines[index].is_mine { "ME" } else { "A" }}: {words_of(index, lines[index].word_count)}\n"
+  })
+
+  var run = rehearse(text.join("") + "A: Done.", ["ME"])
+  run.play_to(0, 6)
+  run.set_pace(pace)
+
+  beat = 1m / pace
+  var until_cue = 0s
+  for index, line in lines {
+    if not line.is_mine {
+      until_cue += beat * (4 + line.word_count - 1)
+      continue
+    }
+
+    offset = max(beat * line.beats + 1ms * line.nudge, 0s - until_cue)
+    typed_count = min(line.word_count, 3)
+    opening = words_of(index, typed_count)
+    run.advance(until_cue + offset)
+    run.press(opening[..1])
+    run.advance(1s * Int(line.typing_seconds))
+    run.press("{opening[1..]}\r")
+    if offset < 0s {
+      run.advance(0s - offset)
+      run.press("{opening}\r")
+    }
+
+    mark = run.marks.last() else panic("he wasn't graded")
+    expect mark.turn == index + 1 and mark.delivery is :right
+    expect mark.grade()
+      == if offset < 0s { :early } else if offset < beat * 4 { :on_cue } else { :late }
+    expect mark.late_by == if offset < beat * 4 { none } else { some(offset) }
+    until_cue = beat * (line.word_count - typed_count)
+  }
+
+  run.advance(1h)
+  expect run.is_over and run.strays.is_empty()
+  expect run.marks.size == lines.count(line => line.is_mine)
+}
+
+test "he's early, on cue or late as the clock says" (lines: List<Line>, choice: u8) {
+  paces: List<Pace> = [60, 120, 250, 400]
+  expect_timed_by_the_clock(lines.first_items(12), paces[choice % paces.size])
+}
+
+test "the edges of the cue are exact, whoever gives it and however short it is" {
+  (beats, nudge) = (each(0, 4), each(-1, 0))
+  line = Line { is_mine: true, word_count: each(1, 2, 5), beats, nudge, typing_seconds: 9 }
+  expect_timed_by_the_clock([line, line, Line { ..line, is_mine: false }, line], each(60, 400))
+}
