@@ -21,7 +21,26 @@ pub data Speech {
 // A scene has the script's speeches from `first` up to `end`, and there's at least one.
 pub data Scene { title: Text, setting: Text, first: Size, end: Size }
 
-pub data Script { roles: List<Text> = [], scenes: List<Scene> = [], speeches: List<Speech> = [] }
+pub type Script {
+  pub readonly roles: List<Text>,
+  pub readonly scenes: List<Scene>,
+  pub readonly speeches: List<Speech>,
+}
+  claim divides(@scenes, @speeches, @speeches.size)
+
+// **One scene each.** The scenes divide the first `end` speeches among them. Each of those speeches
+// is in the scene that it names, and no scene has any other.
+pub spec fn divides(scenes: [Scene], speeches: [Speech], end: Int) -> Bool {
+  0 <= end <= speeches.size
+    and (every index in 0..end {
+      speeches[index].scene < scenes.size
+        and scenes[speeches[index].scene].first <= index < scenes[speeches[index].scene].end
+    })
+    and (every number, scene in scenes {
+      scene.first < scene.end <= end
+        and every index in scene.first..scene.end { speeches[index].scene == number }
+    })
+}
 
 pub type Problem = no_speeches | unclosed_bracket(line_number: Int)
 
@@ -199,7 +218,9 @@ fn read_heading(line: Str) -> Heading? {
 
 // What has been read so far. The lines since the last name or heading are in `body`.
 type Reader {
-  script: Script = Script {},
+  roles: List<Text> = [],
+  scenes: List<Scene> = [],
+  speeches: List<Speech> = [],
   role_by_key: Map<Text, Role> = Map(),
   act_title: Text = "",
   // The current scene's whole title, with its act.
@@ -210,15 +231,17 @@ type Reader {
   body: Text = "",
   body_line: Int = 1,
 }
+  claim divides(@scenes, @speeches, @scene_start)
+  claim every index in @scene_start..@speeches.size { @speeches[index].scene == @scenes.size }
 
 fn Reader.role_named(edit self, name: Str) -> Role {
-  role = @role_by_key.get_or_insert(unicode.name_key(name), @script.roles.size)
-  if role == @script.roles.size { @script.roles.push(name) }
+  role = @role_by_key.get_or_insert(unicode.name_key(name), @roles.size)
+  if role == @roles.size { @roles.push(name) }
   role
 }
 
 fn Reader.add_direction(edit self, text: Str) {
-  if @script.speeches.size > @scene_start and edit @script.speeches.last() is some(previous) {
+  if @speeches.size > @scene_start and edit @speeches.last() is some(previous) {
     words.add_spaced(edit previous.closing_direction, text)
   } else {
     for piece in unicode.words(text) { words.add_spaced(edit @setting, piece) }
@@ -238,13 +261,13 @@ fn Reader.finish_body(edit self) {
   }
 
   speakers = opener.names.map(name => @role_named(name))
-  @script.speeches.push(Speech {
+  @speeches.push(Speech {
     label: opener.label,
     speakers,
     words: spoken,
     wording: Wording.of(spoken),
     closing_direction,
-    scene: @script.scenes.size,
+    scene: @scenes.size,
     line_number: @body_line,
   })
 }
@@ -256,13 +279,15 @@ fn Reader.start_speech(edit self, opener: Opener, line_number: Int) {
 
 // A scene in which nobody speaks, such as a title page, is left out.
 fn Reader.finish_scene(edit self) {
+  claim if succeeds { @scene_start == @speeches.size }
+
   @finish_body()
   setting = replace(edit @setting, "")
-  end = @script.speeches.size
+  end = @speeches.size
   if end == @scene_start { return }
 
-  title = if @title.is_empty() { "Scene {@script.scenes.size + 1}" } else { @title }
-  @script.scenes.push(Scene { title, setting, first: @scene_start, end })
+  title = if @title.is_empty() { "Scene {@scenes.size + 1}" } else { @title }
+  @scenes.push(Scene { title, setting, first: @scene_start, end })
   @scene_start = end
 }
 
@@ -292,6 +317,6 @@ pub fn parse(text: Str) -> Script {
   }
 
   reader.finish_scene()
-  if reader.script.speeches.is_empty() { fail Problem.no_speeches }
-  reader.script
+  if reader.speeches.is_empty() { fail Problem.no_speeches }
+  Script { roles: reader.roles, scenes: reader.scenes, speeches: reader.speeches }
 }
