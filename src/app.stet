@@ -6,7 +6,7 @@ import ./notes { Notes }
 import ./pace { Pace }
 import ./part { Part }
 import ./rehearsal { Rehearsal }
-import ./script { Role }
+import ./script { Role, Script }
 
 // Something that he can rehearse.
 pub data Exercise { title: Text, detail: Text, passages: List<Passage> }
@@ -40,10 +40,29 @@ pub fn App.toggle_role(edit self) {
   }
 }
 
+// The exercise is one passage, which has all of that scene's speeches and no others.
+spec fn Exercise.is_scene(self, script: Script, scene: Int) -> Bool {
+  @passages is [passage]
+    and passage.end <= script.speeches.size
+    and every index, speech in script.speeches { passage.has(index) == (speech.scene == scene) }
+}
+
 // The scenes in which he speaks.
 fn scenes_for(part: Part) -> List<Exercise> {
+  claim every speech in part.script.speeches {
+    if part.plays(speech) {
+      any exercise in result { exercise.is_scene(part.script.value, speech.scene) }
+    }
+  }
+
   var exercises = List<Exercise>()
   for index, scene in part.script.scenes {
+    invariant every speech in part.script.speeches {
+      if part.plays(speech) and speech.scene < index {
+        any exercise in exercises { exercise.is_scene(part.script.value, speech.scene) }
+      }
+    }
+
     count = part.script.speeches[scene.first..scene.end].count(speech => part.plays(speech))
     if count == 0 { continue }
     passages: List<Passage> = [lineup.whole_scene(part.script.value, index)]
@@ -73,6 +92,13 @@ fn drill_exercise(drill: Drill) -> Exercise {
 
 // If he has ticked no role, he gets the highlighted one.
 pub fn App.confirm_roles(edit self) {
+  // Each speech of his can be rehearsed in its whole scene.
+  claim every speech in @part.script.speeches {
+    if @part.plays(speech) {
+      any exercise in @exercises.value { exercise.is_scene(@part.script.value, speech.scene) }
+    }
+  }
+
   if @part.roles.is_empty() { @toggle_role() }
   @exercises = Frozen.of(scenes_for(@part) + drills.find(@part).map(drill => drill_exercise(drill)))
   (@screen, @selected_exercise) = (:menu, 0)
@@ -83,10 +109,14 @@ pub fn App.exercise(self) -> read Exercise { @exercises[@selected_exercise] }
 
 // A drill's passages are shuffled, so that he has to go by the cues and not by their order.
 pub fn App.start(edit self) {
+  claim @screen is :stage(run)
+    and run.part == @part
+    and is_permutation(run.passages, @exercise().passages)
+    and run.marks.is_empty()
+
   var passages = copy @exercise().passages
   @rng.shuffle(edit passages)
-  turns = lineup.of(@part.script.value, passages)
-  (@screen, @is_paused) = (:stage(Rehearsal.new(@part, turns, @pace)), false)
+  (@screen, @is_paused) = (:stage(Rehearsal.new(@part, passages, @pace)), false)
 }
 
 // The next rehearsal starts at the pace that this one ended with.

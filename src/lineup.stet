@@ -6,7 +6,13 @@ import ./words
 // The script's speeches from `first` up to `end`, all in one scene.
 pub data Passage { first: Size, end: Size } where first < end
 
+pub spec fn Passage.has(self, index: Int) -> Bool { @first <= index < @end }
+
 pub fn whole_scene(script: Script, scene: Size) -> Passage {
+  // It has every speech of that scene, and no other.
+  claim result.end <= script.speeches.size
+  claim every index, speech in script.speeches { result.has(index) == (speech.scene == scene) }
+
   Passage { first: script.scenes[scene].first, end: script.scenes[scene].end }
 }
 
@@ -30,17 +36,32 @@ fn call_for(script: Script, passage: Passage) -> Speech {
 
 pub fn is_call(speech: Speech) -> Bool { speech.speakers.is_empty() }
 
+// For each passage in order, the turns have a call and then each of its speeches once. They have
+// nothing else.
+pub spec fn is_lineup(turns: [Speech], script: Script, passages: [Passage]) -> Bool {
+  last = passages.last() else return turns.is_empty()
+  call_at = turns.size - (last.end - last.first) - 1
+  call_at >= 0
+    and last.end <= script.speeches.size
+    and is_call(turns[call_at])
+    and turns[call_at + 1..] == script.speeches[last.first..last.end]
+    and is_lineup(turns[..call_at], script, passages[..passages.size - 1])
+}
+
 pub fn of(script: Script, passages: [Passage]) -> List<Speech> {
-  // A single passage, such as a scene, is a call and then each of its speeches once.
-  claim if passages is [passage] {
-    result.size > 0
-      and is_call(result[0])
-      and result[1..] == script.speeches[passage.first..passage.end]
+  claim is_lineup(result, script, passages)
+  claim if passages.size > 0 { result.size > 0 and is_call(result[0]) }
+  claim every turn in result { is_call(turn) or script.speeches.has(turn) }
+
+  var turns = List<Speech>()
+  for at, passage in passages {
+    invariant is_lineup(turns, script, passages[..at])
+    invariant if at > 0 { turns.size > 0 and is_call(turns[0]) } else { turns.is_empty() }
+    invariant every turn in turns { is_call(turn) or script.speeches.has(turn) }
+
+    turns.push(call_for(script, passage))
+    turns.extend(script.speeches[passage.first..passage.end])
   }
 
-  passages.flat_map(passage => {
-    var speeches: List<Speech> = [call_for(script, passage)]
-    speeches.extend(script.speeches[passage.first..passage.end])
-    speeches
-  })
+  turns
 }

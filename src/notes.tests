@@ -16,8 +16,8 @@ const play = """
 
 fn bob() -> Rehearsal {
   parsed = script.parse(play)
-  turns = lineup.of(parsed, [lineup.whole_scene(parsed, 0)])
-  Rehearsal.new(Part { script: Frozen.of(parsed), roles: [1] }, turns, 120)
+  passage = lineup.whole_scene(parsed, 0)
+  Rehearsal.new(Part { script: Frozen.of(parsed), roles: [1] }, [passage], 120)
 }
 
 // Says this once the word appears, and `delay` has passed.

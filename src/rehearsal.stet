@@ -3,7 +3,7 @@
 //
 // The screen and the notes take their speeches from `heard` and `prompted_words`, and never from
 // the script, so that his lines stay hidden.
-import ./lineup
+import ./lineup { Passage }
 import ./marks { Delivery, FalseStart, Mark }
 import ./pace { Pace }
 import ./part { Answer, Part }
@@ -21,6 +21,7 @@ data Prompt { late_by: Duration?, word_count: Size }
 
 pub type Rehearsal {
   pub readonly part: Part,
+  pub readonly passages: List<Passage>,
   turns: Frozen<List<Speech>>,
   pub readonly pace: Pace,
   // The turn that's being spoken, and how many of its words are out.
@@ -39,6 +40,13 @@ pub type Rehearsal {
   pub readonly marks: List<Mark> = [],
 }
   claim @turn < @turns.size
+
+  // The turns are the passages' speeches, and stay so.
+  claim lineup.is_lineup(@turns.value, @part.script.value, @passages)
+  claim every speech in @turns.value { lineup.is_call(speech) or @part.script.speeches.has(speech) }
+  claim every method {
+    @part == old @part and @passages == old @passages and @turns == old @turns
+  }
 
   // **Graded once.** Each entrance that has been reached has one mark, and nothing else has any.
   claim every index in 0..@turns.size {
@@ -114,10 +122,12 @@ spec fn Rehearsal.has_started_falsely(self, before: Rehearsal) -> Bool {
     and identical(self, Rehearsal { ..before, attempt: @attempt, false_starts: @false_starts })
 }
 
-pub fn Rehearsal.new(take part: Part, take turns: List<Speech>, pace: Pace) -> Rehearsal {
-  require turns.size > 0 and lineup.is_call(turns[0])
+pub fn Rehearsal.new(take part: Part, take passages: List<Passage>, pace: Pace) -> Rehearsal {
+  require passages.size > 0
+  claim result.part == old part and result.passages == old passages and result.marks.is_empty()
 
-  Rehearsal { part, turns: Frozen.of(turns), pace }
+  turns = lineup.of(part.script.value, passages)
+  Rehearsal { part, passages, turns: Frozen.of(turns), pace }
 }
 
 // A slower pace makes the pause longer, but can't bring back one that he has missed.

@@ -18,8 +18,8 @@ const play = """
 fn rehearse(text: Str, names: [Str]) -> Rehearsal {
   parsed = script.parse(text)
   roles = names.filter_map(name => parsed.find_role(name))
-  turns = lineup.of(parsed, [lineup.whole_scene(parsed, 0)])
-  Rehearsal.new(Part { script: Frozen.of(parsed), roles }, turns, test_pace)
+  passage = lineup.whole_scene(parsed, 0)
+  Rehearsal.new(Part { script: Frozen.of(parsed), roles }, [passage], test_pace)
 }
 
 // Plays up to the instant that this word of this turn appears.
@@ -191,9 +191,8 @@ test "a puppeteer can open the scene, and cue himself" {
 
 test "a false start at the end of a passage doesn't count against the next passage" {
   parsed = script.parse(play)
-  turns =
-    lineup.of(parsed, [lineup.Passage { first: 0, end: 2 }, lineup.Passage { first: 3, end: 5 }])
-  var run = Rehearsal.new(Part { script: Frozen.of(parsed), roles: [1] }, turns, test_pace)
+  passages: List<Passage> = [Passage { first: 0, end: 2 }, Passage { first: 3, end: 5 }]
+  var run = Rehearsal.new(Part { script: Frozen.of(parsed), roles: [1] }, passages, test_pace)
   run.play_to(1, 5)
   run.press("it is open\ralready\r")
   run.play_to(4, 3)
