@@ -1,6 +1,5 @@
 // The speeches of one rehearsal, in the order that they're played.
 import ./script { Script, Speech }
-import ./wording { Wording }
 import ./words
 
 // The script's speeches from `first` up to `end`, all in one scene.
@@ -22,16 +21,9 @@ fn call_for(script: Script, passage: Passage) -> Speech {
   scene = script.scenes[opening.scene]
   is_from_top = passage.first == scene.first
   text = if is_from_top { "Stand by, please. And curtain up." } else { "Picking it up from here." }
-  var spoken = (words.split(text) catch _ { panic("a call has no brackets") }).words
-  if is_from_top { spoken[0].direction = scene.setting }
-  Speech {
-    label: "Stage manager",
-    speakers: [],
-    words: spoken,
-    wording: Wording.of(spoken),
-    scene: opening.scene,
-    line_number: opening.line_number,
-  }
+  var prose = words.split(text) catch _ { panic("a call has no brackets") }
+  if is_from_top { prose.words[0].direction = scene.setting }
+  Speech.new("Stage manager", [], prose, opening.scene, opening.line_number)
 }
 
 pub fn is_call(speech: Speech) -> Bool { speech.speakers.is_empty() }

@@ -81,9 +81,26 @@ pub fn Part.needs_more(self, letters: Str) -> Bool {
   })
 }
 
+// Typing that many of the speech's words is accepted, without his saying that they're all of it.
+pub spec fn Part.is_told_by(self, speech: Speech, count: Int) -> Bool {
+  1 <= count <= speech.words.size
+    and @accepts(
+      Answer { letters: speech.wording.letters[..speech.wording.word_ends[count - 1]] },
+      speech,
+    )
+}
+
 // How many of the speech's words he has to type.
 pub fn Part.required_words(self, speech: Speech) -> Size {
+  // They're enough, or else they're the whole speech, which is accepted once he says so.
+  claim @is_told_by(speech, result) or result == speech.words.size
+
+  // No fewer would do, so a prompt gives away no more than it has to.
+  claim every count in 0..result { not @is_told_by(speech, count) }
+
   for index, end in speech.wording.word_ends {
+    invariant every count in 0..=index { not @is_told_by(speech, count) }
+
     if @accepts(Answer { letters: speech.wording.letters[..end] }, speech) { return index + 1 }
   }
 

@@ -8,6 +8,7 @@ import ./marks { Delivery, FalseStart, Mark }
 import ./pace { Pace }
 import ./part { Answer, Part }
 import ./script { Speech }
+import ./wording
 import ./words { Word }
 
 // What he's typing. He came in at its first letter, so typing slowly doesn't make him late.
@@ -59,8 +60,10 @@ pub type Rehearsal {
   // The scene isn't over until every entrance has been reached.
   claim if @is_over { @turn + 1 == @turns.size }
 
-  // A prompt is always for the entrance that's due.
-  claim @prompt is none or @is_cue_out()
+  // A prompt is always for the entrance that's due, and has the words that he has to type.
+  claim if @prompt is some(prompt) {
+    @is_cue_out() and prompt.word_count == @part.required_words(@turns[@turn + 1])
+  }
 
   // Nothing makes him late before his cue.
   claim if @was_late { @is_cue_out() }
@@ -304,6 +307,18 @@ pub fn Rehearsal.submit(edit self) {
       == @part.accepts(tried.answer(), @turns[old @turn + 1])
   }
 
+  // The right words are never a mistake, unless he says that they're all of the speech.
+  claim if old @attempt is some(tried)
+      and (old self).is_cue_out()
+      and not tried.was_asked_for_more
+      and @turns[old @turn + 1].wording.begins_with(tried.answer().letters)
+      and not @part.accepts(tried.answer(), @turns[old @turn + 1]) {
+    identical(self, Rehearsal {
+      ..old self,
+      attempt: Attempt { ..tried, was_asked_for_more: true },
+    })
+  }
+
   attempt = @attempt else return
   if not @is_due() { return @note_false_start(attempt.typed) }
 
@@ -311,7 +326,8 @@ pub fn Rehearsal.submit(edit self) {
   speech = @turns[@turn + 1]
   if @part.accepts(answer, speech) {
     @enter(:right, speech.wording.word_count(answer.letters.size))
-  } else if not answer.is_whole and @part.needs_more(answer.letters) {
+  } else if not answer.is_whole
+      and (speech.wording.begins_with(answer.letters) or @part.needs_more(answer.letters)) {
     @attempt = Attempt { ..attempt, was_asked_for_more: true }
   } else {
     @enter(:wrong(attempt.typed, @part.identify(answer)), @part.required_words(speech))
@@ -343,8 +359,51 @@ pub fn Rehearsal.ask_for_prompt(edit self) {
 
 // The opening of his next speech, if he has asked for it.
 pub fn Rehearsal.prompted_words(self) -> [Word] {
-  claim if @prompt is none { result.is_empty() }
+  claim if @prompt is none {
+    result.is_empty()
+  } else {
+    result == @turns[@turn + 1].words[..@part.required_words(@turns[@turn + 1])]
+  }
 
   prompt = @prompt else return []
   @turns[@turn + 1].words[..prompt.word_count]
+}
+
+// Nothing calls the functions below. Each is proved to return true for every rehearsal.
+
+// Presses Enter, and again if he's asked for more. Returns whether he was then marked right.
+fn Rehearsal.insist(edit self) -> Bool {
+  count = @marks.size
+  @submit()
+  if @marks.size == count { @submit() }
+  @marks.size == count + 1 and @marks[count].delivery is :right
+}
+
+// **A prompt can be trusted.** If he has typed the words that it shows, they're accepted.
+pub fn prompt_is_accepted(edit run: Rehearsal) -> Bool {
+  proved require run.prompt is not none
+  proved require run.attempt is some(attempt)
+    and attempt.answer().letters.bytes == wording.run_together(run.prompted_words())
+  claim result
+
+  speech = run.turns[run.turn + 1]
+  count = run.part.required_words(speech)
+  attempt = run.attempt else return false
+  answer = attempt.answer()
+  prove answer.letters.bytes == speech.wording.letters.bytes[..speech.wording.word_ends[count - 1]]
+  prove answer.letters == speech.wording.letters
+    or run.part.accepts(Answer { letters: answer.letters }, speech)
+  prove answer.letters == speech.wording.letters or run.part.accepts(answer, speech)
+
+  run.insist()
+}
+
+// **Knowing it is enough.** If he has typed the whole speech that's due, it's accepted.
+pub fn whole_speech_is_accepted(edit run: Rehearsal) -> Bool {
+  proved require run.is_cue_out()
+  proved require run.attempt is some(attempt)
+    and attempt.answer().letters.bytes == wording.run_together(run.turns[run.turn + 1].words)
+  claim result
+
+  run.insist()
 }

@@ -163,6 +163,15 @@ test "too few words aren't graded until he goes on or insists" {
   expect run.marks.map(mark => mark.grade()) == [grade]
 }
 
+test "a short opening isn't a mistake because the same speech is divided otherwise elsewhere" {
+  var run = rehearse("ME: Good-bye now, Otto.\nME: Good bye now, Otto.", ["ME"])
+  run.play_to(0, 6)
+  run.press("good-bye now\r")
+  expect run.marks.is_empty() and run.attempt?.was_asked_for_more == true
+  run.press(" otto\r")
+  expect run.marks == [Mark { turn: 1 }]
+}
+
 test "a prompt gives only the words that he needs" {
   var run = bob_at(5)
   expect run.prompted_words().is_empty()
@@ -290,4 +299,35 @@ test "the edges of the cue are exact, whoever gives it and however short it is" 
   (beats, nudge) = (each(0, 4), each(-1, 0))
   line = Line { is_mine: true, word_count: each(1, 2, 5), beats, nudge, typing_seconds: 9 }
   expect_timed_by_the_clock([line, line, Line { ..line, is_mine: false }, line], each(60, 400))
+}
+
+// The proofs begin from letters, so this checks that the words as they're written give those.
+fn expect_prompts_accepted(speeches: [Text]) {
+  text = speeches.map(speech => "\nME: {speech}").join("")
+  _ = script.parse(text) catch _ { return }
+  var run = rehearse(text, ["ME"])
+  for _ in 0..run.entrance_count() {
+    run.advance(1h)
+    run.press("\t")
+    for char in words.spoken_text(run.prompted_words()).chars { run.type_char(char) }
+    expect run.insist()
+  }
+}
+
+// These run into each other, are spelled in more than one way, or have no letters.
+const scraps: List<Text> = [
+  " a| way| away|-| |\u{a0}|—|--|…|'|ʼ|)|(aside)| 1|½",
+  "É|e\u{301}|\u{301}|ß|SS|ﬁ|İ|Σ|ᾳ|काल|ि|한|하|\u{5b8}|\u{5bc}",
+].flat_map(row => row.split('|').map(scrap => "{scrap}"))
+
+test "typing a prompt as it's shown is accepted" (choices: List<List<u8>>, noise: Text) {
+  speeches = choices.first_items(8)
+    .map(picks => { "a" + picks.map(pick => scraps[pick % scraps.size]).join("") })
+
+  expect_prompts_accepted(speeches + [noise, "a {noise}"])
+}
+
+test "any two scraps can be typed, wherever they come in a prompt" {
+  first = each(scraps)
+  expect_prompts_accepted(scraps.flat_map(second => ["{first}{second}", "a {first}{second} a a"]))
 }

@@ -6,16 +6,32 @@ import ./words { Prose, Word }
 // A position in a script's `roles`.
 pub type Role = Size
 
-pub data Speech {
+pub type Speech {
   // The speaker as the script writes it, such as "MABEL & OTTO".
-  label: Text,
-  speakers: List<Role>,
-  words: List<Word>,
-  wording: Wording,
-  closing_direction: Text = "",
+  pub label: Text,
+  pub speakers: List<Role>,
+  pub readonly words: List<Word>,
+  pub readonly wording: Wording,
+  pub closing_direction: Text,
   // A position in the script's `scenes`.
+  pub scene: Size,
+  pub line_number: Int,
+}
+  // What he has to type comes from the words that are shown.
+  claim @words.size > 0 and @wording.is_of(@words)
+
+pub fn Speech.new(
+  take label: Text,
+  take speakers: List<Role>,
+  take prose: Prose,
   scene: Size,
   line_number: Int,
+) -> Speech {
+  require prose.words.size > 0
+
+  Prose { words: spoken, closing_direction } = take prose
+  wording = Wording.of(spoken)
+  Speech { label, speakers, words: spoken, wording, closing_direction, scene, line_number }
 }
 
 // A scene has the script's speeches from `first` up to `end`, and there's at least one.
@@ -251,25 +267,15 @@ fn Reader.add_direction(edit self, text: Str) {
 fn Reader.finish_body(edit self) {
   text = replace(edit @body, "")
   opener = @opener.take() else return @add_direction(text)
-  Prose { words: spoken, closing_direction } = words.split(text) catch e {
-    fail Problem.unclosed_bracket(@body_line + e.line_offset)
-  }
+  prose = words.split(text) catch e { fail Problem.unclosed_bracket(@body_line + e.line_offset) }
 
   // There's nothing to type for "OTTO: (nods)", so it can't be an entrance.
-  if spoken.is_empty() {
-    return @add_direction("{opener.label} {closing_direction}".trim())
+  if prose.words.is_empty() {
+    return @add_direction("{opener.label} {prose.closing_direction}".trim())
   }
 
   speakers = opener.names.map(name => @role_named(name))
-  @speeches.push(Speech {
-    label: opener.label,
-    speakers,
-    words: spoken,
-    wording: Wording.of(spoken),
-    closing_direction,
-    scene: @scenes.size,
-    line_number: @body_line,
-  })
+  @speeches.push(Speech.new(opener.label, speakers, prose, @scenes.size, @body_line))
 }
 
 fn Reader.start_speech(edit self, opener: Opener, line_number: Int) {

@@ -12,9 +12,27 @@ pub data Wording {
   word_ends: List<Size>,
 }
 
+// What he gives by typing these words.
+pub spec fn run_together(spoken: [Word]) -> [u8] {
+  last = spoken.last() else return []
+  run_together(spoken[..spoken.size - 1]) + last.letters.bytes
+}
+
+pub spec fn Wording.is_of(self, spoken: [Word]) -> Bool {
+  @letters.bytes == run_together(spoken)
+    and @word_ends.size == spoken.size
+    and every index, end in @word_ends {
+      end <= @letters.size and @letters.bytes[..end] == run_together(spoken[..index + 1])
+    }
+}
+
 pub fn Wording.of(spoken: [Word]) -> Wording {
+  claim result.is_of(spoken)
+
   var letters = "", word_ends = List<Size>()
-  for word in spoken {
+  for at, word in spoken {
+    invariant Wording { letters, word_ends }.is_of(spoken[..at])
+
     letters.add(word.letters)
     word_ends.push(letters.size)
   }
