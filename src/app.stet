@@ -49,6 +49,7 @@ spec fn Exercise.is_scene(self, script: Script, scene: Int) -> Bool {
 
 // The scenes in which he speaks.
 fn scenes_for(part: Part) -> List<Exercise> {
+  claim every exercise in result { lineup.are_apart(part.script.value, exercise.passages) }
   claim every speech in part.script.speeches {
     if part.plays(speech) {
       any exercise in result { exercise.is_scene(part.script.value, speech.scene) }
@@ -57,6 +58,7 @@ fn scenes_for(part: Part) -> List<Exercise> {
 
   var exercises = List<Exercise>()
   for index, scene in part.script.scenes {
+    invariant every exercise in exercises { lineup.are_apart(part.script.value, exercise.passages) }
     invariant every speech in part.script.speeches {
       if part.plays(speech) and speech.scene < index {
         any exercise in exercises { exercise.is_scene(part.script.value, speech.scene) }
@@ -77,6 +79,8 @@ fn scenes_for(part: Part) -> List<Exercise> {
 }
 
 fn drill_exercise(drill: Drill) -> Exercise {
+  claim result.passages == drill.passages
+
   cues = if drill.ending is some(ending) {
     "cues that end “{ending}”"
   } else {
@@ -97,6 +101,22 @@ pub fn App.confirm_roles(edit self) {
     if @part.plays(speech) {
       any exercise in @exercises.value { exercise.is_scene(@part.script.value, speech.scene) }
     }
+  }
+
+  // Any two entrances that he could confuse can be rehearsed together.
+  claim every one in 0..@part.script.speeches.size {
+    every other in 0..@part.script.speeches.size {
+      if drills.are_confusable(@part, one, other) {
+        any exercise in @exercises.value {
+          drills.leads_to(exercise.passages, one) and drills.leads_to(exercise.passages, other)
+        }
+      }
+    }
+  }
+
+  // No speech comes up twice in an exercise.
+  claim every exercise in @exercises.value {
+    lineup.are_apart(@part.script.value, exercise.passages)
   }
 
   if @part.roles.is_empty() { @toggle_role() }

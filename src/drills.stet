@@ -15,10 +15,67 @@ pub data Drill {
   passages: List<Passage>,
 }
 
+// The speech is his, and the one before it is in the same scene.
+pub spec fn is_cued(part: Part, index: Int) -> Bool {
+  0 < index < part.script.speeches.size
+    and part.plays(part.script.speeches[index])
+    and part.script.speeches[index - 1].scene == part.script.speeches[index].scene
+}
+
+// Their last two words are the same, or one is a single word and the other ends with it.
+pub spec fn ends_alike(one: [Word], other: [Word]) -> Bool {
+  one.size > 0
+    and other.size > 0
+    and one[one.size - 1].letters == other[other.size - 1].letters
+    and (one.size == 1
+      or other.size == 1
+      or one[one.size - 2].letters == other[other.size - 2].letters)
+}
+
+// These two entrances have cues that end alike, and call for different speeches.
+pub spec fn are_confusable(part: Part, one: Int, other: Int) -> Bool {
+  speeches = part.script.speeches
+  is_cued(part, one)
+    and is_cued(part, other)
+    and ends_alike(speeches[one - 1].words, speeches[other - 1].words)
+    and speeches[one].wording.letters != speeches[other].wording.letters
+}
+
+// One of the passages has both the entrance and its cue.
+pub spec fn leads_to(passages: [Passage], entrance: Int) -> Bool {
+  any passage in passages { passage.first < entrance < passage.end }
+}
+
+pub spec fn are_drilled_together(drills: [Drill], one: Int, other: Int) -> Bool {
+  any drill in drills {
+    leads_to(drill.passages, one) and leads_to(drill.passages, other)
+  }
+}
+
+spec fn is_rising(entrances: [Size]) -> Bool {
+  every later in 0..entrances.size {
+    every earlier in 0..later { entrances[earlier] < entrances[later] }
+  }
+}
+
+spec fn are_cued(part: Part, entrances: [Size]) -> Bool {
+  is_rising(entrances) and every entrance in entrances { is_cued(part, entrance) }
+}
+
 // The first speech of a scene has no cue in the script.
 fn cued_entrances(part: Part) -> List<Size> {
+  claim are_cued(part, result)
+  claim every index in 0..part.script.speeches.size {
+    if is_cued(part, index) { result.has(index) }
+  }
+
   var entrances = List<Size>()
   for index, speech in part.script.speeches {
+    invariant are_cued(part, entrances) and every entrance in entrances { entrance < index }
+    invariant every done in 0..index {
+      if is_cued(part, done) { entrances.has(done) }
+    }
+
     if part.plays(speech) and index > part.script.scenes[speech.scene].first {
       entrances.push(index)
     }
@@ -29,24 +86,59 @@ fn cued_entrances(part: Part) -> List<Size> {
 
 fn cue_for(script: Script, entrance: Size) -> read Speech { script.speeches[entrance - 1] }
 
-fn last_words(cue: Speech, count: Size) -> Text {
-  cue.words.last_items(count).map(word => word.letters).join(" ")
+// Cues are grouped by their last two words, or by their last if that word is a cue by itself.
+fn ending_of(cue: [Word], lone_words: Set<Text>) -> (Text?, Text) {
+  last = cue[cue.size - 1].letters
+  (if cue.size == 1 or lone_words.has(last) { none } else { some(cue[cue.size - 2].letters) }, last)
 }
 
-// Cues are grouped by their last two words, or by their last if that word is a cue by itself.
-fn group_by_ending(script: Script, entrances: [Size]) -> List<List<Size>> {
-  endings = Set.of(entrances.map(entrance => last_words(cue_for(script, entrance), 2)))
-  var groups = Map<Text, List<Size>>()
-  for entrance in entrances {
-    cue = cue_for(script, entrance)
-    key = last_words(cue, if endings.has(last_words(cue, 1)) { 1 } else { 2 })
-    groups.get_or_insert(key, []).push(entrance)
+fn group_by_ending(part: Part, entrances: [Size]) -> List<List<Size>> {
+  proved require are_cued(part, entrances)
+  claim every group in result { are_cued(part, group) }
+  claim every one in entrances {
+    every other in entrances {
+      if are_confusable(part, one, other) {
+        any group in result { group.has(one) and group.has(other) }
+      }
+    }
+  }
+
+  script = part.script.value
+  var lone_words = Set<Text>()
+  for at, entrance in entrances {
+    invariant every done in entrances[..at] {
+      if script.speeches[done - 1].words is [word] { lone_words.has(word.letters) }
+    }
+
+    if cue_for(script, entrance).words is [word] { lone_words.add(word.letters) }
+  }
+
+  var groups = Map<(Text?, Text), List<Size>>()
+  for at, entrance in entrances {
+    invariant every _, group in groups {
+      are_cued(part, group) and every member in group { at > 0 and member <= entrances[at - 1] }
+    }
+
+    invariant every done in entrances[..at] {
+      groups.get(ending_of(script.speeches[done - 1].words, lone_words)) is some(group)
+        and group.has(done)
+    }
+
+    groups.get_or_insert(ending_of(cue_for(script, entrance).words, lone_words), []).push(entrance)
   }
 
   groups.values()
 }
 
 fn has_different_replies(script: Script, group: [Size]) -> Bool {
+  claim if not result {
+    every one in group {
+      every other in group {
+        script.speeches[one].wording.letters == script.speeches[other].wording.letters
+      }
+    }
+  }
+
   first = script.speeches[group[0]]
   group.any(entrance => script.speeches[entrance].wording.letters != first.wording.letters)
 }
@@ -72,9 +164,18 @@ fn landmarks(part: Part) -> List<Bool> {
 
 // Each passage goes from a landmark, or the top of a scene, to an entrance. If it would overlap the
 // passage before, the two are joined, so that no entrance comes up twice.
-fn passages_to(script: Script, entrances: [Size], is_landmark: [Bool]) -> List<Passage> {
+fn passages_to(part: Part, entrances: [Size], is_landmark: [Bool]) -> List<Passage> {
+  proved require are_cued(part, entrances)
+  claim lineup.are_apart(part.script.value, result)
+  claim every entrance in entrances { leads_to(result, entrance) }
+
+  script = part.script.value
   var passages = List<Passage>()
-  for entrance in entrances {
+  for at, entrance in entrances {
+    invariant lineup.are_apart(script, passages)
+    invariant every done in entrances[..at] { leads_to(passages, done) }
+    invariant if passages.last() is some(last) { at > 0 and last.end == entrances[at - 1] + 1 }
+
     top = script.scenes[script.speeches[entrance].scene].first
     taken = passages.last()?.end else 0
     var first = entrance - 1
@@ -87,6 +188,10 @@ fn passages_to(script: Script, entrances: [Size], is_landmark: [Bool]) -> List<P
 }
 
 fn drill_for(part: Part, entrances: [Size], is_landmark: [Bool]) -> Drill {
+  proved require are_cued(part, entrances)
+  claim lineup.are_apart(part.script.value, result.passages)
+  claim every entrance in entrances { leads_to(result.passages, entrance) }
+
   script = part.script.value
   sample = cue_for(script, entrances[0]).words
   var shared_words: Size = sample.size
@@ -97,15 +202,38 @@ fn drill_for(part: Part, entrances: [Size], is_landmark: [Bool]) -> Drill {
   ending = entrances
     .first_where(entrance => not part.plays(cue_for(script, entrance)))
     .map(entrance => words.spoken_text(cue_for(script, entrance).words.last_items(shared_words)))
-  Drill { entrances, shared_words, ending, passages: passages_to(script, entrances, is_landmark) }
+  Drill { entrances, shared_words, ending, passages: passages_to(part, entrances, is_landmark) }
 }
 
 // The cues that are most alike come first.
 pub fn find(part: Part) -> List<Drill> {
+  // **Drilled together.** Any two entrances that he could confuse are in one drill, with their
+  // cues.
+  claim every one in 0..part.script.speeches.size {
+    every other in 0..part.script.speeches.size {
+      if are_confusable(part, one, other) { are_drilled_together(result, one, other) }
+    }
+  }
+
+  // No speech comes up twice in a drill.
+  claim every drill in result { lineup.are_apart(part.script.value, drill.passages) }
+
   script = part.script.value
   is_landmark = landmarks(part)
-  group_by_ending(script, cued_entrances(part))
-    .filter(group => has_different_replies(script, group))
-    .map(group => drill_for(part, group, is_landmark))
-    .sorted_by(drill => -drill.shared_words)
+  groups = group_by_ending(part, cued_entrances(part))
+  var found = List<Drill>()
+  for at, group in groups {
+    invariant every drill in found { lineup.are_apart(script, drill.passages) }
+    invariant every done in groups[..at] {
+      every one in done {
+        every other in done {
+          if are_confusable(part, one, other) { are_drilled_together(found, one, other) }
+        }
+      }
+    }
+
+    if has_different_replies(script, group) { found.push(drill_for(part, group, is_landmark)) }
+  }
+
+  found.sorted_by(drill => -drill.shared_words)
 }

@@ -7,6 +7,17 @@ pub data Passage { first: Size, end: Size } where first < end
 
 pub spec fn Passage.has(self, index: Int) -> Bool { @first <= index < @end }
 
+// Each passage is within one scene, and ends before the next begins.
+pub spec fn are_apart(script: Script, passages: [Passage]) -> Bool {
+  every at, passage in passages {
+    passage.end <= script.speeches.size
+      and (every index in passage.first..passage.end {
+        script.speeches[index].scene == script.speeches[passage.first].scene
+      })
+      and every earlier in 0..at { passages[earlier].end <= passage.first }
+  }
+}
+
 pub fn whole_scene(script: Script, scene: Size) -> Passage {
   // It has every speech of that scene, and no other.
   claim result.end <= script.speeches.size

@@ -92,6 +92,8 @@ pub spec fn Part.is_told_by(self, speech: Speech, count: Int) -> Bool {
 
 // How many of the speech's words he has to type.
 pub fn Part.required_words(self, speech: Speech) -> Size {
+  claim never panics
+
   // They're enough, or else they're the whole speech, which is accepted once he says so.
   claim @is_told_by(speech, result) or result == speech.words.size
 

@@ -22,7 +22,9 @@ pub spec fn Wording.is_of(self, spoken: [Word]) -> Bool {
   @letters.bytes == run_together(spoken)
     and @word_ends.size == spoken.size
     and every index, end in @word_ends {
-      end <= @letters.size and @letters.bytes[..end] == run_together(spoken[..index + 1])
+      end <= @letters.size
+        and @letters.is_boundary(end)
+        and @letters.bytes[..end] == run_together(spoken[..index + 1])
     }
 }
 
