@@ -1,7 +1,7 @@
 // The director's notes after a rehearsal: a tally, and what went wrong at each entrance.
 import ./marks { FalseStart, Grade, Mark }
 import ./rehearsal { Rehearsal }
-import ./script { Script, Speech }
+import ./script { Scene, Speech }
 import ./words { Word }
 
 // How much of a cue or a speech is quoted.
@@ -11,6 +11,57 @@ const quoted_words = 8
 pub data Note { grade: Grade?, place: Text, lines: List<Text> }
 
 pub data Notes { tally: Text, items: List<Note> }
+
+data Place { scene: Size, line_number: Int }
+
+fn Place.of(speech: Speech) -> Place {
+  Place { scene: speech.scene, line_number: speech.line_number }
+}
+
+// An entrance that wasn't on cue, and how many words he had to type there.
+data Fault { mark: Mark, required_words: Size }
+
+// The code that writes the notes is given only this, so it can't reach a hidden speech.
+data Record {
+  heard: [Speech],
+  marks: [Mark],
+  faults: List<Fault>,
+  strays: List<FalseStart>,
+  entrance_count: Size,
+  scenes: [Scene],
+  // Where each of the script's speeches is.
+  places: List<Place>,
+}
+
+fn Fault.of(run: Rehearsal, mark: Mark) -> Fault {
+  claim result.mark == mark
+
+  Fault { mark, required_words: run.part.required_words(run.heard()[mark.turn]) }
+}
+
+fn Record.of(run: Rehearsal) -> Record {
+  Record {
+    heard: run.heard(),
+    marks: run.marks,
+    faults: run.marks.filter(mark => mark.grade() is not :on_cue).map(mark => Fault.of(run, mark)),
+    // Some false starts are still pending if he stopped partway.
+    strays: run.strays + run.false_starts,
+    entrance_count: run.entrance_count(),
+    scenes: run.part.script.scenes,
+    places: run.part.script.speeches.map(speech => Place.of(speech)),
+  }
+}
+
+// **Hidden.** The notes would be the same whatever his hidden speeches said, so long as he had to
+// type as many words of those that he attempted.
+pub proof fn notes_show_nothing_hidden(a: Rehearsal, b: Rehearsal) {
+  require rehearsal.differ_only_in_hidden_words(a, b)
+  require every speech in a.heard() {
+    a.part.required_words(speech) == b.part.required_words(speech)
+  }
+
+  claim if Record.of(a) returns one and Record.of(b) returns other { identical(one, other) }
+}
 
 fn quote_end(spoken: [Word]) -> Text {
   dots = if spoken.size > quoted_words { "…" } else { "" }
@@ -22,30 +73,29 @@ fn quote_start(spoken: [Word], count: Size) -> Text {
   "“{words.spoken_text(spoken.first_items(count))}{dots}”"
 }
 
-fn place_of(script: Script, speech: Speech) -> Text {
-  "{script.scenes[speech.scene].title}, line {speech.line_number}"
+fn describe_place(record: Record, place: Place) -> Text {
+  "{record.scenes[place.scene].title}, line {place.line_number}"
 }
 
-fn describe_false_start(run: Rehearsal, start: FalseStart) -> Text {
-  speech = run.heard()[start.turn]
+fn describe_false_start(record: Record, start: FalseStart) -> Text {
+  speech = record.heard[start.turn]
   deed = if start.said is some(said) { "came in with “{said}”" } else { "asked for a prompt" }
   "Early: you {deed} after {speech.label}: {quote_end(speech.words[..start.spoken])}"
 }
 
 // A speech that he gave by mistake is named by its place, since the rest of it is still hidden.
-fn describe_faults(run: Rehearsal, mark: Mark) -> List<Text> {
-  var lines = mark.false_starts.map(start => describe_false_start(run, start))
+fn describe_faults(record: Record, mark: Mark) -> List<Text> {
+  var lines = mark.false_starts.map(start => describe_false_start(record, start))
   if mark.late_by is some(delay) {
     lines.push("Late: you came in {delay.float_seconds().to_fixed(1)} seconds after the cue.")
   }
 
   if mark.was_prompted { lines.push("Prompted: you asked for the opening.") }
-  script = run.part.script.value
   match mark.delivery {
     :right | :gave_up => {}
     :wrong(said, none) => lines.push("Mistaken: you said “{said}”.")
     :wrong(said, some(other)) => {
-      place = place_of(script, script.speeches[other])
+      place = describe_place(record, record.places[other])
       lines.push("Mistaken: you said “{said}”, which is your speech in {place}.")
     }
   }
@@ -53,36 +103,37 @@ fn describe_faults(run: Rehearsal, mark: Mark) -> List<Text> {
   lines
 }
 
-fn entrance_note(run: Rehearsal, mark: Mark) -> Note {
-  claim result.grade == some(mark.grade())
+fn entrance_note(record: Record, fault: Fault) -> Note {
+  claim result.grade == some(fault.mark.grade())
 
-  cue = run.heard()[mark.turn - 1]
-  speech = run.heard()[mark.turn]
-  opening = quote_start(speech.words, max(quoted_words, run.part.required_words(speech)))
+  mark = fault.mark
+  cue = record.heard[mark.turn - 1]
+  speech = record.heard[mark.turn]
+  opening = quote_start(speech.words, max(quoted_words, fault.required_words))
   exchange: List<Text> = ["{cue.label}: {quote_end(cue.words)}", "{speech.label}: {opening}"]
   Note {
     grade: mark.grade(),
-    place: place_of(run.part.script.value, speech),
-    lines: exchange + describe_faults(run, mark),
+    place: describe_place(record, Place.of(speech)),
+    lines: exchange + describe_faults(record, mark),
   }
 }
 
-fn stray_note(run: Rehearsal, start: FalseStart) -> Note {
+fn stray_note(record: Record, start: FalseStart) -> Note {
   claim result.grade is none
 
-  place = place_of(run.part.script.value, run.heard()[start.turn])
-  Note { grade: none, place, lines: [describe_false_start(run, start)] }
+  place = describe_place(record, Place.of(record.heard[start.turn]))
+  Note { grade: none, place, lines: [describe_false_start(record, start)] }
 }
 
-fn tally(run: Rehearsal) -> Text {
-  total = run.entrance_count()
+fn tally(record: Record) -> Text {
+  total = record.entrance_count
   var counts = List<Text>()
   for _, grade in reverse Grade.all {
-    count = run.marks.count(mark => mark.grade() == grade)
+    count = record.marks.count(mark => mark.grade() == grade)
     if count > 0 { counts.push("{count} {grade.label}") }
   }
 
-  if run.marks.size < total { counts.push("{total - run.marks.size} not reached") }
+  if record.marks.size < total { counts.push("{total - record.marks.size} not reached") }
   "{total.with_noun("entrance", "entrances")}: {counts.join(", ")}."
 }
 
@@ -93,10 +144,16 @@ pub fn of(run: Rehearsal) -> Notes {
       == if grade is :on_cue { 0 } else { run.marks.count(mark => mark.grade() == grade) }
   }
 
-  faults =
-    run.marks.filter(mark => mark.grade() is not :on_cue).map(mark => entrance_note(run, mark))
+  record = Record.of(run)
+  faults = record.faults.map(fault => entrance_note(record, fault))
+  strays = record.strays.map(start => stray_note(record, start))
+  spec faulty = run.marks.filter(mark => mark.grade() is not :on_cue)
+  prove faults.size == faulty.size
+  prove every index in 0..faults.size { faults[index].grade == some(faulty[index].grade()) }
+  prove every grade: Grade {
+    faults.count(note => note.grade == some(grade)) == faulty.count(mark => mark.grade() == grade)
+  }
 
-  // Some false starts are still pending if he stopped partway.
-  strays = (run.strays + run.false_starts).map(start => stray_note(run, start))
-  Notes { tally: tally(run), items: faults + strays }
+  prove every grade: Grade { strays.count(note => note.grade == some(grade)) == 0 }
+  Notes { tally: tally(record), items: faults + strays }
 }

@@ -125,6 +125,26 @@ spec fn Rehearsal.has_started_falsely(self, before: Rehearsal) -> Bool {
     and identical(self, Rehearsal { ..before, attempt: @attempt, false_starts: @false_starts })
 }
 
+// The two have gone the same way so far, in scripts that have the same scenes and speakers. The
+// speeches that are still to come may have any words at all, apart from those in a prompt.
+pub spec fn differ_only_in_hidden_words(a: Rehearsal, b: Rehearsal) -> Bool {
+  identical(a, Rehearsal { ..b, part: a.part, turns: a.turns })
+    and a.part.roles == b.part.roles
+    and a.part.script.scenes == b.part.script.scenes
+    and a.part.script.speeches.size == b.part.script.speeches.size
+    and (every index, speech in a.part.script.speeches {
+      speech.scene == b.part.script.speeches[index].scene
+        and speech.line_number == b.part.script.speeches[index].line_number
+    })
+    and a.turns.size == b.turns.size
+    and (every index in 0..a.turns.size { a.turns[index].speakers == b.turns[index].speakers })
+    and a.turns.value[..a.turn + 1] == b.turns.value[..b.turn + 1]
+    and if a.prompt is some(prompt) {
+      a.turns[a.turn + 1].words.first_items(prompt.word_count)
+        == b.turns[b.turn + 1].words.first_items(prompt.word_count)
+    }
+}
+
 pub fn Rehearsal.new(take part: Part, take passages: List<Passage>, pace: Pace) -> Rehearsal {
   require passages.size > 0
   claim result.part == old part and result.passages == old passages and result.marks.is_empty()

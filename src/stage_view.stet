@@ -4,7 +4,7 @@ import extra/term_ui as ui
 import extra/tui { Frame, Run, Style }
 import ./app { App }
 import ./lineup
-import ./marks { Grade }
+import ./marks { Grade, Mark }
 import ./pace
 import ./rehearsal { Rehearsal }
 import ./script { Speech }
@@ -25,20 +25,56 @@ pub table grade_style(grade: Grade) -> Style {
   :on_cue         => Style { color: :green, bold: true }
 }
 
-pub fn show(edit app: App) {
-  :stage(run) = edit app.screen else return
+// All that's drawn. The code that draws is given only this, so it can't reach a hidden speech.
+data Stage {
+  title: Str,
+  pace: pace.Pace,
+  heard: [Speech],
+  // How many words of the last speech are out.
+  spoken: Size,
+  marks: [Mark],
+  status: Run,
+  typed: Text,
+}
+
+fn Stage.of(run: Rehearsal, is_paused: Bool) -> Stage {
+  Stage {
+    title: run.part.script.scenes[run.heard()[run.turn].scene].title,
+    pace: run.pace,
+    heard: run.heard(),
+    spoken: run.spoken,
+    marks: run.marks,
+    status: status(run, is_paused),
+    typed: run.attempt?.typed else "",
+  }
+}
+
+// **Hidden.** The stage would look the same whatever his hidden speeches said.
+pub proof fn stage_shows_nothing_hidden(a: Rehearsal, b: Rehearsal, is_paused: Bool) {
+  require rehearsal.differ_only_in_hidden_words(a, b)
+
+  claim if Stage.of(a, is_paused) returns one and Stage.of(b, is_paused) returns other {
+    one == other
+  }
+}
+
+fn draw(stage: Stage) {
   ui.row(gap: 2, () => {
-    scene = app.part.script.scenes[run.heard()[run.turn].scene]
-    ui.label(scene.title, style: Style { bold: true }, width: :fill)
-    ui.label("{run.pace} words a minute", style: muted)
+    ui.label(stage.title, style: Style { bold: true }, width: :fill)
+    ui.label("{stage.pace} words a minute", style: muted)
   })
 
-  ui.canvas((edit frame) => draw_transcript(edit frame, run))
+  ui.canvas((edit frame) => draw_transcript(edit frame, stage))
   ui.column(() => {
     ui.separator()
-    ui.styled_text([status(run, app.is_paused)])
-    typing_line(run.attempt?.typed else "")
+    ui.styled_text([stage.status])
+    typing_line(stage.typed)
   })
+}
+
+pub fn show(edit app: App) {
+  :stage(run) = edit app.screen else return
+  draw(Stage.of(run, app.is_paused))
 
   // No letter is a shortcut here, since he may still be typing when the scene ends.
   if run.is_over {
@@ -104,7 +140,7 @@ fn status(run: Rehearsal, is_paused: Bool) -> Run {
   Run { text: " " }
 }
 
-fn verdict(mark: marks.Mark) -> Text {
+fn verdict(mark: Mark) -> Text {
   match mark.grade() {
     :mistaken if mark.delivery is :wrong(_, some(_)) => "That's another of your speeches."
     :mistaken => "That isn't how it goes."
@@ -116,30 +152,30 @@ fn verdict(mark: marks.Mark) -> Text {
 }
 
 // The newest row is at the bottom, so that his eyes can stay in one place.
-fn draw_transcript(edit frame: Frame, run: Rehearsal) {
+fn draw_transcript(edit frame: Frame, stage: Stage) {
   label_width = min(max_label_width, frame.columns / 4)
   var bottom: Int = frame.rows
-  for turn, speech in reverse run.heard() {
-    is_current = turn == run.turn
-    runs = speech_runs(speech, if is_current { run.spoken } else { speech.words.size })
+  for turn, speech in reverse stage.heard {
+    is_current = turn + 1 == stage.heard.size
+    runs = speech_runs(speech, if is_current { stage.spoken } else { speech.words.size })
     rows = tui.wrap(runs, max(frame.columns - label_width - 2, 1))
     top = bottom - rows.size
     for index, row in rows { frame.put_row(label_width + 2, top + index, row) }
 
     label = unicode.pad_start(unicode.truncate(speech.label, label_width), label_width)
-    frame.put(0, max(top, 0), label, label_style(run, turn))
+    frame.put(0, max(top, 0), label, label_style(stage, turn))
 
     bottom = top - 1
     if bottom <= 0 or lineup.is_call(speech) { return }
   }
 }
 
-fn label_style(run: Rehearsal, turn: Size) -> Style {
-  if run.marks.last_where(mark => mark.turn == turn) is some(mark) {
+fn label_style(stage: Stage, turn: Size) -> Style {
+  if stage.marks.last_where(mark => mark.turn == turn) is some(mark) {
     return grade_style(mark.grade())
   }
 
-  if lineup.is_call(run.heard()[turn]) { muted } else { Style { color: :cyan } }
+  if lineup.is_call(stage.heard[turn]) { muted } else { Style { color: :cyan } }
 }
 
 fn speech_runs(speech: Speech, spoken: Size) -> List<Run> {
