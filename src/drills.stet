@@ -192,6 +192,16 @@ fn drill_for(part: Part, entrances: [Size], is_landmark: [Bool]) -> Drill {
   claim lineup.are_apart(part.script.value, result.passages)
   claim every entrance in entrances { leads_to(result.passages, entrance) }
 
+  // **Hidden.** The words that name a drill are taken from a cue that isn't his.
+  claim if result.ending is some(ending) {
+    any entrance in entrances {
+      not part.plays(part.script.speeches[entrance - 1])
+        and ending == words.spoken_text(
+          part.script.speeches[entrance - 1].words.last_items(result.shared_words)
+        )
+    }
+  }
+
   script = part.script.value
   sample = cue_for(script, entrances[0]).words
   var shared_words: Size = sample.size
