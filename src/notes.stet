@@ -85,6 +85,13 @@ fn describe_false_start(record: Record, start: FalseStart) -> Text {
 
 // A speech that he gave by mistake is named by its place, since the rest of it is still hidden.
 fn describe_faults(record: Record, mark: Mark) -> List<Text> {
+  // Each fault has a line, and not just the worst.
+  claim result.size
+    == mark.false_starts.size
+      + (if mark.late_by is none { 0 } else { 1 })
+      + (if mark.was_prompted { 1 } else { 0 })
+      + (if mark.delivery is :wrong(_, _) { 1 } else { 0 })
+
   var lines = mark.false_starts.map(start => describe_false_start(record, start))
   if mark.late_by is some(delay) {
     lines.push("Late: you came in {delay.float_seconds().to_fixed(1)} seconds after the cue.")
@@ -144,6 +151,9 @@ pub fn of(run: Rehearsal) -> Notes {
       == if grade is :on_cue { 0 } else { run.marks.count(mark => mark.grade() == grade) }
   }
 
+  // So does each false start that had no entrance after it.
+  claim result.items.count(note => note.grade is none) == run.strays.size + run.false_starts.size
+
   record = Record.of(run)
   faults = record.faults.map(fault => entrance_note(record, fault))
   strays = record.strays.map(start => stray_note(record, start))
@@ -155,5 +165,7 @@ pub fn of(run: Rehearsal) -> Notes {
   }
 
   prove every grade: Grade { strays.count(note => note.grade == some(grade)) == 0 }
+  prove faults.count(note => note.grade is none) == 0
+  prove strays.count(note => note.grade is none) == strays.size
   Notes { tally: tally(record), items: faults + strays }
 }

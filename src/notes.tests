@@ -88,3 +88,30 @@ test "stopping partway keeps a false start, and quotes nothing that wasn't reach
   expect notes.items.flat_map(note => note.lines)
     == ["Early: you asked for a prompt after ANN: “Open”"]
 }
+
+test "an entrance with every fault has one note, which gives them all" {
+  var run = bob()
+  say(edit run, 1, 2, "first")
+  say(edit run, 1, 8, "first of")
+  run.advance(3s)
+  run.ask_for_prompt()
+  say(edit run, 1, 9, "last of all", 1m)
+  [note] = of(run).items else panic("expected one note")
+  expect note.grade == some(:mistaken)
+  expect note.lines[2..] == [
+    "Early: you came in with “first” after ANN: “One two”",
+    "Early: you came in with “first of” after ANN: “One two three four five six seven eight”",
+    "Late: you came in 2.4 seconds after the cue.",
+    "Prompted: you asked for the opening.",
+    "Mistaken: you said “last of all”.",
+  ]
+}
+
+test "a note quotes as much of his speech as he had to type" {
+  opening = "One two three four five six seven eight nine"
+  parsed = script.parse("BOB: {opening} ten, I say.\nBOB: {opening} twenty.")
+  passage = lineup.whole_scene(parsed, 0)
+  var run = Rehearsal.new(Part { script: Frozen.of(parsed), roles: [0] }, [passage], 120)
+  say(edit run, 0, 6, "no")
+  expect of(run).items[0].lines[1] == "BOB: “{opening} ten,…”"
+}

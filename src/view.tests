@@ -102,9 +102,19 @@ test "Tab gives him the opening, and no more" {
   expect screen.contains("“Blame the goat,”") and not screen.contains("madam")
 }
 
+test "a prompt that's longer than a row is shown whole" {
+  opening = "Round and round we go, ".repeat(8)
+  var seat = Seat.new("BOB: {opening}uphill, sir.\nBOB: {opening}downhill.", [0])
+  _ = seat.press("\r")
+  seat.wait_for("curtain up.")
+  expect seat.press("\t").words().list().join(" ").contains("“{opening}uphill,”")
+  expect seat.press("{opening}uphill,\r").contains("With a prompt.")
+}
+
 test "he's told how an attempt went" {
   (keys, message) = each(
     ("blame the goat\r", "On cue."),
+    ("Blame thé GOAT, madam\r", "On cue."),
     ("blame the goay\x7ft\r", "On cue."),
     ("blame the\r", "Go on"),
     ("blame the weather\r", "another of your speeches"),
@@ -147,6 +157,20 @@ test "the notes follow the curtain, and the scene can be run again with his spee
   expect not notes.contains("this time") and not seat.session.has_quit()
   _ = seat.press("r")
   expect not seat.wait(20s).contains("Blame")
+}
+
+test "he can scroll to every note, down to a stray after his last entrance" {
+  var seat = Seat.new("BOB: Yes.\n".repeat(12), [0])
+  _ = seat.press("\r")
+  seat.wait_for("curtain up.")
+  _ = seat.press("no\r".repeat(13))
+  seat.wait_for("Curtain.")
+  var seen = seat.press("\r")
+  expect seen.contains("12 entrances: 12 mistaken.") and not seen.contains("STRAY")
+  for _ in 0..80 { seen.add(seat.press(down)) }
+  text = seen.words().list().join(" ")
+  for number in 1..=12 { expect text.contains("MISTAKEN Scene 1, line {number} ") }
+  expect text.contains("STRAY Scene 1, line 12 ")
 }
 
 test "a drill plays alike cues from different acts, in a changing order" {
