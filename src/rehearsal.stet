@@ -148,6 +148,7 @@ pub spec fn differ_only_in_hidden_words(a: Rehearsal, b: Rehearsal) -> Bool {
 pub fn Rehearsal.new(take part: Part, take passages: List<Passage>, pace: Pace) -> Rehearsal {
   require passages.size > 0
   claim result.part == old part and result.passages == old passages and result.marks.is_empty()
+  claim result.false_starts.is_empty() and result.attempt is none and result.prompt is none
 
   turns = lineup.of(part.script.value, passages)
   Rehearsal { part, passages, turns: Frozen.of(turns), pace }
