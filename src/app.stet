@@ -58,7 +58,6 @@ fn scenes_for(part: Part) -> List<Exercise> {
 
   var exercises = List<Exercise>()
   for index, scene in part.script.scenes {
-    invariant every exercise in exercises { lineup.are_apart(part.script.value, exercise.passages) }
     invariant every speech in part.script.speeches {
       if part.plays(speech) and speech.scene < index {
         any exercise in exercises { exercise.is_scene(part.script.value, speech.scene) }

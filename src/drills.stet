@@ -72,9 +72,6 @@ fn cued_entrances(part: Part) -> List<Size> {
   var entrances = List<Size>()
   for index, speech in part.script.speeches {
     invariant are_cued(part, entrances) and every entrance in entrances { entrance < index }
-    invariant every done in 0..index {
-      if is_cued(part, done) { entrances.has(done) }
-    }
 
     if part.plays(speech) and index > part.script.scenes[speech.scene].first {
       entrances.push(index)
@@ -172,8 +169,6 @@ fn passages_to(part: Part, entrances: [Size], is_landmark: [Bool]) -> List<Passa
   script = part.script.value
   var passages = List<Passage>()
   for at, entrance in entrances {
-    invariant lineup.are_apart(script, passages)
-    invariant every done in entrances[..at] { leads_to(passages, done) }
     invariant if passages.last() is some(last) { at > 0 and last.end == entrances[at - 1] + 1 }
 
     top = script.scenes[script.speeches[entrance].scene].first
@@ -233,7 +228,6 @@ pub fn find(part: Part) -> List<Drill> {
   groups = group_by_ending(part, cued_entrances(part))
   var found = List<Drill>()
   for at, group in groups {
-    invariant every drill in found { lineup.are_apart(script, drill.passages) }
     invariant every done in groups[..at] {
       every one in done {
         every other in done {

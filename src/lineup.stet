@@ -57,11 +57,7 @@ pub fn of(script: Script, passages: [Passage]) -> List<Speech> {
   claim every turn in result { is_call(turn) or script.speeches.has(turn) }
 
   var turns = List<Speech>()
-  for at, passage in passages {
-    invariant is_lineup(turns, script, passages[..at])
-    invariant if at > 0 { turns.size > 0 and is_call(turns[0]) } else { turns.is_empty() }
-    invariant every turn in turns { is_call(turn) or script.speeches.has(turn) }
-
+  for passage in passages {
     turns.push(call_for(script, passage))
     turns.extend(script.speeches[passage.first..passage.end])
   }

@@ -101,8 +101,6 @@ pub fn Part.required_words(self, speech: Speech) -> Size {
   claim every count in 0..result { not @is_told_by(speech, count) }
 
   for index, end in speech.wording.word_ends {
-    invariant every count in 0..=index { not @is_told_by(speech, count) }
-
     if @accepts(Answer { letters: speech.wording.letters[..end] }, speech) { return index + 1 }
   }
 

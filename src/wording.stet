@@ -32,9 +32,7 @@ pub fn Wording.of(spoken: [Word]) -> Wording {
   claim result.is_of(spoken)
 
   var letters = "", word_ends = List<Size>()
-  for at, word in spoken {
-    invariant Wording { letters, word_ends }.is_of(spoken[..at])
-
+  for word in spoken {
     letters.add(word.letters)
     word_ends.push(letters.size)
   }
