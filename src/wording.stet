@@ -43,6 +43,9 @@ pub fn Wording.of(spoken: [Word]) -> Wording {
 // Whether these letters are the speech's first word, its first two words, and so on.
 pub fn Wording.begins_with(self, letters: Str) -> Bool {
   claim if result { @letters.starts_with(letters) }
+  claim every end in @word_ends {
+    if end <= @letters.size and @letters.bytes[..end] == letters.bytes { result }
+  }
 
   @letters == letters or (@letters.starts_with(letters) and @word_ends.has(letters.size))
 }
