@@ -1,9 +1,9 @@
 # Notes
 
 ## Open questions
-- **Is he early if he comes in over the cue's last word but one?** Here he is, as README.md has always
-  said, since he hasn't heard his cue yet. The program used to call that on cue. To allow it again,
-  change `Rehearsal.is_due` and the claims on it.
+- **Is he early if he comes in over the cue's last word but one?** Here he is, since README.md only
+  lets him in over the last word. A word's grace would be kinder to someone who knows the cue well,
+  but would let him take a cue of two words from its first. `Rehearsal.is_due` decides this.
 - **Is `Scene twenty, I think, was worse.` a heading?** Here it is, because a scene's name may follow
   a comma, as in `Scene twenty, the mill`, and nothing in the text tells them apart.
 - **May headings be left out of the count of a script's names?** Here a few with a colon are counted
@@ -26,6 +26,7 @@
 - All of his roles count as one part. Two speeches are different if their letters and digits are.
 - Every word that he types has to be right, even beyond those required, and he has to end on a whole
   word. A spelling mistake that he doesn't erase makes the entrance mistaken.
+- Right words that stop too soon aren't a mistake. He's asked for more.
 - An entrance with several faults is graded by the worst (mistaken, prompted, early, late), and its
   note gives them all.
 - The pause after a speech is as long as four average words, so a slower pace gives him longer.
