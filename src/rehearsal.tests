@@ -172,6 +172,24 @@ test "a short opening isn't a mistake because the same speech is divided otherwi
   expect run.marks == [Mark { turn: 1 }]
 }
 
+test "case and accents don't matter in any alphabet, and he needn't type what can't be seen" {
+  (speech, typed) = each(
+    ("Søren, go home.", "soren go home"),
+    ("Back to Łódź.", "back to lodz"),
+    ("Mon cœur bat.", "mon coeur bat"),
+    ("Işık nerede kaldı?", "ışık nerede kaldı"),
+    ("Off to Hawaiʻi.", "off to hawaii"),
+    ("שָׁלוֹם", "שלום"),
+    ("Мой дом здесь.", "мои дом здесь"),
+    ("I ❤\u{fe0f} you so.", "i you so"),
+    ("Stop‼\u{fe0f} Go back.", "stop go back"),
+  )
+  var run = rehearse("ME: {speech}", ["ME"])
+  run.play_to(0, 6)
+  run.press("{typed}\r")
+  expect run.marks == [Mark { turn: 1 }]
+}
+
 test "a prompt gives only the words that he needs" {
   var run = bob_at(5)
   expect run.prompted_words().is_empty()
