@@ -24,6 +24,8 @@
 
 ## Other rules
 - All of his roles count as one part. Two speeches are different if their letters and digits are.
+- A stroke, a joined letter or the vowel points of Hebrew and Arabic count as accents, so `o` will do
+  for `ø` and `oe` for `œ`. The vowel signs of Hindi or Thai have to be typed. Symbols never do.
 - Every word that he types has to be right, even beyond those required, and he has to end on a whole
   word. A spelling mistake that he doesn't erase makes the entrance mistaken.
 - Right words that stop too soon aren't a mistake. He's asked for more.

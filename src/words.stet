@@ -1,4 +1,5 @@
 // Splits the text of a speech into spoken words and stage directions.
+import text_search
 import unicode
 
 pub data Word {
@@ -19,7 +20,7 @@ pub type UnclosedBracket { pub line_offset: Int }
 fn is_accent(c: Char) -> Bool { c is '\u{300}'..='\u{36f}' }
 
 fn is_heard(c: Char) -> Bool {
-  if is_accent(c) or c == 'ʼ' { return false }
+  if is_accent(c) or c is 'ʼ' | 'ʻ' or unicode.is_default_ignorable(c) { return false }
   unicode.is_letter(c)
     or unicode.is_digit(c)
     or unicode.category(c) is :nonspacing_mark | :spacing_mark
@@ -32,7 +33,8 @@ pub fn letters_of(text: Str) -> Text {
     if is_heard(c) { letters.push_char(c) }
   }
 
-  letters
+  // This takes off the accents that Unicode doesn't split from their letters, as in ø and ł.
+  text_search.fold(letters)
 }
 
 pub fn add_spaced(edit text: Text, more: Str) {
