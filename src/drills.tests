@@ -35,6 +35,11 @@ test "there's nothing to drill if the reply is the same, or the cue is in anothe
   expect find(part_in("A: Yes.\nME: Go.\nA: Yes.\nACT II\nME: Stay.")).is_empty()
 }
 
+test "a cue ends alike whichever dash comes before its last words" {
+  found = find(part_in("A: Stop–my lord!\nME: Go.\nA: Well, my lord?\nME: Stay."))
+  expect found.map(drill => drill.ending) == ["my lord!"]
+}
+
 test "a cue of one word is like any cue that ends with it" {
   expect find(part_in("A: Yes.\nME: Go.\nA: Oh, yes.\nME: Stay."))[0].entrances == [1, 3]
 }
