@@ -16,6 +16,18 @@ test "a dash ends a word, and punctuation alone isn't one" {
   expect spoken_text(words) == "I— I won't -- ever :)"
 }
 
+const dashes = ["‒", "–", "—", "―", "⸺", "⸻", "--", "---", "——"]
+const hyphens = ["-", "\u{2010}", "\u{2011}", "\u{ad}"]
+
+test "every dash parts two words and no hyphen does, and it's shown as it was written" {
+  mark = each(dashes[..] + hyphens[..])
+  (left, right) = (each("", " ", "\u{a0}"), each("", " ", "\n"))
+  words = split("Well{left}{mark}{right}no").words
+  is_parted = dashes.has(mark) or left != "" or right != ""
+  expect words.map(word => word.letters).join(" ") == if is_parted { "well no" } else { "wellno" }
+  expect spoken_text(words).replace(" ", "") == "Well{mark}no"
+}
+
 expect split("One\ntwo (three\nfour") fails UnclosedBracket { line_offset: 1 }
 
 test "every word of any text has letters" (text: Text) {
