@@ -47,8 +47,19 @@ fn Prose.add_direction(edit self, text: Str) {
   for piece in unicode.words(text) { add_spaced(edit @closing_direction, piece) }
 }
 
+// A dash ends a word, but a hyphen doesn't.
+fn space_dashes(text: Str) -> Text {
+  var spaced = ""
+  for c in text.replace("--", "-- ").chars {
+    spaced.push_char(c)
+    if c is '‒'..='―' | '⸺' | '⸻' { spaced.push(' ') }
+  }
+
+  spaced
+}
+
 fn Prose.add_spoken(edit self, text: Str) {
-  for piece in unicode.words(text.replace("—", "— ").replace("--", "-- ")) {
+  for piece in unicode.words(space_dashes(text)) {
     letters = letters_of(piece)
     if not letters.is_empty() {
       @words.push(Word { text: piece, letters, direction: replace(edit @closing_direction, "") })
