@@ -74,6 +74,22 @@ test "a heading with a colon doesn't cost a speaker his part, or bring one in" {
   expect labels("SCENE ELEVEN: The mill\nAnn: One.") == ["Ann"]
 }
 
+test "a direction beside a name doesn't make a name or a colon part of the speech" {
+  (head, speakers, direction) = each(
+    ("BOB (aside) & ANN", [1, 0][..], "(aside)"),
+    ("BOB (off) and ANN [on]", [1, 0][..], "(off) [on]"),
+    ("BOB (to Ann: softly)", [1][..], "(to Ann: softly)"),
+    ("BOB (aside) to ANN", [1][..], "(aside) (to ANN)"),
+  )
+  speech = parse("ANN: Hello.\nBOB: Hush.\n{head}: Not now.").speeches[2]
+  expect speech.speakers == speakers and words.spoken_text(speech.words) == "Not now."
+  expect speech.words[0].direction == direction
+}
+
+test "a sentence with a direction after its first word doesn't bring in a role" {
+  expect labels("ANN: Well then,\nI (she sighs) tell you this: no.\nBOB: Oh.") == ["ANN", "BOB"]
+}
+
 test "names needn't be in capitals if most of them aren't" {
   expect labels("Ann: One.\nBob: Two.\nALL: Three.") == ["Ann", "Bob", "ALL"]
 }
