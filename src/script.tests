@@ -241,6 +241,8 @@ fn Name.spell(self) -> Text {
 // In a script that writes its names in capitals, none of these is a name.
 const not_names = ["Listen", "Mrs. X", "Éééé OK", "de WINTER", "Well, RANK", "I tell you once more"]
 
+const directions = [" (aside)", " [off]", "(to Ann: softly)", " (one (two): three) [four]"]
+
 type Entry =
   | act(Count, name: u8)
   | scene(Count, name: u8)
@@ -251,6 +253,10 @@ type Entry =
   | remark(Name, Count, form: u8)
   // A speech whose second line begins like another speech.
   | aside(Name, form: u8)
+  // A speech with a direction after any of its names.
+  | directed(Name, u8?, List<(Name, u8?)>)
+  // A speech whose second line has a capital, a direction and then a colon.
+  | musing(Name, direction: u8)
 
 // What a speech should be read as.
 data Said { scene: Size, title: Text, speakers: List<Text>, text: Text }
@@ -271,9 +277,15 @@ fn Playwright.head(edit self, line: Str, title: Str) {
 
 fn Playwright.speak(edit self, names: [Name], more: Str = "") {
   speakers = names.map(name => name.spell())
+  @speak_as(speakers.join(" & "), speakers, more)
+}
+
+fn Playwright.speak_as(edit self, label: Str, speakers: List<Text>, more: Str = "") {
   lines = "Speech {@said.size}.\n{more}".trim()
-  @text.add("{speakers.join(" & ")}: {lines}\n")
-  @said.push(Said { scene: @scene, title: @title, speakers, text: lines.replace("\n", " ") })
+  @text.add("{label}: {lines}\n")
+  var text = lines.replace("\n", " ")
+  for direction in directions { text = text.replace(direction, "") }
+  @said.push(Said { scene: @scene, title: @title, speakers, text })
 }
 
 fn Playwright.write(edit self, entry: Entry) {
@@ -295,6 +307,15 @@ fn Playwright.write(edit self, entry: Entry) {
     :speech(name) => @speak([name])
     :shared_speech(one, other) => @speak([one, other])
     :aside(name, form) => @speak([name], "{pick(not_names, form)}: no.")
+    :directed(first, direction, others) => {
+      cast = [(first, direction)][..] + others.first_items(2)
+      written = cast.map(((name, choice)) => {
+        name.spell() + (choice.map(some_choice => pick(directions, some_choice)) else "")
+      })
+
+      @speak_as(written.join(" and "), cast.map(((name, _)) => name.spell()))
+    }
+    :musing(name, direction) => @speak([name], "I{pick(directions, direction)} tell you: no.")
     :remark(name, count, form) => {
       (act, scene) = (count.after("Act"), count.after("Scene"))
       sentences: List<Text> = [
