@@ -47,6 +47,9 @@ A script is a plain text file in UTF-8. plays/goose.txt is a short farce to try.
   `Dr. RANK` never makes another stop counting, so where they're the majority, `Listen:` is a name.
 - A name has to be unindented somewhere, unless every speech is indented. Once it counts, it may be
   indented, or written as `Otto` for `OTTO`.
+- A direction may follow any name, as in `OTTO (aside) & MABEL (off):`. Other words between a
+  direction and the colon, as in `OTTO (aside) to MABEL:`, aren't spoken. Such a line only begins a
+  speech if the name counts from some other line, since it may be a sentence.
 
 ### Headings
 - A heading has a line to itself, and isn't indented. It begins with `ACT` or `Act`, or `SCENE` or

@@ -75,7 +75,14 @@ pub fn Script.find_role(self, name: Str) -> Role? {
 }
 
 // The start of a line that may begin a speech, and the rest of that line.
-data Opener { label: Text, names: List<Text>, rest: Text }
+data Opener {
+  label: Text,
+  names: List<Text>,
+  rest: Text,
+  // The colon doesn't follow the names and their directions, so this may be a sentence, as in
+  // "I (she sighs) tell you this: no". It can't bring in a new name.
+  is_doubtful: Bool = false,
+}
 
 const max_name_words = 4
 
@@ -100,19 +107,48 @@ fn is_mostly_capitals(text: Str) -> Bool {
   chars.count(c => unicode.is_upper(c)) > chars.count(c => unicode.is_lower(c))
 }
 
-fn split_names(label: Str) -> List<Text> {
+fn read_names(label: Str) -> List<Text>? {
   joined = label.replace(" and ", "&").replace(" AND ", "&").replace("/", "&").replace(",", "&")
-  joined.split('&').map(name => name.words().list().join(" ")).filter(name => not name.is_empty())
+  names =
+    joined.split('&').map(name => name.words().list().join(" ")).filter(name => not name.is_empty())
+  if names.is_empty() or not names.all(name => is_name(name)) { none } else { names }
 }
 
-// Reads "OTTO: Hello" or "OTTO (aside): Hello".
+// What's in brackets and what's outside them, up to the first colon that's outside.
+data Head { directions: Text = "", outside: Text = "" }
+
+// Returns that, and what follows the colon.
+fn cut_head(text: Str) -> (Head, Str)? {
+  var head = Head {}, depth = 0
+  for (at, c) in unicode.char_indices(text) {
+    if c == ':' and depth == 0 { return (head, text[at + 1..]) }
+    if c is '(' | '[' { depth += 1 }
+    if depth > 0 { head.directions.push_char(c) } else { head.outside.push_char(c) }
+    if c is ')' | ']' and depth > 0 { depth -= 1 }
+  }
+
+  none
+}
+
+// Reads "OTTO: Hello", "OTTO (aside): Hello" or "OTTO (aside) & MABEL: Hello".
 fn read_opener(line: Str) -> Opener? {
-  (head, some(rest)) = line.cut(':') else return none
-  manner_at = head.find_in(ascii_set("([")) else head.size
-  label = head[..manner_at].trim()
-  names = split_names(label)
-  if names.is_empty() or not names.all(name => is_name(name)) { return none }
-  Opener { label, names, rest: "{head[manner_at..]} {rest}" }
+  colon_at = try line.find(':')
+  manner_at = line[..colon_at].find_in(ascii_set("([")) else colon_at
+  label = line[..manner_at].trim()
+  names = try read_names(label)
+  (head, speech) = cut_head(line[manner_at..])
+    else return Opener { label, names, rest: line[manner_at..], is_doubtful: true }
+
+  rest = "{head.directions} {speech}"
+  if words.letters_of(head.outside).is_empty() { return Opener { label, names, rest } }
+
+  more = head.outside.words().list().join(" ")
+  if read_names("{label} {more}") is some(shared) and shared.starts_with(names) {
+    return Opener { label: "{label} {more}", names: shared, rest }
+  }
+
+  // In "OTTO (aside) to MABEL: Hello", nothing before the colon is spoken.
+  Opener { label, names, rest: "{head.directions} ({more}) {speech}", is_doubtful: true }
 }
 
 // The names on the lines that may begin a speech, and on those of them that have only plain names.
@@ -122,6 +158,7 @@ fn names_in(lines: [Str]) -> Names {
   var names = Names {}
   for line in lines {
     opener = read_opener(line) else continue
+    if opener.is_doubtful { continue }
     if opener.names.all(name => is_plain(name)) { names.plain.extend(opener.names) }
     names.all.extend(opener.names)
   }
