@@ -90,6 +90,14 @@ test "a sentence with a direction after its first word doesn't bring in a role" 
   expect labels("ANN: Well then,\nI (she sighs) tell you this: no.\nBOB: Oh.") == ["ANN", "BOB"]
 }
 
+test "a name that counts may be written in small letters, however long it is" {
+  (name, written) =
+    each(("THE OLD MAN OF THE SEA", "The Old Man of the Sea"), ("IŞIK", "Işık"), ("ALİ", "Ali"))
+  script = parse("{name}: One.\nANN: Two.\n{written}: Three.")
+  expect script.speeches.map(speech => speech.speakers) == [[0], [1], [0]]
+  expect script.find_role(written) == 0
+}
+
 test "names needn't be in capitals if most of them aren't" {
   expect labels("Ann: One.\nBob: Two.\nALL: Three.") == ["Ann", "Bob", "ALL"]
 }
