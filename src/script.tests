@@ -265,6 +265,8 @@ type Entry =
   | directed(Name, u8?, List<(Name, u8?)>)
   // A speech whose second line has a capital, a direction and then a colon.
   | musing(Name, direction: u8)
+  // Two speeches, for the second of which the name has no capital but its first.
+  | twice(Name)
 
 // What a speech should be read as.
 data Said { scene: Size, title: Text, speakers: List<Text>, text: Text }
@@ -324,6 +326,11 @@ fn Playwright.write(edit self, entry: Entry) {
       @speak_as(written.join(" and "), cast.map(((name, _)) => name.spell()))
     }
     :musing(name, direction) => @speak([name], "I{pick(directions, direction)} tell you: no.")
+    :twice(name) => {
+      @speak([name])
+      first = unicode.first_graphemes(name.spell(), 1)
+      @speak_as(first + unicode.lower(name.spell().trim_prefix(first)), [name.spell()])
+    }
     :remark(name, count, form) => {
       (act, scene) = (count.after("Act"), count.after("Scene"))
       sentences: List<Text> = [
@@ -383,5 +390,6 @@ test "every number can head an act or a scene, or be part of a sentence" {
 test "every kind of name can speak, whether such names are many or few" {
   name = Name { prefix: u8(each(0..7)), surname: u8(each(0..5)) }
   expect_read_back([:speech(name), :speech(name), :shared_speech(rank, name), :speech(name)])
+  expect_read_back([:twice(name)])
   for form in 0..not_names.size { expect_read_back([:speech(rank), :aside(name, u8(form))]) }
 }
