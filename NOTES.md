@@ -56,6 +56,7 @@
 - So that no script loses a role, a heading such as `Scene Eleven: The mill` or `Act 1 Scene 2: The
   mill` goes into that count as an ordinary name. It doesn't if it begins with `#`, or if its first
   number is a numeral or a word up to ten, and has a mark after it.
+- Accents tell two names apart, but the dotted and dotless i of Turkish don't.
 - `&`, `and`, `/` and a comma separate the speakers of a shared speech. ALL is a role like any other.
 - Text before a scene's first speech is its setting, and a speech with no words is a direction.
 - A script with no speeches or with an unclosed bracket is refused.

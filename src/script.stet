@@ -69,9 +69,14 @@ pub Problem is Shown {
   }
 }
 
+// Turkish pairs I with ı and İ with i, so for a name's case not to matter, all four are the same.
+fn role_key(name: Str) -> Text {
+  unicode.name_key(name).replace("ı", "i").replace("i\u{307}", "i")
+}
+
 pub fn Script.find_role(self, name: Str) -> Role? {
-  key = unicode.name_key(name)
-  @roles.find_where(role => unicode.name_key(role) == key)
+  key = role_key(name)
+  @roles.find_where(role => role_key(role) == key)
 }
 
 // The start of a line that may begin a speech, and the rest of that line.
@@ -79,9 +84,14 @@ data Opener {
   label: Text,
   names: List<Text>,
   rest: Text,
-  // The colon doesn't follow the names and their directions, so this may be a sentence, as in
-  // "I (she sighs) tell you this: no". It can't bring in a new name.
-  is_doubtful: Bool = false,
+  // The colon follows the names and their directions, with no other words between.
+  is_exact: Bool = true,
+}
+
+// Otherwise it may be a sentence, such as "I (she sighs) tell you this: no" or "I tell you once
+// more: no", and only begins a speech if its names count from other lines.
+fn Opener.brings_in_names(self) -> Bool {
+  @is_exact and @names.all(name => is_plain(name) or is_mostly_capitals(name))
 }
 
 const max_name_words = 4
@@ -91,7 +101,6 @@ fn is_name(text: Str) -> Bool {
   not unicode.is_lower(first)
     and text.chars.any(c => unicode.is_letter(c))
     and not text.chars.any(c => c is '!' | '?' | ';' | '"' | '(' | '[')
-    and (is_plain(text) or is_mostly_capitals(text))
 }
 
 // Whether this could be a name in any script.
@@ -137,7 +146,7 @@ fn read_opener(line: Str) -> Opener? {
   label = line[..manner_at].trim()
   names = try read_names(label)
   (head, speech) = cut_head(line[manner_at..])
-    else return Opener { label, names, rest: line[manner_at..], is_doubtful: true }
+    else return Opener { label, names, rest: line[manner_at..], is_exact: false }
 
   rest = "{head.directions} {speech}"
   if words.letters_of(head.outside).is_empty() { return Opener { label, names, rest } }
@@ -148,7 +157,7 @@ fn read_opener(line: Str) -> Opener? {
   }
 
   // In "OTTO (aside) to MABEL: Hello", nothing before the colon is spoken.
-  Opener { label, names, rest: "{head.directions} ({more}) {speech}", is_doubtful: true }
+  Opener { label, names, rest: "{head.directions} ({more}) {speech}", is_exact: false }
 }
 
 // The names on the lines that may begin a speech, and on those of them that have only plain names.
@@ -158,7 +167,7 @@ fn names_in(lines: [Str]) -> Names {
   var names = Names {}
   for line in lines {
     opener = read_opener(line) else continue
-    if opener.is_doubtful { continue }
+    if not opener.brings_in_names() { continue }
     if opener.names.all(name => is_plain(name)) { names.plain.extend(opener.names) }
     names.all.extend(opener.names)
   }
@@ -197,7 +206,7 @@ fn speaker_keys(lines: [Str], headings: [Str]) -> Set<Text> {
     names.plain
   }
 
-  Set.of(speakers.map(name => unicode.name_key(name)))
+  Set.of(speakers.map(name => role_key(name)))
 }
 
 // In `act_and_scene`, `act` is just the act and its number, such as "ACT II".
@@ -288,7 +297,7 @@ type Reader {
   claim every index in @scene_start..@speeches.size { @speeches[index].scene == @scenes.size }
 
 fn Reader.role_named(edit self, name: Str) -> Role {
-  role = @role_by_key.get_or_insert(unicode.name_key(name), @roles.size)
+  role = @role_by_key.get_or_insert(role_key(name), @roles.size)
   if role == @roles.size { @roles.push(name) }
   role
 }
@@ -352,7 +361,7 @@ pub fn parse(text: Str) -> Script {
     if read_heading(line) is some(heading) {
       reader.start_scene(heading)
     } else if read_opener(line) is some(opener)
-        and opener.names.all(name => speakers.has(unicode.name_key(name))) {
+        and opener.names.all(name => speakers.has(role_key(name))) {
       reader.start_speech(opener, index + 1)
     } else {
       reader.body.add("\n{line}")
