@@ -98,6 +98,19 @@ test "a name that counts may be written in small letters, however long it is" {
   expect script.find_role(written) == 0
 }
 
+test "spaces, page breaks and line endings that look the same are read the same" {
+  text = each(
+    "ANN: One.\n\u{c}ACT II\n\u{c}MRS. DALE: Two.\nMRS. DALE: Three.",
+    "ANN: One.\n\u{feff}ACT II\nMRS. DALE: Two.\n\u{feff}MRS. DALE: Three.",
+    "ANN: One.\rACT II\rMRS. DALE: Two.\rMRS. DALE: Three.",
+    "ANN\u{a0}: One.\nACT II\nMRS. DALE: Two.\nMRS.\u{a0}DALE: Three.",
+  )
+  script = parse(text)
+  expect script.roles == ["ANN", "MRS. DALE"]
+  expect script.speeches.map(speech => (speech.scene, speech.line_number, speech.words.size))
+    == [(0, 1, 1), (1, 3, 1), (1, 4, 1)]
+}
+
 test "names needn't be in capitals if most of them aren't" {
   expect labels("Ann: One.\nBob: Two.\nALL: Three.") == ["Ann", "Bob", "ALL"]
 }
