@@ -384,6 +384,42 @@ test "each speech has its own words, speakers and scene" (entries: List<Entry>) 
   expect_read_back(entries)
 }
 
+const spaces = [" ", "\u{a0}", "\u{202f}", "\u{2003}", "\u{3000}"]
+
+const line_endings = [
+  "\n",
+  "\r\n",
+  "\r\r\n",
+  "\r",
+  "\u{b}",
+  "\u{85}",
+  "\u{2028}",
+  "\u{2029}",
+  "\n\u{c}",
+  "\n\u{feff}",
+]
+
+test "a play reads the same with any kinds of space and line ending" (
+  entries: List<Entry>,
+  choices: [u8; 7],
+) {
+  var playwright = Playwright {}
+  playwright.speak([rank], "  NB: this is indented.")
+  for entry in entries { playwright.write(entry) }
+
+  var typeset = ""
+  for at, c in playwright.text.char_list() {
+    choice = choices[at % choices.size]
+    typeset.add(match c {
+      ' ' => pick(spaces, choice)
+      '\n' => pick(line_endings, choice)
+      else => "{c}"
+    })
+  }
+
+  expect parse(typeset) == parse(playwright.text)
+}
+
 test "every number can head an act or a scene, or be part of a sentence" {
   (notation, lettering) = (each(Notation.all), each(Lettering.all))
   for number in 1..=99 {
