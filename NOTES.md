@@ -58,6 +58,8 @@
   number is a numeral or a word up to ten, and has a mark after it.
 - Accents tell two names apart, but the dotted and dotless i of Turkish don't.
 - `&`, `and`, `/` and a comma separate the speakers of a shared speech. ALL is a role like any other.
+- Every kind of space is a space, and every kind of line ending ends a line. A page break at the
+  start of a line doesn't indent it.
 - Text before a scene's first speech is its setting, and a speech with no words is a direction.
 - A script with no speeches or with an unclosed bracket is refused.
 - Words end at spaces and dashes, so in a language without spaces he types up to a space.

@@ -352,8 +352,29 @@ fn Reader.start_scene(edit self, heading: Heading) {
   }
 }
 
+// Ends every line with LF and makes every space a plain one or a tab, so that the rest of the
+// reader needs to know no others. A page break or a byte order mark takes up no room.
+fn plain_text(text: Str) -> Text {
+  var plain = ""
+  for line in text.lines() {
+    for c in line.trim_end().chars {
+      match c {
+        '\r' | '\u{b}' | '\u{85}' | '\u{2028}' | '\u{2029}' => plain.push('\n')
+        '\u{c}' => if not (plain.is_empty() or plain.ends_with("\n")) { plain.push(' ') }
+        '\u{feff}' => {}
+        else => plain.push_char(if c.is_space() and c != '\t' { ' ' } else { c })
+      }
+    }
+
+    plain.push('\n')
+  }
+
+  plain
+}
+
 pub fn parse(text: Str) -> Script {
-  lines = text.trim_prefix("\u{feff}").lines()
+  plain = plain_text(text)
+  lines = plain.lines()
   headings = lines.filter(line => read_heading(line) is not none)
   speakers = speaker_keys(lines.filter(line => read_heading(line) is none), headings)
   var reader = Reader {}
