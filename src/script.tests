@@ -196,6 +196,18 @@ test "a sentence that begins with Act or Scene stays in its speech" {
   expect script.speeches.map(speech => speech.words.size) == [15, 1]
 }
 
+test "a number sign or a word made of I, V, X and L doesn't make a heading" {
+  script = parse("""
+    ANN: Take the
+    #3 bus, and then
+    Act ill, so that they
+    send for the doctor.
+    #1 FAN: We love you.
+    """)
+  expect script.roles == ["ANN", "#1 FAN"] and script.scenes.size == 1
+  expect script.speeches.map(speech => speech.words.size) == [15, 3]
+}
+
 const pieces = ["\n", "\nA:", "\nB & A: ", "\nACT I\n", "\n## ", "(", ")", " word", "—", "é", ":"]
 
 test "every speech has words and is in one scene" (choices: List<u8>, noise: Text) {
