@@ -367,6 +367,8 @@ fn Playwright.write(edit self, entry: Entry) {
         "Act your age.",
         "Act civil.",
         "Scenery, at last.",
+        "#{count.number} bus, please.",
+        "#blessed, she calls it.",
       ]
       @speak([name], sentences[form % sentences.size])
     }
@@ -445,6 +447,22 @@ test "every number can head an act or a scene, or be part of a sentence" {
       :speech(rank),
       :scene(count, choice),
     ])
+  }
+}
+
+test "of the words made of I, V, X and L, just the numerals head an act" {
+  // Old editions write IIII for IV, and so on.
+  numerals = List
+    .filled_by(89, index => spell(Number(index + 1), :roman))
+    .flat_map(numeral => [numeral, numeral.replace("IV", "IIII"), numeral.replace("IX", "VIIII")])
+    .flat_map(numeral => [numeral, numeral.replace("XL", "XXXX")])
+  var tried: List<Text> = [""]
+  for _ in 0..5 {
+    tried = tried.flat_map(word => ["I", "V", "X", "L"].map(letter => word + letter))
+    for word in tried {
+      script = parse("ANN: One.\nAct {word}, dear.\nBOB: Two.")
+      expect (word, script.scenes.size) == (word, if numerals.has(word) { 2 } else { 1 })
+    }
   }
 }
 
