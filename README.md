@@ -62,7 +62,8 @@ A script is a plain text file in UTF-8. plays/goose.txt is a short farce to try.
 - One line can begin an act and a scene, as in `ACT 1 SCENE 2` or `Act One, Scene Two. The mill`.
   Spaces, a comma, a full stop, a colon or a dash may part them. That line is the scene's title, and
   a later `SCENE 3` is listed as "ACT 1, SCENE 3".
-- `# Title` also begins an act, and `## Title` a scene.
+- `# Title` also begins an act, and `## Title` a scene. A `#` that runs straight into a digit or a
+  small letter, as in `#1 FAN:`, doesn't.
 
 ## What's proved
 - **What you type.** Nothing that you can type passes for two different speeches of yours. An answer

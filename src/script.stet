@@ -221,8 +221,14 @@ const teens = [
 
 const tens = ["twenty", "thirty", "forty", "fifty", "sixty", "seventy", "eighty", "ninety"]
 
+const roman_tens = ["", "x", "xx", "xxx", "xxxx", "xl", "l", "lx", "lxx", "lxxx"]
+const roman_units = ["", "i", "ii", "iii", "iiii", "iv", "v", "vi", "vii", "viii", "viiii", "ix"]
+
+// `word` is in small letters. "ill" isn't a numeral, though it has only a numeral's letters.
 fn is_numeral(word: Str) -> Bool {
-  not word.is_empty() and word.bytes.all(b => b.is_digit() or "IVXLivxl".has(b))
+  not word.is_empty()
+    and (word.bytes.all(b => b.is_digit())
+      or roman_tens.any(start => word.strip_prefix(start) is some(rest) and roman_units.has(rest)))
 }
 
 fn is_separator(c: Char) -> Bool { c is ',' | '.' | ':' | '-' | '–' | '—' }
@@ -272,7 +278,10 @@ fn read_numbered(line: Str) -> Heading? {
 }
 
 fn read_heading(line: Str) -> Heading? {
-  if not line.starts_with("#") { return read_numbered(line) }
+  after_sign = line.strip_prefix("#") else return read_numbered(line)
+
+  // "#1 FAN: Hooray" and "#blessed" aren't headings.
+  if after_sign.chars.first() is some(c) and (c.is_digit() or unicode.is_lower(c)) { return none }
   title = line.trim_chars("#").trim()
   if read_numbered(title) is some(heading) and heading is :act_and_scene(_, _) { return heading }
   if line.starts_with("##") { :scene(title) } else { :act(title) }
