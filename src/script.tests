@@ -119,6 +119,10 @@ expect parse("") fails :no_speeches
 expect parse("A shopping list\n12:30 eggs") fails :no_speeches
 expect parse("A: One.\nB: Two\nand (three.\nA: Four.)") fails :unclosed_bracket(3)
 
+test "a bracket that's still open at a scene's first speech is refused" {
+  expect parse("[A kitchen.\nTIME: midnight]\nBOB: Hello.") fails :unclosed_bracket(1)
+}
+
 test "a speech runs on over lines and paragraphs" {
   [speech] =
     parse("A (aside): One\ntwo.\n\n[Sits.]\n\nThree.\n[Exit.]").speeches else panic("split")
