@@ -123,6 +123,19 @@ test "a bracket that's still open at a scene's first speech is refused" {
   expect parse("[A kitchen.\nTIME: midnight]\nBOB: Hello.") fails :unclosed_bracket(1)
 }
 
+test "an unclosed bracket is refused wherever it is, by its own line" (
+  kinds: List<u8>,
+  choice: u8,
+) {
+  forms = [
+    "Some words.", "", "[A direction.]", "ACT I", "## The mill", "ANN: Hello.", "BOB: (nods)",
+  ]
+  var lines = kinds.map(kind => pick(forms, kind))
+  at = choice % (lines.size + 1)
+  lines.insert(at, "and (then")
+  expect parse(lines.join("\n")) fails :unclosed_bracket(line_number) and line_number == at + 1
+}
+
 test "a speech runs on over lines and paragraphs" {
   [speech] =
     parse("A (aside): One\ntwo.\n\n[Sits.]\n\nThree.\n[Exit.]").speeches else panic("split")
