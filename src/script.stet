@@ -300,7 +300,8 @@ type Reader {
   scene_start: Size = 0,
   opener: Opener? = none,
   body: Text = "",
-  body_line: Int = 1,
+  // The line of that name or heading, or 0 before the first.
+  body_line: Int = 0,
 }
   claim divides(@scenes, @speeches, @scene_start)
   claim every index in @scene_start..@speeches.size { @speeches[index].scene == @scenes.size }
@@ -321,8 +322,8 @@ fn Reader.add_direction(edit self, text: Str) {
 
 fn Reader.finish_body(edit self) {
   text = replace(edit @body, "")
-  opener = @opener.take() else return @add_direction(text)
   prose = words.split(text) catch e { fail Problem.unclosed_bracket(@body_line + e.line_offset) }
+  opener = @opener.take() else return @add_direction(text)
 
   // There's nothing to type for "OTTO: (nods)", so it can't be an entrance.
   if prose.words.is_empty() {
@@ -352,8 +353,9 @@ fn Reader.finish_scene(edit self) {
   @scene_start = end
 }
 
-fn Reader.start_scene(edit self, heading: Heading) {
+fn Reader.start_scene(edit self, heading: Heading, line_number: Int) {
   @finish_scene()
+  @body_line = line_number
   match heading {
     :act(title) => (@act_title, @title) = (title, title)
     :scene(title) => @title = [@act_title, title].filter(part => not part.is_empty()).join(", ")
@@ -389,7 +391,7 @@ pub fn parse(text: Str) -> Script {
   var reader = Reader {}
   for index, line in lines {
     if read_heading(line) is some(heading) {
-      reader.start_scene(heading)
+      reader.start_scene(heading, index + 1)
     } else if read_opener(line) is some(opener)
         and opener.names.all(name => speakers.has(role_key(name))) {
       reader.start_speech(opener, index + 1)
