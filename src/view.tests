@@ -111,6 +111,15 @@ test "a prompt that's longer than a row is shown whole" {
   expect seat.press("{opening}uphill,\r").contains("With a prompt.")
 }
 
+test "a long direction after his cue doesn't push its last word off the screen" {
+  direction = "She crosses slowly to the window and looks out at the rain. ".repeat(18)
+  var seat = Seat.new("ANN: Who left the gate open?\n[{direction}]\nBOB: The goat.", [1])
+  _ = seat.press("\r")
+  seat.wait_for("looking at you")
+  screen = seat.press("")
+  expect screen.contains("Who left the gate open?") and screen.contains("[She crosses")
+}
+
 test "he's told how an attempt went" {
   (keys, message) = each(
     ("blame the goat\r", "On cue."),
