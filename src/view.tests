@@ -120,6 +120,40 @@ test "a long direction after his cue doesn't push its last word off the screen" 
   expect screen.contains("Who left the gate open?") and screen.contains("[She crosses")
 }
 
+test "the scene can be seen in a pane of ten rows" {
+  var seat = Seat.new(play, [1], (80, 10))
+  _ = seat.press("\r")
+  seat.wait_for("Who left the gate open?")
+}
+
+type Columns = Int where 40 <= it <= 120
+
+// The title, the rule, the status, his typing and the keys take five rows.
+type Rows = Int where 6 <= it <= 40
+
+// Each word has a direction of that many words before it, and the last has one after it too.
+test "each word is on the screen as it's spoken, whatever directions are around it" (
+  before: [u8; 3],
+  after: u8,
+  columns: Columns,
+  rows: Rows,
+) {
+  cue = ["alpha", "bravo", "charlie"]
+  speech = List.filled_by(3, at => "[{"rain ".repeat(before[at])}] {cue[at]}").join(" ")
+  var seat = Seat.new("ANN: {speech}\n[{"drizzle ".repeat(after)}]\nBOB: No.", [1], (columns, rows))
+  _ = seat.press("\r")
+  for _ in 0..100 {
+    :stage(run) = edit seat.app.screen else panic("it isn't on stage")
+    run.advance(100ms)
+    if run.turn == 1 {
+      word = cue[run.spoken - 1]
+      expect seat.press("").contains(word)
+    }
+  }
+
+  expect seat.press("").contains("charlie")
+}
+
 test "he's told how an attempt went" {
   (keys, message) = each(
     ("blame the goat\r", "On cue."),
