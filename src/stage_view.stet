@@ -8,7 +8,7 @@ import ./marks { Grade, Mark }
 import ./pace
 import ./rehearsal { Rehearsal }
 import ./script { Speech }
-import ./words
+import ./words { Word }
 
 // The scene's time is counted in ticks, so it stands still while the program is suspended.
 const tick = 50ms
@@ -157,8 +157,14 @@ fn draw_transcript(edit frame: Frame, stage: Stage) {
   var bottom: Int = frame.rows
   for turn, speech in reverse stage.heard {
     is_current = turn + 1 == stage.heard.size
-    runs = speech_runs(speech, if is_current { stage.spoken } else { speech.words.size })
-    rows = tui.wrap(runs, max(frame.columns - label_width - 2, 1))
+    spoken = if is_current { stage.spoken } else { speech.words.size }
+    width = max(frame.columns - label_width - 2, 1)
+    var rows = tui.wrap(word_runs(speech.words[..spoken], lineup.is_call(speech)), width)
+    if spoken == speech.words.size {
+      // It appears with the last word, which may be his cue, and mustn't push that out of sight.
+      rows.append(direction_rows(speech.closing_direction, width, frame.rows / 2))
+    }
+
     top = bottom - rows.size
     for index, row in rows { frame.put_row(label_width + 2, top + index, row) }
 
@@ -178,20 +184,28 @@ fn label_style(stage: Stage, turn: Size) -> Style {
   if lineup.is_call(stage.heard[turn]) { muted } else { Style { color: :cyan } }
 }
 
-fn speech_runs(speech: Speech, spoken: Size) -> List<Run> {
+fn word_runs(spoken: [Word], is_call: Bool) -> List<Run> {
   var runs = List<Run>()
-  for word in speech.words[..spoken] {
+  for word in spoken {
     if not word.direction.is_empty() {
-      gap = if lineup.is_call(speech) { "\n" } else { " " }
+      gap = if is_call { "\n" } else { " " }
       runs.push(Run { text: word.direction + gap, style: direction_style })
     }
 
     runs.push(Run { text: "{word.text} " })
   }
 
-  if spoken == speech.words.size and not speech.closing_direction.is_empty() {
-    runs.push(Run { text: "\n{speech.closing_direction}", style: direction_style })
+  runs
+}
+
+// If it needs more than `max_rows`, the last of them is an ellipsis.
+fn direction_rows(direction: Str, width: Size, max_rows: Size) -> List<List<Run>> {
+  if direction.is_empty() or max_rows == 0 { return [] }
+  var rows = tui.wrap([Run { text: direction, style: direction_style }], width)
+  if rows.size > max_rows {
+    rows.truncate(max_rows - 1)
+    rows.push([Run { text: "…", style: direction_style }])
   }
 
-  runs
+  rows
 }

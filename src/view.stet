@@ -8,17 +8,23 @@ import ./stage_view
 const heading = Style { bold: true }
 const muted = Style { dim: true }
 
+// On a shorter screen, the scene needs the five rows that would be left blank.
+const min_rows_for_margins = 16
+
 // This runs again after every key or timer, so the state only changes inside a handler.
 pub fn show(edit app: App) {
-  ui.column(gap: 1, padding: (2, 1), () => {
-    match app.screen {
-      :cast => choose_roles(edit app)
-      :menu => choose_exercise(edit app)
-      :stage(_) => stage_view.show(edit app)
-      :notes(_) => read_notes(edit app)
-    }
+  ui.with_size((_, rows) => {
+    margin = if rows < min_rows_for_margins { 0 } else { 1 }
+    ui.column(height: :fill, gap: margin, padding: (2, margin), () => {
+      match app.screen {
+        :cast => choose_roles(edit app)
+        :menu => choose_exercise(edit app)
+        :stage(_) => stage_view.show(edit app)
+        :notes(_) => read_notes(edit app)
+      }
 
-    ui.key_help()
+      ui.key_help()
+    })
   })
 }
 

@@ -123,13 +123,13 @@ test "a long direction after his cue doesn't push its last word off the screen" 
 test "the scene can be seen in a pane of ten rows" {
   var seat = Seat.new(play, [1], (80, 10))
   _ = seat.press("\r")
-  seat.wait_for("Who left the gate open?")
+  expect seat.wait(15s).contains("Who left the gate open?")
 }
 
 type Columns = Int where 40 <= it <= 120
 
-// The title, the rule, the status, his typing and the keys take five rows.
-type Rows = Int where 6 <= it <= 40
+// The title, the rule, the status, his typing and the keys take up to six rows.
+type Rows = Int where 7 <= it <= 40
 
 // Each word has a direction of that many words before it, and the last has one after it too.
 test "each word is on the screen as it's spoken, whatever directions are around it" (
