@@ -239,6 +239,33 @@ test "a drill plays alike cues from different acts, in a changing order" {
   expect openers.size == 2
 }
 
+// The screens on which he's late for each passage of the last exercise on the menu.
+fn screens_of_drill(text: Str) -> List<Text> {
+  var seat = Seat.new(text, [1])
+  _ = seat.press(down.repeat(seat.app.exercises.size) + "\r")
+  var screens = List<Text>()
+  for _ in seat.app.exercise().passages {
+    seat.wait_for("looking at you")
+    screens.push(seat.press(""))
+    _ = seat.press("\t\t")
+  }
+
+  screens
+}
+
+// A scene with that heading, in which Bob always has the same cue.
+fn scene_with(heading: Str, reply: Str) -> Text {
+  "{heading}\nANN: Did you hear that?\nBOB: {reply}\n"
+}
+
+const long_act = "ACT I. A room in Helmer's house, furnished comfortably but not expensively"
+
+test "he can tell which scene a drill's cue is from, if their headings are the same or long" {
+  (one, other) = each(("## The kitchen", "## The kitchen"), ("{long_act}\nSCENE 1", "SCENE 2"))
+  screens = screens_of_drill(scene_with(one, "The wind.") + scene_with(other, "The goat."))
+  expect screens.size == 2 and screens[0] != screens[1]
+}
+
 test "any keys work on a screen of any size" (choices: List<u8>, columns: u8, rows: u8) {
   keys = ["\r", "\t", " ", "b", "é", "\x7f", escape, up, down, "blame the goat\r"]
   var seat = Seat.new(play, size: (columns % 100, rows % 30))
