@@ -43,6 +43,14 @@ pub type Script {
   pub readonly speeches: List<Speech>,
 }
   claim divides(@scenes, @speeches, @speeches.size)
+  claim have_different_titles(@scenes)
+
+// In a drill, the title may be all that tells him which speech a cue calls for.
+pub spec fn have_different_titles(scenes: [Scene]) -> Bool {
+  every later in 0..scenes.size {
+    every earlier in 0..later { scenes[earlier].title != scenes[later].title }
+  }
+}
 
 // **One scene each.** The scenes divide the first `end` speeches among them. Each of those speeches
 // is in the scene that it names, and no scene has any other.

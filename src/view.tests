@@ -266,6 +266,22 @@ test "he can tell which scene a drill's cue is from, if their headings are the s
   expect screens.size == 2 and screens[0] != screens[1]
 }
 
+test "no two scenes look alike on the menu or on the stage" (choices: List<u8>) {
+  headings = ["## The kitchen", "## The kitchen (2)", "SCENE 1", "SCENE 2", "#", "ACT II", long_act]
+  scenes = choices.first_items(8).map(choice => scene_with(headings[choice % headings.size], "No."))
+  var seat = Seat.new(scene_with("", "No.") + scenes.join(""), [1])
+  menu = seat.press("").lines().filter(line => line.contains("1 entrance")).map(line => "{line}")
+  expect Set.of(menu).size == scenes.size + 1
+
+  var stages = Set<Text>()
+  for _ in menu {
+    stages.add(seat.press("\r"))
+    for key in [escape, "\r", escape, down] { _ = seat.press(key) }
+  }
+
+  expect stages.size == menu.size
+}
+
 test "any keys work on a screen of any size" (choices: List<u8>, columns: u8, rows: u8) {
   keys = ["\r", "\t", " ", "b", "é", "\x7f", escape, up, down, "blame the goat\r"]
   var seat = Seat.new(play, size: (columns % 100, rows % 30))
