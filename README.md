@@ -62,6 +62,7 @@ A script is a plain text file in UTF-8. plays/goose.txt is a short farce to try.
 - One line can begin an act and a scene, as in `ACT 1 SCENE 2` or `Act One, Scene Two. The mill`.
   Spaces, a comma, a full stop, a colon or a dash may part them. That line is the scene's title, and
   a later `SCENE 3` is listed as "ACT 1, SCENE 3".
+- A scene whose title has been used before is numbered, as in "The kitchen (2)".
 - `# Title` also begins an act, and `## Title` a scene. A `#` that runs straight into a digit or a
   small letter, as in `#1 FAN:`, doesn't.
 

@@ -301,6 +301,9 @@ type Reader {
   scenes: List<Scene> = [],
   speeches: List<Speech> = [],
   role_by_key: Map<Text, Role> = Map(),
+  used_titles: Set<Text> = Set(),
+  // How often each title has had to be given a number.
+  repeats: Map<Text, Int> = Map(),
   act_title: Text = "",
   // The current scene's whole title, with its act.
   title: Text = "",
@@ -313,6 +316,8 @@ type Reader {
 }
   claim divides(@scenes, @speeches, @scene_start)
   claim every index in @scene_start..@speeches.size { @speeches[index].scene == @scenes.size }
+  claim have_different_titles(@scenes)
+  claim every scene in @scenes { @used_titles.has(scene.title) }
 
 fn Reader.role_named(edit self, name: Str) -> Role {
   role = @role_by_key.get_or_insert(role_key(name), @roles.size)
@@ -356,7 +361,15 @@ fn Reader.finish_scene(edit self) {
   end = @speeches.size
   if end == @scene_start { return }
 
-  title = if @title.is_empty() { "Scene {@scenes.size + 1}" } else { @title }
+  written = if @title.is_empty() { "Scene {@scenes.size + 1}" } else { @title }
+  var title = written
+  while @used_titles.has(title) {
+    edit repeats = @repeats.get_or_insert(written, 0)
+    repeats += 1
+    title = "{written} ({repeats + 1})"
+  }
+
+  @used_titles.add(title)
   @scenes.push(Scene { title, setting, first: @scene_start, end })
   @scene_start = end
 }

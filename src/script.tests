@@ -318,6 +318,8 @@ type Playwright {
   said: List<Said> = [],
   act: Text = "",
   title: Text = "Scene 1",
+  // The titles of the scenes that have speeches, as they're written.
+  titles: List<Text> = [],
   scene: Size = 0,
 }
 
@@ -337,7 +339,10 @@ fn Playwright.speak_as(edit self, label: Str, speakers: List<Text>, more: Str = 
   @text.add("{label}: {lines}\n")
   var text = lines.replace("\n", " ")
   for direction in directions { text = text.replace(direction, "") }
-  @said.push(Said { scene: @scene, title: @title, speakers, text })
+  if @scene == @titles.size { @titles.push(@title) }
+  count = @titles.count(title => title == @title)
+  title = if count == 1 { @title } else { "{@title} ({count})" }
+  @said.push(Said { scene: @scene, title, speakers, text })
 }
 
 fn Playwright.write(edit self, entry: Entry) {

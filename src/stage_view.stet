@@ -58,9 +58,18 @@ pub proof fn stage_shows_nothing_hidden(a: Rehearsal, b: Rehearsal, is_paused: B
   }
 }
 
+// A title that's too long loses its middle, since it's the end that tells an act's scenes apart.
+pub fn title_label(title: Str, style: Style = Style {}) {
+  ui.with_size(height: :fixed(1), (columns, _) => {
+    if tui.display_width(title) <= columns { return ui.label(title, style: style) }
+    start = unicode.truncate(title, columns / 2)
+    ui.label(start + unicode.truncate_start(title, columns - columns / 2, ""), style: style)
+  })
+}
+
 fn draw(stage: Stage) {
   ui.row(gap: 2, () => {
-    ui.label(stage.title, style: Style { bold: true }, width: :fill)
+    title_label(stage.title, Style { bold: true })
     ui.label("{stage.pace} words a minute", style: muted)
   })
 

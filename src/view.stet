@@ -46,7 +46,7 @@ fn choose_exercise(edit app: App) {
   app.selected_exercise = ui.list("menu", app.exercises.size, app.selected_exercise, index => {
     exercise = app.exercises[index]
     ui.row(gap: 2, () => {
-      ui.label(exercise.title, width: :fill)
+      stage_view.title_label(exercise.title)
       ui.label(exercise.detail)
     })
   })
