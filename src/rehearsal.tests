@@ -172,6 +172,13 @@ test "a short opening isn't a mistake because the same speech is divided otherwi
   expect run.marks == [Mark { turn: 1 }]
 }
 
+test "nor is it taken for another speech, if he insists that it's whole" {
+  var run = rehearse("ME: Good-bye now, Otto.\nME: Good bye now, Otto.", ["ME"])
+  run.play_to(0, 6)
+  run.press("good-bye now\r\r")
+  expect run.marks == [Mark { turn: 1, delivery: :wrong("good-bye now", none) }]
+}
+
 test "case and accents don't matter in any alphabet, and he needn't type what can't be seen" {
   (speech, typed) = each(
     ("Søren, go home.", "soren go home"),
