@@ -340,6 +340,16 @@ pub fn Rehearsal.submit(edit self) {
     })
   }
 
+  // If he's told that he gave another speech, it's his, it's different, and it accepts his answer.
+  claim if old @attempt is some(tried)
+      and @marks.size > (old @marks).size
+      and @marks[@marks.size - 1].delivery is :wrong(_, some(instead)) {
+    instead < @part.script.speeches.size
+      and @part.plays(@part.script.speeches[instead])
+      and @part.script.speeches[instead].wording.letters != @turns[old @turn + 1].wording.letters
+      and @part.accepts(tried.answer(), @part.script.speeches[instead])
+  }
+
   attempt = @attempt else return
   if not @is_due() { return @note_false_start(attempt.typed) }
 
