@@ -67,10 +67,27 @@ pub proof fn no_answer_fits_two_speeches(part: Part, answer: Answer, one: Size, 
 
 // Returns the position in the script of his first speech that the answer would be accepted for.
 pub fn Part.identify(self, answer: Answer) -> Size? {
+  claim if result is some(index) {
+    index < @script.speeches.size
+      and @plays(@script.speeches[index])
+      and @accepts(answer, @script.speeches[index])
+  }
+
   is_ambiguous = @is_ambiguous(answer.letters)
   @script.speeches.find_where(speech => {
     @plays(speech) and is_enough(answer, speech.wording, is_ambiguous)
   })
+}
+
+// Which other speech he gave in place of `due`, if any. The same words may be divided otherwise
+// elsewhere, so an answer can be enough for them there and not here.
+pub fn Part.given_instead(self, answer: Answer, due: Speech) -> Size? {
+  claim if result is some(index) {
+    result == @identify(answer) and @script.speeches[index].wording.letters != due.wording.letters
+  }
+
+  index = try @identify(answer)
+  if @script.speeches[index].wording.letters == due.wording.letters { none } else { index }
 }
 
 // Whether these letters begin a speech of his, but stop too soon. This doesn't depend on which

@@ -361,7 +361,8 @@ pub fn Rehearsal.submit(edit self) {
       and (speech.wording.begins_with(answer.letters) or @part.needs_more(answer.letters)) {
     @attempt = Attempt { ..attempt, was_asked_for_more: true }
   } else {
-    @enter(:wrong(attempt.typed, @part.identify(answer)), @part.required_words(speech))
+    instead = @part.given_instead(answer, speech)
+    @enter(:wrong(attempt.typed, instead), @part.required_words(speech))
   }
 }
 
