@@ -159,6 +159,7 @@ test "he's told how an attempt went" {
     ("blame the goat\r", "On cue."),
     ("Blame thé GOAT, madam\r", "On cue."),
     ("blame the goay\x7ft\r", "On cue."),
+    ("blame the goay\x08t\r", "On cue."),
     ("blame the\r", "Go on"),
     ("blame the weather\r", "another of your speeches"),
     ("quite so\r", "isn't how it goes"),
