@@ -23,6 +23,7 @@ you hear your cue, type the opening of your speech and press Enter.
 | Key | On stage |
 |-|-|
 | Enter | Say what you've typed. If you're asked for more, Enter again means "that's the whole speech" |
+| Backspace | Erase. If you erase everything, you haven't come in yet |
 | Tab | Ask for a prompt. A second Tab gives up on the speech |
 | Up, Down | Change the pace |
 | Esc | Pause, and then Enter stops the scene |

@@ -104,6 +104,7 @@ fn play(edit run: Rehearsal) {
   if ui.is_pressed(:up, help: "faster") { run.set_pace(pace.faster(run.pace)) }
   if ui.is_pressed(:down, help: "slower") { run.set_pace(pace.slower(run.pace)) }
   if ui.is_pressed(:backspace) { run.erase_char() }
+  if ui.is_pressed(:char('h'), mods: :ctrl) { run.erase_char() }  // Some terminals' Backspace
   ui.on_event(event => {
     :key(:char(char), :plain) = event else return false
     run.type_char(char)
