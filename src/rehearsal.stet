@@ -265,6 +265,12 @@ pub fn Rehearsal.type_char(edit self, char: Char) {
   claim (@attempt is none)
     == (old @attempt is none and (@is_over or words.letters_of("{char}").is_empty()))
 
+  // He has typed one more character, and the next Enter doesn't say that it's the whole speech.
+  claim if @attempt is some(attempt) {
+    not attempt.was_asked_for_more
+      and attempt.typed.bytes == (old @attempt?.typed else "").bytes + "{char}".bytes
+  }
+
   if edit @attempt is some(attempt) {
     attempt.typed.push_char(char)
     attempt.was_asked_for_more = false
@@ -277,6 +283,13 @@ pub fn Rehearsal.type_char(edit self, char: Char) {
 pub fn Rehearsal.erase_char(edit self) {
   claim identical(self, Rehearsal { ..old self, attempt: @attempt })
   claim if old @attempt is none { @attempt is none }
+
+  // What's left is shorter, and the next Enter doesn't say that it's the whole speech.
+  claim if old @attempt is some(before) and @attempt is some(after) {
+    not after.was_asked_for_more
+      and 0 < after.typed.size < before.typed.size
+      and before.typed.starts_with(after.typed)
+  }
 
   edit attempt = @attempt else return
   _ = attempt.typed.pop()

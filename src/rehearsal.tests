@@ -163,6 +163,12 @@ test "too few words aren't graded until he goes on or insists" {
   expect run.marks.map(mark => mark.grade()) == [grade]
 }
 
+test "he's asked for more again, so long as he has typed or erased since" {
+  var run = bob_at(5)
+  run.press(each("i\r", "it\r is\r", "it is\r\x7f\r"))
+  expect run.marks.is_empty() and run.attempt?.was_asked_for_more == true
+}
+
 test "a short opening isn't a mistake because the same speech is divided otherwise elsewhere" {
   var run = rehearse("ME: Good-bye now, Otto.\nME: Good bye now, Otto.", ["ME"])
   run.play_to(0, 6)
