@@ -140,6 +140,8 @@ pub fn App.start(edit self) {
 
 // The next rehearsal starts at the pace that this one ended with.
 pub fn App.leave_stage(edit self) {
+  claim if old @screen is :stage(run) { @screen is :notes(shown) and shown.value.cover(run) }
+
   :stage(run) = @screen else return
   @pace = run.pace
   @screen = :notes(Frozen.of(notes.of(run)))

@@ -144,15 +144,17 @@ fn tally(record: Record) -> Text {
   "{total.with_noun("entrance", "entrances")}: {counts.join(", ")}."
 }
 
-pub fn of(run: Rehearsal) -> Notes {
-  // Each entrance that wasn't on cue has one note, under its grade.
-  claim every grade: Grade {
-    result.items.count(note => note.grade == some(grade))
+// Each entrance that wasn't on cue has one note, under its grade. So does each false start that had
+// no entrance after it.
+pub spec fn Notes.cover(self, run: Rehearsal) -> Bool {
+  (every grade: Grade {
+    @items.count(note => note.grade == some(grade))
       == if grade is :on_cue { 0 } else { run.marks.count(mark => mark.grade() == grade) }
-  }
+  }) and @items.count(note => note.grade is none) == run.strays.size + run.false_starts.size
+}
 
-  // So does each false start that had no entrance after it.
-  claim result.items.count(note => note.grade is none) == run.strays.size + run.false_starts.size
+pub fn of(run: Rehearsal) -> Notes {
+  claim result.cover(run)
 
   record = Record.of(run)
   faults = record.faults.map(fault => entrance_note(record, fault))

@@ -149,6 +149,7 @@ pub fn Rehearsal.new(take part: Part, take passages: List<Passage>, pace: Pace) 
   require passages.size > 0
   claim result.part == old part and result.passages == old passages and result.marks.is_empty()
   claim result.false_starts.is_empty() and result.attempt is none and result.prompt is none
+  claim result.strays.is_empty() and (result.turn, result.spoken) == (0, 1) and not result.is_over
 
   turns = lineup.of(part.script.value, passages)
   Rehearsal { part, passages, turns: Frozen.of(turns), pace }
@@ -207,6 +208,16 @@ fn Rehearsal.play_word(edit self) -> Bool {
   claim @marks == old @marks and @prompt == old @prompt and @attempt == old @attempt
   claim @strays + @false_starts == old @strays + old @false_starts
   claim if (old self).is_cue_out() { not result and identical(self, old self) }
+
+  // No word is skipped or played twice.
+  claim (@turn, @spoken)
+    == if not result {
+      (old @turn, old @spoken)
+    } else if old @spoken < @turns[old @turn].words.size {
+      (old @turn, old @spoken + 1)
+    } else {
+      (old @turn + 1, 1)
+    }
 
   if @words_left() > 0 {
     wait = pace.word_time(@pace, @turns[@turn].words[@spoken - 1])
