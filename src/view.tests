@@ -262,7 +262,12 @@ fn scene_with(heading: Str, reply: Str) -> Text {
 const long_act = "ACT I. A room in Helmer's house, furnished comfortably but not expensively"
 
 test "he can tell which scene a drill's cue is from, if their headings are the same or long" {
-  (one, other) = each(("## The kitchen", "## The kitchen"), ("{long_act}\nSCENE 1", "SCENE 2"))
+  room = "Another room in the castle, late at night"
+  (one, other) = each(
+    ("## The kitchen", "## The kitchen"),
+    ("{long_act}\nSCENE 1", "SCENE 2"),
+    ("ACT II. The castle at Elsinore\nSCENE 3. {room}", "SCENE 4. {room}"),
+  )
   screens = screens_of_drill(scene_with(one, "The wind.") + scene_with(other, "The goat."))
   expect screens.size == 2 and screens[0] != screens[1]
 }
