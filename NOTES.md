@@ -47,8 +47,8 @@
 - A drill's passage starts at the cue, or further back if that cue is his own or is repeated in its
   scene. Any entrances on the way are graded too, so with every role he starts from the top.
 - A direction after a speech is cut short if it would fill more than half of the stage. The stage
-  needs a terminal of seven rows.
-- A title that's too long for its row loses its middle.
+  needs a terminal of seven rows, or eight if the title takes two.
+- A title that's too long for two rows loses its middle.
 - The menu only has the scenes in which he speaks. Nothing is saved between runs.
 - A line that gives an act and a scene begins both, even after `#` or `##`. With a mark between
   them, anything may follow, as in `ACT I, SCENE 2 continued`. But if `scene` and the word after its

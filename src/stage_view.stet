@@ -58,12 +58,16 @@ pub proof fn stage_shows_nothing_hidden(a: Rehearsal, b: Rehearsal, is_paused: B
   }
 }
 
-// A title that's too long loses its middle, since it's the end that tells an act's scenes apart.
+// A long title gets a second row, which keeps its end, since that tells an act's scenes apart.
 pub fn title_label(title: Str, style: Style = Style {}) {
-  ui.with_size(height: :fixed(1), (columns, _) => {
-    if tui.display_width(title) <= columns { return ui.label(title, style: style) }
-    start = unicode.truncate(title, columns / 2)
-    ui.label(start + unicode.truncate_start(title, columns - columns / 2, ""), style: style)
+  ui.with_size(height: :fit, (columns, _) => {
+    first_row = tui.wrap([Run { text: title }], max(columns, 1)).first() else return
+    start = first_row.map(run => run.text).join("")
+    rest = title.trim_prefix(start)
+    ui.label(start.trim_end(), style: style)
+    if not rest.is_empty() {
+      ui.label(unicode.truncate_start(rest, columns), style: style)
+    }
   })
 }
 

@@ -276,16 +276,16 @@ test "no two scenes look alike on the menu or on the stage" (choices: List<u8>) 
   headings = ["## The kitchen", "## The kitchen (2)", "SCENE 1", "SCENE 2", "#", "ACT II", long_act]
   scenes = choices.first_items(8).map(choice => scene_with(headings[choice % headings.size], "No."))
   var seat = Seat.new(scene_with("", "No.") + scenes.join(""), [1])
-  menu = seat.press("").lines().filter(line => line.contains("1 entrance")).map(line => "{line}")
-  expect Set.of(menu).size == scenes.size + 1
-
-  var stages = Set<Text>()
-  for _ in menu {
+  var menu_items = Set<Text>(), stages = Set<Text>()
+  for _ in 0..=scenes.size {
+    frame =
+      seat.session.render((edit provider) => with ui.View = edit provider { show(edit seat.app) })
+    menu_items.add(ui.highlighted_text(frame))
     stages.add(seat.press("\r"))
     for key in [escape, "\r", escape, down] { _ = seat.press(key) }
   }
 
-  expect stages.size == menu.size
+  expect menu_items.size == scenes.size + 1 and stages.size == scenes.size + 1
 }
 
 test "any keys work on a screen of any size" (choices: List<u8>, columns: u8, rows: u8) {
