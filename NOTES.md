@@ -5,10 +5,24 @@
   lets him in over the last word. A word's grace would be kinder to someone who knows the cue well,
   but would let him take a cue of two words from its first. `Rehearsal.is_due` decides this.
 - **Is `Scene twenty, I think, was worse.` a heading?** Here it is, because a scene's name may follow
-  a comma, as in `Scene twenty, the mill`, and nothing in the text tells them apart.
+  a comma, as in `Scene twenty, the mill`, and nothing in the text tells them apart. If it's a line
+  of his speech, that breaks rule 1: the line is on the menu, and the rest of the speech is shown as
+  a setting. Asking for a blank line before such a heading would stop that, but would lose the
+  headings of scripts that have no blank lines.
 - **May headings be left out of the count of a script's names?** Here a few with a colon are counted
   (see Other rules), since every name that was found has to stay found. Leaving them out would be
-  simpler, but a script with only just half of its names in capitals could lose the others.
+  simpler, but a script with only just half of its names in capitals could lose the others. As it
+  is, a short script with such a heading can gain a role such as `Listen`.
+- **Should a title page be able to hide an indented cast?** Here one unindented line such as `Title:
+  The goose` is a speech, so the indented names don't count and `Title` is the only role. Counting
+  them whenever they far outnumber the rest would find them, but could take `NB:` for a name.
+- **May a role be found from `GUARD (off) shouting:` alone?** Here it isn't, since that can't be
+  told from `I (she sighs) tell you this: no`, which would cut a speech short and invent a role.
+- **Should more forms begin a speech or a scene?** Here `OTTO, rising:`, `[Exit ANN.] OTTO:`, a
+  name whose direction wraps before its colon, `SCENE 2 [The mill]` and `Act 2; Scene 2` all stay in
+  the speech before, with no warning. `O’NEIL` and `O'NEIL` are two roles.
+- **Is an entrance graded if he stops the scene there?** Here it's "not reached", and has no note,
+  even if he was late and has seen a prompt. It could be graded as if he had given up.
 
 ## Rules that must always hold
 1. I don't see a line of mine until I've attempted it or asked for a prompt.

@@ -40,6 +40,7 @@ A script is a plain text file in UTF-8. plays/goose.txt is a short farce to try.
     MABEL & OTTO: This speech belongs to both.
 
 ### Names
+- A speech's names begin a line, and its colon is on that line.
 - A name needs a letter, can't begin with a small one, and can't have `!`, `?`, `;` or `"` in it.
 - In a script that writes at least half of its names in capitals, a name counts if it has more
   capital letters than small ones, as `Dr. RANK`, `1st PORTER` and `McGEE` do. `Listen:` and
@@ -71,19 +72,23 @@ A script is a plain text file in UTF-8. plays/goose.txt is a short farce to try.
 - **What you type.** Nothing that you can type passes for two different speeches of yours. An answer
   is only accepted if it's how the speech begins, and an entrance is marked right exactly when its
   answer is accepted. The right words are never a mistake, unless you say that they're the whole
-  speech. Turning text into words and letters is only tested, and so is the minimum of three words.
+  speech, by pressing Enter again without typing or erasing. If you're told that you gave another
+  speech, it's a different one of yours that would have accepted your answer. Turning text into
+  words and letters is only tested, and so is the minimum of three words.
 - **Prompts.** A prompt has the fewest words that would be accepted. If you type their letters, or
   those of the whole speech, you're marked right by the second Enter at the latest. That typing the
   prompt as it's written gives those letters is only tested.
 - **Graded once.** Each speech is in exactly one scene, and the menu offers the whole of each scene
   that you speak in. A scene or a drill plays each speech of its passages once. Each entrance that
   it has reached has exactly one mark, which never changes, and the curtain doesn't fall until it
-  has reached them all. That the words keep coming until then is only tested.
+  has reached them all. Each word that's played is the very next one. That the words keep coming,
+  and where your own speech is taken up after an attempt, are only tested.
 - **Early and late.** Speaking or asking for a prompt before the last word of your cue has appeared
   is a false start, and nothing else is. It counts against your next entrance, unless the passage
   ends first. You're late exactly if the pause is over when you begin to type or ask for a prompt.
-  Typing slowly doesn't make you late, and slowing the pace doesn't undo it. When each word appears,
-  and so when the pause begins, is only tested.
+  Typing slowly doesn't make you late, and slowing the pace doesn't undo it. Typing that you erase
+  altogether counts for nothing, early or on cue. When each word appears, and so when the pause
+  begins, is only tested.
 - **Hidden lines.** A speech of yours only joins the scene once it has been marked. Waiting, or
   typing without Enter, never does that, and never brings a prompt. What's handed to the code that
   draws the stage and writes the notes would be the same whatever words your hidden speeches had,
@@ -91,10 +96,12 @@ A script is a plain text file in UTF-8. plays/goose.txt is a short farce to try.
   judged. The words that name a drill come from someone else's cue. That the finished screens show
   nothing else of yours, the menu included, is only tested.
 - **Drills.** Any two entrances whose cues end alike, and that call for different speeches, are in
-  one drill on the menu, with their cues. No speech comes up twice in a drill. How far back a
-  passage starts, and that the order varies, are only tested.
-- **Notes.** They have one entry for each entrance that wasn't on cue, under its grade, and one for
-  each stray false start. Their wording, the places that they name and the tally are only tested.
+  one drill on the menu, with their cues. No speech comes up twice in a drill, and no two scenes
+  have the same title. How far back a passage starts, that the titles look different on the screen,
+  and that the order varies, are only tested.
+- **Notes.** When you leave the stage, they have as many entries under each grade as you had such
+  entrances, apart from those on cue, and one for each stray false start. Which entrance an entry
+  quotes, its wording, the places that it names and the tally are only tested.
 
 The proofs begin from the script as it was read. Finding its names and headings, and so who says
 what in which scene, is only tested. So are the keys, the timer and the drawing. Indexes and
