@@ -203,6 +203,64 @@ test "the notes follow the curtain, and the scene can be run again with his spee
   expect not seat.wait(20s).contains("Blame")
 }
 
+const miller = """
+  ANN: Who is there?
+  BOB: Only the miller, with your flour.
+  ANN: Come in then.
+  BOB: Thank you kindly.
+  """
+
+// Bob, just as that much of Ann's first speech has appeared.
+fn miller_at(cue: Str) -> Seat {
+  var seat = Seat.new(miller, [1])
+  _ = seat.press("\r")
+  seat.wait_for(cue)
+  seat
+}
+
+// Stops the scene, and returns the notes screen on one line.
+fn Seat.stop(edit self) -> Text {
+  _ = @press(escape)
+  @press("\r").words().list().join(" ")
+}
+
+test "stopping where he's late leaves a note, which doesn't show his speech" {
+  var seat = miller_at("there?")
+  _ = seat.wait(5s)
+  notes = seat.stop()
+  expect notes.contains("2 entrances: 1 late, 1 not reached.") and notes.count(", line ") == 1
+  expect notes.contains("LATE Scene 1, line 2 ANN: “Who is there?”")
+  expect notes.contains("You stopped the scene here.")
+  expect not ["only", "miller", "flour"].any(word => notes.lower_ascii().contains(word))
+}
+
+test "stopping on his cue leaves the entrance not reached" {
+  var seat = miller_at("there?")
+  notes = seat.stop()
+  expect notes.contains("2 entrances: 2 not reached.") and notes.contains("No notes.")
+}
+
+test "stopping after a prompt leaves a note, which doesn't call him late" {
+  var seat = miller_at("there?")
+  _ = seat.press("\t")
+  notes = seat.stop()
+  expect notes.contains("2 entrances: 1 prompted, 1 not reached.")
+  expect notes.contains("PROMPTED Scene 1, line 2")
+  expect not notes.lower_ascii().contains("late") and not notes.contains("flour")
+}
+
+test "where he stops, a false start counts against him, and what he hasn't sent doesn't" {
+  var seat = miller_at("Who")
+  _ = seat.press("hello\r")
+  seat.wait_for("there?")
+  _ = seat.wait(5s)
+  _ = seat.press("wrong")
+  notes = seat.stop()
+  expect notes.contains("2 entrances: 1 early, 1 not reached.") and notes.count(", line ") == 1
+  expect notes.contains("Early: you came in with “hello”") and notes.contains("Late: ")
+  expect not ["mistaken", "wrong", "stray"].any(word => notes.lower_ascii().contains(word))
+}
+
 test "he can scroll to every note, down to a stray after his last entrance" {
   var seat = Seat.new("BOB: Yes.\n".repeat(12), [0])
   _ = seat.press("\r")
