@@ -144,13 +144,17 @@ fn tally(record: Record) -> Text {
   "{total.with_noun("entrance", "entrances")}: {counts.join(", ")}."
 }
 
-// Each entrance that wasn't on cue has one note, under its grade. So does each false start that had
-// no entrance after it.
+// Each entrance that wasn't on cue has one note, under its grade, even if he stopped there. So does
+// each false start that counts against no entrance.
 pub spec fn Notes.cover(self, run: Rehearsal) -> Bool {
+  stopped = run.grade_if_stopped()
   (every grade: Grade {
     @items.count(note => note.grade == some(grade))
-      == if grade is :on_cue { 0 } else { run.marks.count(mark => mark.grade() == grade) }
-  }) and @items.count(note => note.grade is none) == run.strays.size + run.false_starts.size
+      == (if grade is :on_cue { 0 } else { run.marks.count(mark => mark.grade() == grade) })
+        + (if stopped == some(grade) { 1 } else { 0 })
+  })
+    and @items.count(note => note.grade is none)
+      == run.strays.size + (if stopped is none { run.false_starts.size } else { 0 })
 }
 
 pub fn of(run: Rehearsal) -> Notes {

@@ -4,7 +4,7 @@
 // The screen and the notes take their speeches from `heard` and `prompted_words`, and never from
 // the script, so that his lines stay hidden.
 import ./lineup { Passage }
-import ./marks { Delivery, FalseStart, Mark }
+import ./marks { Delivery, FalseStart, Grade, Mark }
 import ./pace { Pace }
 import ./part { Answer, Part }
 import ./script { Speech }
@@ -95,6 +95,13 @@ spec fn Rehearsal.delay(self) -> Duration? {
   if @prompt is some(prompt) { return prompt.late_by }
   if @attempt is some(attempt) { return attempt.late_by }
   if @is_overdue() { @since_last_word } else { none }
+}
+
+// The worst of his faults so far at the entrance that's due, if he's late or has had a prompt.
+pub spec fn Rehearsal.grade_if_stopped(self) -> Grade? {
+  if @prompt is not none { return :prompted }
+  if not @is_cue_out() or @delay() is none { return none }
+  if @false_starts.is_empty() { :late } else { :early }
 }
 
 // He has made the entrance that was due `before`, and its mark has just the faults of timing that
