@@ -21,8 +21,6 @@
 - **Should more forms begin a speech or a scene?** Here `OTTO, rising:`, `[Exit ANN.] OTTO:`, a
   name whose direction wraps before its colon, `SCENE 2 [The mill]` and `Act 2; Scene 2` all stay in
   the speech before, with no warning. `O’NEIL` and `O'NEIL` are two roles.
-- **Is an entrance graded if he stops the scene there?** Here it's "not reached", and has no note,
-  even if he was late and has seen a prompt. It could be graded as if he had given up.
 
 ## Rules that must always hold
 1. I don't see a line of mine until I've attempted it or asked for a prompt.
@@ -32,7 +30,8 @@
 4. Every entrance in the scene is graded exactly once.
 5. If I come in on my cue I'm never called early or late, and if I don't, I am.
 6. Cues that end alike and call for different speeches are drilled against each other.
-7. Every late, early or mistaken entrance is in the notes afterward.
+7. Every late, early or mistaken entrance is in the notes afterward. Every entrance where I was late
+   or prompted is graded once and is in the notes, even if I stopped there.
 8. A heading or a speaker's name, written as README.md describes, is never part of anybody's speech.
 9. Each speech belongs to the speaker and the scene that the script gives it.
 
@@ -54,7 +53,10 @@
   false start.
 - Asking for a prompt before his cue is a false start, and shows nothing.
 - A false start with no entrance after it is listed as a stray, and changes no grade.
-- If he stops partway, the entrances left are counted as not reached, and stay hidden.
+- If he stops partway, the entrances left are counted as not reached, and stay hidden. That includes
+  one where he began to type on cue and had no prompt, however long he then took. False starts before
+  an entrance that's not reached are strays.
+- The note for an entrance where he stopped quotes none of its speech, not even a prompt that he saw.
 - Two cues are alike if their last two words are the same, or if one is a single word and the other
   ends with it.
 - A stage manager's call is the cue for a scene's first speech. Such an entrance is in no drill.

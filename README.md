@@ -19,6 +19,9 @@ you hear your cue, type the opening of your speech and press Enter.
   and given to you one after another in a random order.
 - **Notes.** Afterward you get a list of the entrances that were late, early, mistaken or prompted.
   If you gave another of your speeches, it says where that one belongs.
+- **Stopping.** If you stop at an entrance where you're already late or have had a prompt, it's
+  graded by its faults so far, false starts included, and has a note. What you haven't sent isn't
+  judged, and the speech stays hidden. If you're neither late nor prompted, it's not reached.
 
 | Key | On stage |
 |-|-|
@@ -81,8 +84,9 @@ A script is a plain text file in UTF-8. plays/goose.txt is a short farce to try.
 - **Graded once.** Each speech is in exactly one scene, and the menu offers the whole of each scene
   that you speak in. A scene or a drill plays each speech of its passages once. Each entrance that
   it has reached has exactly one mark, which never changes, and the curtain doesn't fall until it
-  has reached them all. Each word that's played is the very next one. That the words keep coming,
-  and where your own speech is taken up after an attempt, are only tested.
+  has reached them all. If you stop where you're late or prompted, that entrance gets one mark too,
+  with just the faults that you had made. Each word that's played is the very next one. That the
+  words keep coming, and where your own speech is taken up after an attempt, are only tested.
 - **Early and late.** Speaking or asking for a prompt before the last word of your cue has appeared
   is a false start, and nothing else is. It counts against your next entrance, unless the passage
   ends first. You're late exactly if the pause is over when you begin to type or ask for a prompt.
@@ -100,8 +104,9 @@ A script is a plain text file in UTF-8. plays/goose.txt is a short farce to try.
   have the same title. How far back a passage starts, that the titles look different on the screen,
   and that the order varies, are only tested.
 - **Notes.** When you leave the stage, they have as many entries under each grade as you had such
-  entrances, apart from those on cue, and one for each stray false start. Which entrance an entry
-  quotes, its wording, the places that it names and the tally are only tested.
+  entrances, apart from those on cue, and one for each stray false start. That counts the entrance
+  where you stopped, if you were late or prompted there. Which entrance an entry quotes, its wording,
+  the places that it names and the tally are only tested.
 
 The proofs begin from the script as it was read. Finding its names and headings, and so who says
 what in which scene, is only tested. So are the keys, the timer and the drawing. Indexes and

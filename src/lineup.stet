@@ -51,6 +51,21 @@ pub spec fn is_lineup(turns: [Speech], script: Script, passages: [Passage]) -> B
     and is_lineup(turns[..call_at], script, passages[..passages.size - 1])
 }
 
+// If two scripts have their speeches on the same lines, so do their lineups.
+pub proof fn same_lines(a: [Speech], b: [Speech], one: Script, other: Script, passages: [Passage]) {
+  require is_lineup(a, one, passages), is_lineup(b, other, passages)
+  require one.speeches.size == other.speeches.size
+  require every at, speech in one.speeches { speech.line_number == other.speeches[at].line_number }
+
+  claim a.size == b.size
+    and every at, turn in a { is_call(turn) or turn.line_number == b[at].line_number }
+
+  if passages.last() is some(last) {
+    count = last.end - last.first + 1
+    same_lines(a[..a.size - count], b[..b.size - count], one, other, passages[..passages.size - 1])
+  }
+}
+
 pub fn of(script: Script, passages: [Passage]) -> List<Speech> {
   claim is_lineup(result, script, passages)
   claim if passages.size > 0 { result.size > 0 and is_call(result[0]) }

@@ -9,6 +9,8 @@ pub type Delivery =
   // `instead` is the position in the script of the speech that he gave, if it's one of his.
   | wrong(said: Text, instead: Size?)
   | gave_up
+  // He stopped the scene here, so nothing that he typed was judged.
+  | stopped
 
 pub data Mark {
   turn: Size,
@@ -30,17 +32,13 @@ pub table Grade | label: Str {
 
 // An entrance with several faults is graded by the worst.
 pub fn Mark.grade(self) -> Grade {
-  claim (result is :on_cue)
-    == (@delivery is :right and not @was_prompted and @false_starts.is_empty() and @late_by is none)
   claim (result is :mistaken) == (@delivery is :wrong(_, _))
 
-  // If he had the words without help, only his timing counts.
-  claim (result is :early) == (@delivery is :right and not @was_prompted and @false_starts.size > 0)
-  claim (result is :late)
-    == (@delivery is :right
-      and not @was_prompted
-      and @false_starts.is_empty()
-      and @late_by is not none)
+  // If he has had no help and made no mistake, only his timing counts.
+  spec is_unaided = @delivery is :right | :stopped and not @was_prompted
+  claim (result is :on_cue) == (is_unaided and @false_starts.is_empty() and @late_by is none)
+  claim (result is :early) == (is_unaided and @false_starts.size > 0)
+  claim (result is :late) == (is_unaided and @false_starts.is_empty() and @late_by is not none)
 
   if @delivery is :wrong(_, _) { return :mistaken }
   if @was_prompted or @delivery is :gave_up { return :prompted }

@@ -21,11 +21,15 @@ fn Place.of(speech: Speech) -> Place {
 // An entrance that wasn't on cue, and how many words he had to type there.
 data Fault { mark: Mark, required_words: Size }
 
+// An entrance at which he stopped the scene. Its speech hasn't been heard.
+data Stop { mark: Mark, line_number: Int }
+
 // The code that writes the notes is given only this, so it can't reach a hidden speech.
 data Record {
   heard: [Speech],
   marks: [Mark],
   faults: List<Fault>,
+  stop: Stop?,
   strays: List<FalseStart>,
   entrance_count: Size,
   scenes: [Scene],
@@ -40,12 +44,14 @@ fn Fault.of(run: Rehearsal, mark: Mark) -> Fault {
 }
 
 fn Record.of(run: Rehearsal) -> Record {
+  stop = run.mark_if_stopped().map(mark => Stop { mark, line_number: run.due_line_number() })
   Record {
     heard: run.heard(),
     marks: run.marks,
     faults: run.marks.filter(mark => mark.grade() is not :on_cue).map(mark => Fault.of(run, mark)),
-    // Some false starts are still pending if he stopped partway.
-    strays: run.strays + run.false_starts,
+    stop,
+    // If he stopped partway, the pending false starts may have no entrance to count against.
+    strays: if stop is none { run.strays + run.false_starts } else { run.strays },
     entrance_count: run.entrance_count(),
     scenes: run.part.script.scenes,
     places: run.part.script.speeches.map(speech => Place.of(speech)),
@@ -61,6 +67,9 @@ pub proof fn notes_show_nothing_hidden(a: Rehearsal, b: Rehearsal) {
   }
 
   claim if Record.of(a) returns one and Record.of(b) returns other { identical(one, other) }
+
+  rehearsal.stop_shows_nothing_hidden(a, b)
+  prove a.heard() == b.heard()
 }
 
 fn quote_end(spoken: [Word]) -> Text {
@@ -90,16 +99,18 @@ fn describe_faults(record: Record, mark: Mark) -> List<Text> {
     == mark.false_starts.size
       + (if mark.late_by is none { 0 } else { 1 })
       + (if mark.was_prompted { 1 } else { 0 })
-      + (if mark.delivery is :wrong(_, _) { 1 } else { 0 })
+      + (if mark.delivery is :wrong(_, _) | :stopped { 1 } else { 0 })
 
   var lines = mark.false_starts.map(start => describe_false_start(record, start))
   if mark.late_by is some(delay) {
-    lines.push("Late: you came in {delay.float_seconds().to_fixed(1)} seconds after the cue.")
+    deed = if mark.delivery is :stopped { "were still silent" } else { "came in" }
+    lines.push("Late: you {deed} {delay.float_seconds().to_fixed(1)} seconds after the cue.")
   }
 
   if mark.was_prompted { lines.push("Prompted: you asked for the opening.") }
   match mark.delivery {
     :right | :gave_up => {}
+    :stopped => lines.push("You stopped the scene here.")
     :wrong(said, none) => lines.push("Mistaken: you said “{said}”.")
     :wrong(said, some(other)) => {
       place = describe_place(record, record.places[other])
@@ -110,19 +121,30 @@ fn describe_faults(record: Record, mark: Mark) -> List<Text> {
   lines
 }
 
+fn quote_cue(cue: Speech) -> Text { "{cue.label}: {quote_end(cue.words)}" }
+
 fn entrance_note(record: Record, fault: Fault) -> Note {
   claim result.grade == some(fault.mark.grade())
 
   mark = fault.mark
-  cue = record.heard[mark.turn - 1]
   speech = record.heard[mark.turn]
   opening = quote_start(speech.words, max(quoted_words, fault.required_words))
-  exchange: List<Text> = ["{cue.label}: {quote_end(cue.words)}", "{speech.label}: {opening}"]
+  exchange: List<Text> = [quote_cue(record.heard[mark.turn - 1]), "{speech.label}: {opening}"]
   Note {
     grade: mark.grade(),
     place: describe_place(record, Place.of(speech)),
     lines: exchange + describe_faults(record, mark),
   }
+}
+
+fn stop_note(record: Record, stop: Stop) -> Note {
+  claim result.grade == some(stop.mark.grade())
+
+  cue = record.heard[stop.mark.turn - 1]
+  var lines = describe_faults(record, stop.mark)
+  lines.insert(0, quote_cue(cue))
+  place = describe_place(record, Place { scene: cue.scene, line_number: stop.line_number })
+  Note { grade: stop.mark.grade(), place, lines }
 }
 
 fn stray_note(record: Record, start: FalseStart) -> Note {
@@ -134,13 +156,14 @@ fn stray_note(record: Record, start: FalseStart) -> Note {
 
 fn tally(record: Record) -> Text {
   total = record.entrance_count
-  var counts = List<Text>()
+  var grades = record.marks.map(mark => mark.grade()), counts = List<Text>()
+  if record.stop is some(stop) { grades.push(stop.mark.grade()) }
   for _, grade in reverse Grade.all {
-    count = record.marks.count(mark => mark.grade() == grade)
+    count = grades.count(given => given == grade)
     if count > 0 { counts.push("{count} {grade.label}") }
   }
 
-  if record.marks.size < total { counts.push("{total - record.marks.size} not reached") }
+  if grades.size < total { counts.push("{total - grades.size} not reached") }
   "{total.with_noun("entrance", "entrances")}: {counts.join(", ")}."
 }
 
@@ -161,7 +184,7 @@ pub fn of(run: Rehearsal) -> Notes {
   claim result.cover(run)
 
   record = Record.of(run)
-  faults = record.faults.map(fault => entrance_note(record, fault))
+  var faults = record.faults.map(fault => entrance_note(record, fault))
   strays = record.strays.map(start => stray_note(record, start))
   spec faulty = run.marks.filter(mark => mark.grade() is not :on_cue)
   prove faults.size == faulty.size
@@ -173,5 +196,6 @@ pub fn of(run: Rehearsal) -> Notes {
   prove every grade: Grade { strays.count(note => note.grade == some(grade)) == 0 }
   prove faults.count(note => note.grade is none) == 0
   prove strays.count(note => note.grade is none) == strays.size
+  if record.stop is some(stop) { faults.push(stop_note(record, stop)) }
   Notes { tally: tally(record), items: faults + strays }
 }

@@ -1,4 +1,4 @@
-import ./lineup
+import ./lineup { Passage }
 import ./part { Part }
 import ./script
 
@@ -105,6 +105,51 @@ test "an entrance with every fault has one note, which gives them all" {
     "Prompted: you asked for the opening.",
     "Mistaken: you said “last of all”.",
   ]
+}
+
+test "the note where he stopped gives the place, the cue and each fault, but not his speech" {
+  var run = bob()
+  say(edit run, 1, 9, "first of all")
+  say(edit run, 3, 2, "second")
+  say(edit run, 3, 5, "", 3s)
+  run.ask_for_prompt()
+  say(edit run, 3, 5, "second thoughts", 1m)
+  notes = of(run)
+  expect notes.tally == "3 entrances: 1 on cue, 1 prompted, 1 not reached."
+  expect notes.items == [
+    Note {
+      grade: :prompted,
+      place: "Scene 1, line 4",
+      lines: [
+        "ANN: “Open that gate will you?”",
+        "Early: you came in with “second” after ANN: “Open that”",
+        "Late: you were still silent 3.0 seconds after the cue.",
+        "Prompted: you asked for the opening.",
+        "You stopped the scene here.",
+      ],
+    },
+  ]
+}
+
+test "if he began on his cue, typing slowly and then stopping doesn't make him late" {
+  var run = bob()
+  say(edit run, 1, 2, "first")
+  say(edit run, 1, 9, "first of")
+  run.advance(1m)
+  notes = of(run)
+  expect notes.tally == "3 entrances: 3 not reached."
+  expect notes.items.map(note => note.grade) == [none]
+}
+
+test "where he stops in a drill, the note names that passage's scene and line" {
+  passages: List<Passage> = [Passage { first: 7, end: 8 }, Passage { first: 0, end: 2 }]
+  var run = Rehearsal.new(bob().part, passages, 120)
+  run.advance(1m)
+  expect of(run).items.map(note => note.place) == ["ACT II, line 9"]
+  say(edit run, 0, 6, "secrets are kept")
+  run.advance(1m)
+  expect of(run).items.map(note => note.place) == ["ACT II, line 9", "Scene 1, line 2"]
+  expect of(run).tally == "2 entrances: 2 late."
 }
 
 test "a note quotes as much of his speech as he had to type" {

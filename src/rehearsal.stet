@@ -203,6 +203,12 @@ pub fn Rehearsal.lateness(self) -> Duration? {
   if is_late { @since_last_word } else { none }
 }
 
+// How late he is for the entrance that's due, going by when he asked for a prompt or began to type.
+fn Rehearsal.late_by(self) -> Duration? {
+  if @prompt is some(prompt) { return prompt.late_by }
+  if @attempt is some(attempt) { attempt.late_by } else { @lateness() }
+}
+
 // The other players stop if he breaks in on them.
 fn Rehearsal.is_interrupted(self) -> Bool { @attempt is not none and not @is_due() }
 
@@ -320,19 +326,23 @@ fn Rehearsal.note_false_start(edit self, take said: Text?) {
   @attempt = none
 }
 
+// The mark for the entrance that's due, with the faults that he has made there so far.
+fn Rehearsal.mark_for(self, take delivery: Delivery) -> Mark {
+  Mark {
+    turn: @turn + 1,
+    false_starts: @false_starts,
+    late_by: @late_by(),
+    was_prompted: @prompt is not none,
+    delivery,
+  }
+}
+
 // Grades his entrance, and goes on with his speech from the last of its first `word_count` words.
 fn Rehearsal.enter(edit self, take delivery: Delivery, word_count: Size) {
   proved require @is_due()
 
-  late_by = if @prompt is some(prompt) { prompt.late_by } else { @attempt?.late_by }
-  @marks.push(Mark {
-    turn: @turn + 1,
-    false_starts: replace(edit @false_starts, []),
-    late_by,
-    was_prompted: @prompt is not none,
-    delivery,
-  })
-
+  @marks.push(@mark_for(delivery))
+  @false_starts.clear()
   (@turn, @spoken, @since_last_word) = (@turn + 1, word_count, 0s)
   (@attempt, @prompt, @was_late) = (none, none, false)
 }
@@ -415,8 +425,7 @@ pub fn Rehearsal.ask_for_prompt(edit self) {
   if not @is_due() { return @note_false_start(@attempt?.typed) }
   if @prompt is some(prompt) { return @enter(:gave_up, prompt.word_count) }
 
-  late_by = if @attempt is some(attempt) { attempt.late_by } else { @lateness() }
-  @prompt = Prompt { late_by, word_count: @part.required_words(@turns[@turn + 1]) }
+  @prompt = Prompt { late_by: @late_by(), word_count: @part.required_words(@turns[@turn + 1]) }
   @attempt = none
 }
 
@@ -430,6 +439,47 @@ pub fn Rehearsal.prompted_words(self) -> [Word] {
 
   prompt = @prompt else return []
   @turns[@turn + 1].words[..prompt.word_count]
+}
+
+// If he stops where he's late or has had a prompt, that entrance gets this mark. It's kept out of
+// `marks`, since his speech isn't played and has to stay hidden.
+pub fn Rehearsal.mark_if_stopped(self) -> Mark? {
+  claim @grade_if_stopped() == if result is some(mark) { some(mark.grade()) } else { none }
+
+  // **Graded once.** It's for the entrance that's due, which has no other, and has all its faults.
+  claim if result is some(mark) {
+    @is_cue_out()
+      and mark.turn == @turn + 1
+      and not @marks.any(other => other.turn == mark.turn)
+      and mark.false_starts == @false_starts
+      and mark.late_by == @delay()
+      and mark.was_prompted == (@prompt is not none)
+      and mark.delivery is :stopped
+  }
+
+  has_dried = @is_due() and (@prompt is not none or @late_by() is not none)
+  if has_dried { @mark_for(:stopped) } else { none }
+}
+
+// Where the speech that's due begins in the script.
+pub fn Rehearsal.due_line_number(self) -> Int {
+  require @is_due()
+
+  @turns[@turn + 1].line_number
+}
+
+// What's known of the entrance where he stops doesn't depend on its words.
+pub proof fn stop_shows_nothing_hidden(a: Rehearsal, b: Rehearsal) {
+  require differ_only_in_hidden_words(a, b)
+
+  claim a.mark_if_stopped() == b.mark_if_stopped()
+  claim if a.mark_if_stopped() is not none { a.due_line_number() == b.due_line_number() }
+
+  lineup.same_lines(
+    a.turns.value, b.turns.value, a.part.script.value, b.part.script.value, a.passages,
+  )
+  prove a.turns[a.turn] == b.turns[b.turn]
+  prove a.is_cue_out() == b.is_cue_out()
 }
 
 // Nothing calls the functions below. Each is proved to return true for every rehearsal.
