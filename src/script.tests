@@ -74,6 +74,11 @@ test "a heading with a colon doesn't cost a speaker his part, or bring one in" {
   expect labels("SCENE ELEVEN: The mill\nAnn: One.") == ["Ann"]
 }
 
+test "a heading with a colon doesn't make a role of a word in a speech" {
+  script = parse("Scene Eleven: The mill\nANN: Who is there?\nListen: I hear a step.")
+  expect script.roles == ["ANN"] and script.speeches.size == 1
+}
+
 test "a direction beside a name doesn't make a name or a colon part of the speech" {
   (head, speakers, direction) = each(
     ("BOB (aside) & ANN", [1, 0][..], "(aside)"),
