@@ -425,6 +425,19 @@ test "each speech has its own words, speakers and scene" (entries: List<Entry>) 
   expect_read_back(entries)
 }
 
+type HeadingEntry = Entry where it is :act(_, _) | :scene(_, _) | :act_and_scene(_, _, _, _)
+
+test "headings make no difference to who says what" (names: [u8; 4], heading: HeadingEntry) {
+  var playwright = Playwright {}
+  playwright.write(heading)
+  lines = names.map(name => pick(["ANN", "Dr. RANK", "Listen", "Bob", "  CY"], name) + ": No.\n")
+  for count in 1..=lines.size {
+    speeches = lines[..count]
+    headed = speeches.map(line => playwright.text + line)
+    expect labels(headed.join("")) == labels(speeches.join(""))
+  }
+}
+
 const spaces = [" ", "\u{a0}", "\u{202f}", "\u{2003}", "\u{3000}"]
 
 const line_endings = [
