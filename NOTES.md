@@ -9,10 +9,6 @@
   of his speech, that breaks rule 1: the line is on the menu, and the rest of the speech is shown as
   a setting. Asking for a blank line before such a heading would stop that, but would lose the
   headings of scripts that have no blank lines.
-- **May headings be left out of the count of a script's names?** Here a few with a colon are counted
-  (see Other rules), since every name that was found has to stay found. Leaving them out would be
-  simpler, but a script with only just half of its names in capitals could lose the others. As it
-  is, a short script with such a heading can gain a role such as `Listen`.
 - **Should a title page be able to hide an indented cast?** Here one unindented line such as `Title:
   The goose` is a speech, so the indented names don't count and `Title` is the only role. Counting
   them whenever they far outnumber the rest would find them, but could take `NB:` for a name.
@@ -72,9 +68,7 @@
 - To tell how a script writes its names, each is counted as often as it begins a line. Ordinary names
   are ruled out if at least half have no small letters. A name of over four words with some small
   letters is left out of that count, and is also a name if at least half are mostly capitals.
-- So that no script loses a role, a heading such as `Scene Eleven: The mill` or `Act 1 Scene 2: The
-  mill` goes into that count as an ordinary name. It doesn't if it begins with `#`, or if its first
-  number is a numeral or a word up to ten, and has a mark after it.
+  No heading is counted.
 - Accents tell two names apart, but the dotted and dotless i of Turkish don't.
 - `&`, `and`, `/` and a comma separate the speakers of a shared speech. ALL is a role like any other.
 - Every kind of space is a space, and every kind of line ending ends a line. A page break at the

@@ -183,30 +183,16 @@ fn names_in(lines: [Str]) -> Names {
   names
 }
 
-// "Scene Eleven: The mill" and "Act 1 Scene 2: The mill" weigh against capitals as ordinary names
-// do, since a script with ANN and Bob in equal measure may rely on that for Bob to be in its cast.
-// "Scene Ten: The mill" doesn't, since a script may equally rely on "Listen" not being in it.
-fn ordinary_name_count(headings: [Str]) -> Int {
-  counted = headings.filter(line => {
-    numbered = (line.cut(' ').1 else "").cut_in(ascii_set(".,:(-")).0
-    number = numbered.cut_text("—").0.trim().lower_ascii()
-    not (line.starts_with("#") or is_numeral(number) or units.has(number) or number == "ten")
-  })
-
-  names_in(counted).plain.count(name => not is_in_capitals(name))
-}
-
 // In a script that writes its names in capitals, a line such as "Listen: I won't" is the middle of
 // a speech. So there a name only counts if it's written mostly in capitals somewhere. An indented
 // line can't bring in a new name either, unless every speech is indented.
-fn speaker_keys(lines: [Str], headings: [Str]) -> Set<Text> {
+fn speaker_keys(lines: [Str]) -> Set<Text> {
   unindented = names_in(lines.filter(line => line.trim_start().size == line.size))
   names = if unindented.plain.is_empty() { names_in(lines) } else { unindented }
   capitals = names.all.filter(name => is_mostly_capitals(name))
 
   // Only names with no small letters can rule out the others, or "Mr. T" would cost "Bob" his part.
-  name_count = names.plain.size + ordinary_name_count(headings)
-  speakers = if names.plain.count(name => is_in_capitals(name)) * 2 >= name_count {
+  speakers = if names.plain.count(name => is_in_capitals(name)) * 2 >= names.plain.size {
     capitals
   } else if capitals.size * 2 >= names.all.size {
     names.all
@@ -407,8 +393,7 @@ fn plain_text(text: Str) -> Text {
 pub fn parse(text: Str) -> Script {
   plain = plain_text(text)
   lines = plain.lines()
-  headings = lines.filter(line => read_heading(line) is not none)
-  speakers = speaker_keys(lines.filter(line => read_heading(line) is none), headings)
+  speakers = speaker_keys(lines.filter(line => read_heading(line) is none))
   var reader = Reader {}
   for index, line in lines {
     if read_heading(line) is some(heading) {

@@ -62,15 +62,19 @@ test "a long line that's mostly capitals isn't a name among ordinary ones, and h
   expect labels("{shout}\n  ANN: One.\n  BOB: Two.").last_items(2) == ["ANN", "BOB"]
 }
 
-test "a heading with a colon doesn't cost a speaker his part, or bring one in" {
-  for heading in ["Scene Eleven", "Scene Twenty-One", "Act 1 Scene 2", "Act Twenty, Scene 1"] {
-    expect labels("{heading}: The mill\nANN: One.\nBob: Two.") == ["ANN", "Bob"]
-  }
-
-  for heading in ["Scene Ten", "Scene 11", "Act I, Scene 2", "# Part Eleven"] {
-    expect labels("{heading}: The mill\nANN: One.\nListen: two.") == ["ANN"]
-  }
-
+test "a heading with a colon isn't counted as a name, in capitals or not" {
+  heading = each(
+    "Scene Eleven",
+    "Scene Twenty-One",
+    "Act 1 Scene 2",
+    "Act Twenty, Scene 1",
+    "Scene Ten",
+    "Scene 11",
+    "Act I, Scene 2",
+    "# Part Eleven",
+  )
+  expect labels("{heading}: The mill\nANN: One.\nListen: two.") == ["ANN"]
+  expect labels("{heading}: The mill\nANN: One.\nBob: Two.") == ["ANN"]
   expect labels("SCENE ELEVEN: The mill\nAnn: One.") == ["Ann"]
 }
 
