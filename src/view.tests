@@ -382,6 +382,26 @@ test "a heading with an act and a scene is in the menu, and not in his speech" {
   expect seat.press("not yet\r").contains("On cue.")
 }
 
+test "a heading is on the menu if its name is in square brackets, or it has a semicolon" {
+  var seat = Seat.new(
+    """
+      SCENE 1 [The yard]
+      ANN: Who is there?
+      SCENE 2 [The mill]
+      ANN: Come in then.
+      Act 2; Scene 2
+      ANN: Good night.
+      """,
+    [0],
+  )
+  menu = seat.press("").words().list().join(" ")
+  for title in ["SCENE 1 [The yard]", "SCENE 2 [The mill]", "Act 2; Scene 2"] {
+    expect menu.contains("{title} 1 entrance")
+  }
+
+  expect seat.app.exercises.size == 3
+}
+
 const visitors = """
   NORA: Who is at the door?
   Dr. RANK: Only an old friend.
