@@ -202,6 +202,7 @@ test "an act and a scene on one line may follow a #, or have more after them" {
     ("## Act 1, Scene 1", "Act 1, Scene 1", "Act 1, Scene 2"),
     ("Act 1, scene 1", "Act 1, scene 1", "Act 1, Scene 2"),
     ("ACT I, SCENE 1 continued", "ACT I, SCENE 1 continued", "ACT I, Scene 2"),
+    ("ACT I; SCENE 1 continued", "ACT I; SCENE 1 continued", "ACT I, Scene 2"),
     (
       "ACT I. Scene of the crime",
       "ACT I. Scene of the crime",
@@ -286,8 +287,14 @@ fn Count.after(self, word: Str) -> Text {
 
 fn pick(options: [Str], choice: u8) -> Text { options[choice % options.size] }
 
-const partings = [" ", "   ", "\t", ", ", ",", ". ", ": ", "-", " - ", " -- ", "—", " – ", ".—"]
-const place_names = ["", ".", ". The mill", ": A heath", ", the yard", " - One day on", " (Night)"]
+const partings = [
+  " ", "   ", "\t", ", ", ",", ". ", ": ", "-", " - ", " -- ", "—", " – ", ".—", "; ", ";", " ; ",
+]
+
+const place_names = [
+  "", ".", ". The mill", ": A heath", ", the yard", " - One day on", " (Night)", " [The mill]",
+  "[night]",
+]
 
 // Each of these names has more capital letters than small ones.
 data Name { prefix: u8, surname: u8 }
@@ -394,6 +401,9 @@ fn Playwright.write(edit self, entry: Entry) {
         "{act} scene at a time, dear.",
         "{act} {scene} was dull.",
         "{act}, {count.after("scene").lower_ascii()} was dull.",
+        "{act}; {count.after("scene").lower_ascii()} was dull.",
+        "{act}; we can rest later.",
+        "{scene}; that was the worst.",
         "{act}, {scene}.".lower_ascii(),
         "Act your age.",
         "Act civil.",
@@ -492,6 +502,18 @@ test "every number can head an act or a scene, or be part of a sentence" {
       :scene(count, choice),
     ])
   }
+}
+
+test "any mark that parts an act from its scene goes with any way of naming them" {
+  count = Count { number: 2, notation: :digits, lettering: :title }
+  (parting, name) = (u8(each(0..partings.size)), u8(each(0..place_names.size)))
+  expect_read_back([
+    :act(count, name),
+    :speech(rank),
+    :act_and_scene(count, parting, count, name),
+    :speech(rank),
+    :scene(count, name),
+  ])
 }
 
 test "of the words made of I, V, X and L, just the numerals head an act" {
