@@ -14,9 +14,9 @@
   them whenever they far outnumber the rest would find them, but could take `NB:` for a name.
 - **May a role be found from `GUARD (off) shouting:` alone?** Here it isn't, since that can't be
   told from `I (she sighs) tell you this: no`, which would cut a speech short and invent a role.
-- **Should more forms begin a speech or a scene?** Here `OTTO, rising:`, `[Exit ANN.] OTTO:`, a
-  name whose direction wraps before its colon, `SCENE 2 [The mill]` and `Act 2; Scene 2` all stay in
-  the speech before, with no warning. `O’NEIL` and `O'NEIL` are two roles.
+- **Should more forms begin a speech?** Here `OTTO, rising:`, `[Exit ANN.] OTTO:` and a name whose
+  direction wraps before its colon all stay in the speech before, with no warning. `O’NEIL` and
+  `O'NEIL` are two roles.
 
 ## Rules that must always hold
 1. I don't see a line of mine until I've attempted it or asked for a prompt.

@@ -61,12 +61,12 @@ A script is a plain text file in UTF-8. plays/goose.txt is a short farce to try.
   `Scene`, and then a number.
 - The number is in digits, in Roman numerals made of I, V, X and L, or in words up to ninety-nine,
   with a hyphen or a space, as in `SCENE TWENTY-ONE` or `Scene Ninety Nine`.
-- A name may follow the number, after a comma, full stop, colon, dash or `(`. A line that runs
-  straight on, such as `Scene twenty was bad enough` or `Act one, scene two was dull`, stays in its
-  speech. But `Scene two, I think, was worse` is read as a heading, so indent such a line.
+- A name may follow the number, after a comma, full stop, colon, dash, `(` or `[`. A line that
+  runs straight on, such as `Scene twenty was bad enough` or `Act one, scene two was dull`, stays in
+  its speech. But `Scene two, I think, was worse` is read as a heading, so indent such a line.
 - One line can begin an act and a scene, as in `ACT 1 SCENE 2` or `Act One, Scene Two. The mill`.
-  Spaces, a comma, a full stop, a colon or a dash may part them. That line is the scene's title, and
-  a later `SCENE 3` is listed as "ACT 1, SCENE 3".
+  Spaces, a comma, a full stop, a colon, a semicolon or a dash may part them. That line is the
+  scene's title, and a later `SCENE 3` is listed as "ACT 1, SCENE 3".
 - A scene whose title has been used before is numbered, as in "The kitchen (2)".
 - `# Title` also begins an act, and `## Title` a scene. A `#` that runs straight into a digit or a
   small letter, as in `#1 FAN:`, doesn't.

@@ -251,7 +251,7 @@ fn after_number(text: Str, kind: Str) -> Str? {
 // A heading ends at its number, or has a mark before its name. A sentence runs straight on.
 fn is_set_off(rest: Str) -> Bool {
   next = skip_spaces(rest).chars.first() else return true
-  is_separator(next) or next == '('
+  is_separator(next) or next is '(' | '['
 }
 
 fn begins_small(text: Str) -> Bool { text.chars.first() is some(c) and unicode.is_lower(c) }
@@ -261,13 +261,14 @@ fn read_numbered(line: Str) -> Heading? {
   if line.starts_with("act") or line.starts_with("scene") { return none }
   if after_number(line, "scene") is some(rest) and is_set_off(rest) { return :scene(line.trim()) }
   after_act = try after_number(line, "act")
-  scene = unicode.split_prefix_where(after_act, c => c.is_space() or is_separator(c)).1
+  (parting, scene) =
+    unicode.split_prefix_where(after_act, c => c.is_space() or is_separator(c) or c == ';')
   after_scene = after_number(scene, "scene")
     else return if is_set_off(after_act) { :act(line.trim()) } else { none }
 
   // The comma makes a heading of "ACT I, SCENE 2 continued", but not "Act one, scene two was dull".
   is_sentence = scene.starts_with("scene") and begins_small(skip_spaces(after_scene))
-  if is_sentence or not (is_set_off(after_act) or is_set_off(after_scene)) { return none }
+  if is_sentence or (parting.is_blank() and not is_set_off(after_scene)) { return none }
   :act_and_scene(line.trim_suffix(after_act), line.trim())
 }
 
