@@ -72,3 +72,14 @@ test "a role that isn't in the script, or a pace that's out of range, is refused
   Env.arguments = ["play.txt", option, value]
   expect main() == 2 and Log.lines.any(line => line.contains(reason))
 }
+
+test "a name is one role with either apostrophe, and --role finds it by both" {
+  run_as_written()
+  text = "O’NEIL: Who is there?\nBOB: Only the miller.\nO'NEIL: Come in then."
+  expect script.parse(text).roles == ["O’NEIL", "BOB"]
+  Fs.files["play.txt"] = copy text.bytes
+  name = each("o'neil", "o’neil")
+  Env.arguments = ["play.txt", "--role", "{name}"]
+  Stdin.after(1s, "q")
+  expect main() == 0 and Stdout.out.contains("2 entrances")
+}
