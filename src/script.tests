@@ -488,6 +488,24 @@ test "a play reads the same with any kinds of space and line ending" (
   expect parse(typeset) == parse(playwright.text)
 }
 
+const apostrophes = ["'", "’", "‘", "ʼ", "ʻ"]
+
+test "a play has the same speakers with any mix of apostrophes, listed as they're first written" (
+  choices: List<(u8, u8)>,
+) {
+  if choices.is_empty() { return }
+  cast = ["O'NEIL", "ONEIL", "D'ARCY", "'ARRY", "D'ARCY'S AUNT"]
+  plain = choices.map(((name, _)) => pick(cast, name))
+  typeset = choices.map(((name, mark)) => pick(cast, name).replace("'", pick(apostrophes, mark)))
+  script = parse(typeset.map(name => "{name}: No.\n").join(""))
+  expect script.roles.size == Set.of(plain).size
+  for at, name in plain {
+    [role] = script.speeches[at].speakers else panic("expected one speaker")
+    expect script.roles[role] == typeset[plain.find(name) else panic("it's in the list")]
+    expect script.find_role(name) == role and script.find_role(typeset[at]) == role
+  }
+}
+
 test "every number can head an act or a scene, or be part of a sentence" {
   (notation, lettering) = (each(Notation.all), each(Lettering.all))
   for number in 1..=99 {
