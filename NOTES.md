@@ -15,8 +15,7 @@
 - **May a role be found from `GUARD (off) shouting:` alone?** Here it isn't, since that can't be
   told from `I (she sighs) tell you this: no`, which would cut a speech short and invent a role.
 - **Should more forms begin a speech?** Here `OTTO, rising:`, `[Exit ANN.] OTTO:` and a name whose
-  direction wraps before its colon all stay in the speech before, with no warning. `O’NEIL` and
-  `O'NEIL` are two roles.
+  direction wraps before its colon all stay in the speech before, with no warning.
 
 ## Rules that must always hold
 1. I don't see a line of mine until I've attempted it or asked for a prompt.
@@ -69,7 +68,8 @@
   are ruled out if at least half have no small letters. A name of over four words with some small
   letters is left out of that count, and is also a name if at least half are mostly capitals.
   No heading is counted.
-- Accents tell two names apart, but the dotted and dotless i of Turkish don't.
+- Accents tell two names apart, but the dotted and dotless i of Turkish don't. Nor do the
+  apostrophes `'`, `’`, `‘`, `ʼ` and `ʻ`, though having one at all does.
 - `&`, `and`, `/` and a comma separate the speakers of a shared speech. ALL is a role like any other.
 - Every kind of space is a space, and every kind of line ending ends a line. A page break at the
   start of a line doesn't indent it.

@@ -52,6 +52,7 @@ A script is a plain text file in UTF-8. plays/goose.txt is a short farce to try.
   `Dr. RANK` never makes another stop counting, so where they're the majority, `Listen:` is a name.
 - A name has to be unindented somewhere, unless every speech is indented. Once it counts, it may be
   indented, or written as `Otto` for `OTTO`.
+- `O’NEIL` and `O'NEIL` are one role. It's listed as first written, and `--role` takes either.
 - A direction may follow any name, as in `OTTO (aside) & MABEL (off):`. Other words between a
   direction and the colon, as in `OTTO (aside) to MABEL:`, aren't spoken. Such a line only begins a
   speech if the name counts from some other line, since it may be a sentence.

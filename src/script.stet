@@ -78,8 +78,14 @@ pub Problem is Shown {
 }
 
 // Turkish pairs I with ı and İ with i, so for a name's case not to matter, all four are the same.
+// So are the characters that are typed for an apostrophe.
 fn role_key(name: Str) -> Text {
-  unicode.name_key(name).replace("ı", "i").replace("i\u{307}", "i")
+  var key = ""
+  for c in unicode.name_key(name).replace("ı", "i").replace("i\u{307}", "i").chars {
+    key.push_char(if c is '’' | '‘' | 'ʼ' | 'ʻ' { '\'' } else { c })
+  }
+
+  key
 }
 
 pub fn Script.find_role(self, name: Str) -> Role? {
