@@ -433,6 +433,38 @@ test "a role with small letters in its name can be rehearsed" {
   seat.wait_for("Dr. RANK  Only an old friend.")
 }
 
+test "his speech is his if a direction follows a comma, comes first or runs over a line's end" {
+  text = """
+    ANN: Who is there?
+    OTTO, calling: Only the miller.
+    ANN: Come in then.
+    [The door opens.] OTTO: Thank you kindly.
+    ANN: You are wet through.
+    OTTO (shaking the snow
+    from his hat): What a night it is.
+    ANN: It is late.
+    Otto, listen: go home.
+    OTTO: Good night then.
+    """
+  expect Seat.new(text, [0]).app.exercises[0].detail == "4 entrances"
+  var seat = Seat.new(text, [1])
+  expect seat.press("").contains("4 entrances")
+  _ = seat.press("\r")
+  for (cue, opening) in [
+    ("Who is there?", "Only the miller"),
+    ("Come in then.", "Thank you kindly"),
+    ("You are wet through.", "What a night"),
+    ("It is late. Otto, listen: go home.", "Good night then"),
+  ] {
+    seat.wait_for(cue)
+    expect not seat.wait(1s).contains(opening.cut(' ').0)
+    expect seat.press("{opening.lower_ascii()}\r").contains("On cue.")
+  }
+
+  seat.wait_for("Curtain.")
+  expect seat.press("\r").contains("4 entrances: 4 on cue.")
+}
+
 test "a script can't send commands to the terminal" {
   var seat = Seat.new("# \x1b[2J\nANN: Hush\x1b[2J] now\x07 then.\nBOB: No.", [1])
   _ = seat.press("\r")
