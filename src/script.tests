@@ -309,6 +309,38 @@ const not_names = ["Listen", "Mrs. X", "Éééé OK", "de WINTER", "Well, RANK",
 
 const directions = [" (aside)", " [off]", "(to Ann: softly)", " (one (two): three) [four]"]
 
+// A direction may run over a line's end at any ~.
+const leads = ["", "[Enter~RANK.] ", "(A knock.)", "[Night.] (It~says:~no~(twice)) "]
+
+const manners = [
+  "",
+  ", rising",
+  ",turning to RANK",
+  ", wet, and cold",
+  ", off (to~RANK)",
+  " (shaking~off~the~snow)",
+  " [to~RANK]",
+  " (he says:~well,~no)",
+  " (one~(two):~three) [four~Five]",
+  " (in~turn) to RANK",
+]
+
+data Staging { lead: u8, manner: u8, wraps: [Bool; 5] }
+
+// Returns what comes before the colon.
+fn Staging.around(self, name: Str) -> Text {
+  var head = ""
+  for at, piece in "{pick(leads, @lead)}{name}{pick(manners, @manner)}".split('~').list() {
+    if at > 0 {
+      head.add(if @wraps[at % @wraps.size] { "\n" } else { " " })
+    }
+
+    head.add(piece)
+  }
+
+  head
+}
+
 type Entry =
   | act(Count, name: u8)
   | scene(Count, name: u8)
@@ -325,6 +357,8 @@ type Entry =
   | musing(Name, direction: u8)
   // Two speeches, for the second of which the name has no capital but its first.
   | twice(Name)
+  // Two speeches, the second of which has directions around its name.
+  | staged(Name, Staging)
 
 // What a speech should be read as.
 data Said { scene: Size, title: Text, speakers: List<Text>, text: Text }
@@ -393,6 +427,10 @@ fn Playwright.write(edit self, entry: Entry) {
       @speak([name])
       first = unicode.first_graphemes(name.spell(), 1)
       @speak_as(first + unicode.lower(name.spell().trim_prefix(first)), [name.spell()])
+    }
+    :staged(name, staging) => {
+      @speak([name])
+      @speak_as(staging.around(name.spell()), [name.spell()])
     }
     :remark(name, count, form) => {
       (act, scene) = (count.after("Act"), count.after("Scene"))
@@ -555,4 +593,32 @@ test "every kind of name can speak, whether such names are many or few" {
   expect_read_back([:speech(name), :speech(name), :shared_speech(rank, name), :speech(name)])
   expect_read_back([:twice(name)])
   for form in 0..not_names.size { expect_read_back([:speech(rank), :aside(name, u8(form))]) }
+}
+
+test "every way of staging a speech gives it to its speaker, on the line that has his name" {
+  staging = Staging {
+    lead: u8(each(0..leads.size)),
+    manner: u8(each(0..manners.size)),
+    wraps: [each(false, true); 5],
+  }
+
+  expect_read_back([:staged(Name { prefix: 1, surname: 1 }, staging)])
+
+  head = staging.around("OTTO")
+  script = parse("OTTO: One.\n{head}: Two.\nOTTO: Three.")
+  expect script.speeches.map(speech => speech.line_number)
+    == [1, 2 + head.cut_text("OTTO").0.count("\n"), 3 + head.count("\n")]
+}
+
+test "no way of staging a speech brings in a role, or changes which names count" (
+  staging: Staging,
+) {
+  head = staging.around("OTTO")
+
+  // This is the usual form, which does bring in a name.
+  is_bracketed = head.starts_with("OTTO ") and not head.ends_with("RANK")
+  if head == "OTTO" or (is_bracketed and not head.contains("\n")) { return }
+
+  expect labels("ANN: One.\nListen: two.\n{head}: Three.") == ["ANN"]
+  expect labels("Ann: One.\nBob: Two.\nALL: Three.\n{head}: Four.") == ["Ann", "Bob", "ALL"]
 }
