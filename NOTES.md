@@ -14,8 +14,6 @@
   them whenever they far outnumber the rest would find them, but could take `NB:` for a name.
 - **May a role be found from `GUARD (off) shouting:` alone?** Here it isn't, since that can't be
   told from `I (she sighs) tell you this: no`, which would cut a speech short and invent a role.
-- **Should more forms begin a speech?** Here `OTTO, rising:`, `[Exit ANN.] OTTO:` and a name whose
-  direction wraps before its colon all stay in the speech before, with no warning.
 
 ## Rules that must always hold
 1. I don't see a line of mine until I've attempted it or asked for a prompt.
@@ -70,9 +68,14 @@
   No heading is counted.
 - Accents tell two names apart, but the dotted and dotless i of Turkish don't. Nor do the
   apostrophes `'`, `’`, `‘`, `ʼ` and `ʻ`, though having one at all does.
+- In `OTTO, turning to ANN:`, only the first word after the comma needs a small letter, and all of
+  them are the direction. So `OTTO, rising, and ANN:` is Otto's alone. If several names come before
+  the comma, each has to be mostly capitals.
+- The direction before a name may be in either kind of bracket, and may have begun on an earlier line.
 - `&`, `and`, `/` and a comma separate the speakers of a shared speech. ALL is a role like any other.
 - Every kind of space is a space, and every kind of line ending ends a line. A page break at the
   start of a line doesn't indent it.
 - Text before a scene's first speech is its setting, and a speech with no words is a direction.
-- A script with no speeches or with an unclosed bracket is refused.
+- A script with no speeches or with an unclosed bracket is refused. A bracket is unclosed if a
+  heading, or a name that counts and its colon, begins a line inside it.
 - Words end at spaces and dashes, so in a language without spaces he types up to a space.

@@ -43,7 +43,7 @@ A script is a plain text file in UTF-8. plays/goose.txt is a short farce to try.
     MABEL & OTTO: This speech belongs to both.
 
 ### Names
-- A speech's names begin a line, and its colon is on that line.
+- A speech's names begin a line, and a colon follows them.
 - A name needs a letter, can't begin with a small one, and can't have `!`, `?`, `;` or `"` in it.
 - In a script that writes at least half of its names in capitals, a name counts if it has more
   capital letters than small ones, as `Dr. RANK`, `1st PORTER` and `McGEE` do. `Listen:` and
@@ -53,9 +53,16 @@ A script is a plain text file in UTF-8. plays/goose.txt is a short farce to try.
 - A name has to be unindented somewhere, unless every speech is indented. Once it counts, it may be
   indented, or written as `Otto` for `OTTO`.
 - `O’NEIL` and `O'NEIL` are one role. It's listed as first written, and `--role` takes either.
-- A direction may follow any name, as in `OTTO (aside) & MABEL (off):`. Other words between a
-  direction and the colon, as in `OTTO (aside) to MABEL:`, aren't spoken. Such a line only begins a
-  speech if the name counts from some other line, since it may be a sentence.
+- A direction may follow any name, as in `OTTO (aside) & MABEL (off):`.
+- These forms begin a speech too, but only if the name counts from some other line, since they may
+  be sentences. So `GUARD (off) shouting:` alone brings in no role.
+  - `OTTO (aside) to MABEL:`. The words between the direction and the colon aren't spoken.
+  - `OTTO, rising:`. After the comma comes a direction, which begins with a small letter. The line
+    can't be indented, and the name has to be mostly capitals there, so `Otto, listen: no` stays in
+    its speech.
+  - `[Enter OTTO.] OTTO:`. The direction is read as if it had a line to itself.
+  - `OTTO (shaking the snow` and then `from his hat):`. A line can only end before the colon if it
+    ends inside a direction.
 
 ### Headings
 - A heading has a line to itself, and isn't indented. It begins with `ACT` or `Act`, or `SCENE` or

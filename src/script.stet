@@ -93,13 +93,15 @@ pub fn Script.find_role(self, name: Str) -> Role? {
   @roles.find_where(role => role_key(role) == key)
 }
 
-// The start of a line that may begin a speech, and the rest of that line.
+// The names and directions that may begin a speech, up to its colon.
 data Opener {
   label: Text,
   names: List<Text>,
-  rest: Text,
-  // The colon follows the names and their directions, with no other words between.
-  is_exact: Bool = true,
+  directions: Text,
+  // How many bytes of the script it takes up.
+  size: Size,
+  // It's a line's start, with only names and bracketed directions before a colon on that line.
+  is_exact: Bool,
 }
 
 // Otherwise it may be a sentence, such as "I (she sighs) tell you this: no" or "I tell you once
@@ -107,6 +109,8 @@ data Opener {
 fn Opener.brings_in_names(self) -> Bool {
   @is_exact and @names.all(name => is_plain(name) or is_mostly_capitals(name))
 }
+
+fn Opener.is_among(self, keys: Set<Text>) -> Bool { @names.all(name => keys.has(role_key(name))) }
 
 const max_name_words = 4
 
@@ -137,51 +141,101 @@ fn read_names(label: Str) -> List<Text>? {
   if names.is_empty() or not names.all(name => is_name(name)) { none } else { names }
 }
 
+// How many brackets are open after `c`, if `depth` were before it.
+fn depth_after(c: Char, depth: Size) -> Size {
+  if c is '(' | '[' { depth + 1 } else if c is ')' | ']' and depth > 0 { depth - 1 } else { depth }
+}
+
 // What's in brackets and what's outside them, up to the first colon that's outside.
 data Head { directions: Text = "", outside: Text = "" }
 
-// Returns that, and what follows the colon.
+// Returns that, and what follows the colon. It may only run over a line's end inside brackets.
 fn cut_head(text: Str) -> (Head, Str)? {
-  var head = Head {}, depth = 0
+  var head = Head {}, depth: Size = 0
   for (at, c) in unicode.char_indices(text) {
-    if c == ':' and depth == 0 { return (head, text[at + 1..]) }
-    if c is '(' | '[' { depth += 1 }
-    if depth > 0 { head.directions.push_char(c) } else { head.outside.push_char(c) }
-    if c is ')' | ']' and depth > 0 { depth -= 1 }
+    if depth > 0 or c is '(' | '[' {
+      head.directions.push_char(c)
+      depth = depth_after(c, depth)
+      continue
+    }
+
+    if c == ':' { return (head, text[at + 1..]) }
+    if c == '\n' { return none }
+    head.outside.push_char(c)
   }
 
   none
 }
 
-// Reads "OTTO: Hello", "OTTO (aside): Hello" or "OTTO (aside) & MABEL: Hello".
-fn read_opener(line: Str) -> Opener? {
-  colon_at = try line.find(':')
-  manner_at = line[..colon_at].find_in(ascii_set("([")) else colon_at
-  label = line[..manner_at].trim()
-  names = try read_names(label)
-  (head, speech) = cut_head(line[manner_at..])
-    else return Opener { label, names, rest: line[manner_at..], is_exact: false }
+// Returns what comes before the first colon or bracket, if the first line of `text` has one.
+fn before_manner(text: Str) -> Str? {
+  at = try text.find_in(ascii_set(":([\n"))
+  if text[at] == '\n' { none } else { text[..at] }
+}
 
-  rest = "{head.directions} {speech}"
-  if words.letters_of(head.outside).is_empty() { return Opener { label, names, rest } }
+// Reads the opener of `text`, whose first names are `label`, and whose brackets or colon begin at
+// `manner_at`.
+fn read_manner(text: Str, label: Str, manner_at: Size) -> Opener? {
+  names = try read_names(label)
+  (head, speech) = try cut_head(text[manner_at..])
+  is_exact = not head.directions.contains("\n")
+  opener = Opener {
+    label,
+    names,
+    directions: head.directions,
+    size: text.size - speech.size,
+    is_exact,
+  }
+
+  if words.letters_of(head.outside).is_empty() { return opener }
 
   more = head.outside.words().list().join(" ")
-  if read_names("{label} {more}") is some(shared) and shared.starts_with(names) {
-    return Opener { label: "{label} {more}", names: shared, rest }
+  if read_names("{label} {more}") is some(shared) and shared.starts_with(opener.names) {
+    return Opener { ..opener, label: "{label} {more}", names: shared }
   }
 
   // In "OTTO (aside) to MABEL: Hello", nothing before the colon is spoken.
-  Opener { label, names, rest: "{head.directions} ({more}) {speech}", is_exact: false }
+  Opener { ..opener, directions: "{opener.directions} ({more})", is_exact: false }
+}
+
+// Reads "OTTO:", "OTTO (aside):" or "OTTO (aside) & MABEL:" at the start of `text`.
+fn read_opener(text: Str) -> Opener? {
+  written = try before_manner(text)
+  label = written.trim()
+  if read_manner(text, label, written.size) is some(opener) { return opener }
+
+  // The line's only colon may be inside a direction, as in "OTTO (to Ann: softly) Hello".
+  if not text.cut('\n').0.contains(":") { return none }
+  Opener {
+    label,
+    names: try read_names(label),
+    directions: "",
+    size: written.size,
+    is_exact: false,
+  }
+}
+
+// Reads "OTTO, rising:". The name has to be mostly capitals, as "Otto, listen: no" is a sentence.
+fn read_comma_opener(text: Str) -> Opener? {
+  written = try before_manner(text)
+  parts = written.split(',').list()
+  name_count = try parts.find_where(part => read_names(part) is none)
+  direction = parts[name_count..].join(",").trim()
+  if not begins_small(direction) { return none }
+
+  opener = try read_manner(text, parts[..name_count].join(",").trim(), written.size)
+  if not opener.names.all(name => is_mostly_capitals(name)) { return none }
+  Opener { ..opener, directions: "({direction}) {opener.directions}", is_exact: false }
 }
 
 // The names on the lines that may begin a speech, and on those of them that have only plain names.
 data Names { all: List<Text> = [], plain: List<Text> = [] }
 
-fn names_in(lines: [Str]) -> Names {
+fn names_in(starts: [Start], is_counted: fn(Start) -> Bool) -> Names {
   var names = Names {}
-  for line in lines {
-    opener = read_opener(line) else continue
-    if not opener.brings_in_names() { continue }
+  for start in starts {
+    :speech(opener) = start.begins else continue
+    if not (is_counted(start) and opener.brings_in_names()) { continue }
     if opener.names.all(name => is_plain(name)) { names.plain.extend(opener.names) }
     names.all.extend(opener.names)
   }
@@ -192,9 +246,9 @@ fn names_in(lines: [Str]) -> Names {
 // In a script that writes its names in capitals, a line such as "Listen: I won't" is the middle of
 // a speech. So there a name only counts if it's written mostly in capitals somewhere. An indented
 // line can't bring in a new name either, unless every speech is indented.
-fn speaker_keys(lines: [Str]) -> Set<Text> {
-  unindented = names_in(lines.filter(line => line.trim_start().size == line.size))
-  names = if unindented.plain.is_empty() { names_in(lines) } else { unindented }
+fn speaker_keys(starts: [Start]) -> Set<Text> {
+  unindented = names_in(starts, start => not start.is_indented)
+  names = if unindented.plain.is_empty() { names_in(starts, _ => true) } else { unindented }
   capitals = names.all.filter(name => is_mostly_capitals(name))
 
   // Only names with no small letters can rule out the others, or "Mr. T" would cost "Bob" his part.
@@ -288,6 +342,67 @@ fn read_heading(line: Str) -> Heading? {
   if line.starts_with("##") { :scene(title) } else { :act(title) }
 }
 
+type Beginning = scene(Heading) | speech(Opener)
+
+// `at` is where it begins in the script's text.
+data Line { text: Str, at: Size, number: Int }
+
+// A heading, or an opener whose names may or may not count. It's the text from `at` up to `end`.
+data Start { begins: Beginning, at: Size, end: Size, line_number: Int, is_indented: Bool }
+
+fn Line.is_indented(self) -> Bool { @text.trim_start().size < @text.size }
+
+fn Start.new(take begins: Beginning, line: Line, column: Size) -> Start {
+  at = line.at + column
+  size = if begins is :speech(opener) { opener.size } else { line.text.size }
+  Start { begins, at, end: at + size, line_number: line.number, is_indented: line.is_indented() }
+}
+
+// Returns the spaces and directions that begin a line, before which `open` brackets were open.
+fn lead_of(line: Str, open: Size) -> Str {
+  var depth = open
+  for (at, c) in unicode.char_indices(line) {
+    if depth == 0 and c is not ' ' | '\t' | '(' | '[' { return line[..at] }
+    depth = depth_after(c, depth)
+  }
+
+  line
+}
+
+// Reads the opener that follows a line's lead. `rest` is all of the script from there on.
+fn read_after_lead(line: Line, lead: Str, rest: Str) -> Opener? {
+  opener = read_opener(rest)
+    else return if line.is_indented() { none } else { read_comma_opener(rest) }
+  if lead.is_blank() { opener } else { Opener { ..opener, is_exact: false } }
+}
+
+// `plain` comes from `plain_text`.
+fn find_starts(plain: Str) -> List<Start> {
+  var starts = List<Start>(), at: Size = 0, depth: Size = 0
+  for index, text in plain.lines() {
+    line = Line { text, at, number: index + 1 }
+    at += text.size + 1
+    if read_heading(text) is some(heading) {
+      starts.push(Start.new(:scene(heading), line, 0))
+      continue
+    }
+
+    // If a line inside a direction begins a speech, the script is refused for an unclosed bracket.
+    lead = lead_of(text, depth)
+    if depth > 0 and read_opener(lead) is some(opener) {
+      starts.push(Start.new(:speech(opener), line, 0))
+    }
+
+    if read_after_lead(line, lead, plain[line.at + lead.size..]) is some(opener) {
+      starts.push(Start.new(:speech(opener), line, lead.size))
+    }
+
+    for c in text.chars { depth = depth_after(c, depth) }
+  }
+
+  starts
+}
+
 // What has been read so far. The lines since the last name or heading are in `body`.
 type Reader {
   roles: List<Text> = [],
@@ -304,8 +419,8 @@ type Reader {
   scene_start: Size = 0,
   opener: Opener? = none,
   body: Text = "",
-  // The line of that name or heading, or 0 before the first.
-  body_line: Int = 0,
+  // The line on which `body` begins.
+  body_line: Int = 1,
 }
   claim divides(@scenes, @speeches, @scene_start)
   claim every index in @scene_start..@speeches.size { @speeches[index].scene == @scenes.size }
@@ -342,7 +457,7 @@ fn Reader.finish_body(edit self) {
 
 fn Reader.start_speech(edit self, opener: Opener, line_number: Int) {
   @finish_body()
-  (@opener, @body, @body_line) = (opener, opener.rest, line_number)
+  (@opener, @body, @body_line) = (opener, "{opener.directions} ", line_number)
 }
 
 // A scene in which nobody speaks, such as a title page, is left out.
@@ -399,20 +514,27 @@ fn plain_text(text: Str) -> Text {
 
 pub fn parse(text: Str) -> Script {
   plain = plain_text(text)
-  lines = plain.lines()
-  speakers = speaker_keys(lines.filter(line => read_heading(line) is none))
-  var reader = Reader {}
-  for index, line in lines {
-    if read_heading(line) is some(heading) {
-      reader.start_scene(heading, index + 1)
-    } else if read_opener(line) is some(opener)
-        and opener.names.all(name => speakers.has(role_key(name))) {
-      reader.start_speech(opener, index + 1)
-    } else {
-      reader.body.add("\n{line}")
+  starts = find_starts(plain)
+  speakers = speaker_keys(starts)
+  var reader = Reader {}, read_to: Size = 0
+  for start in starts {
+    // The second line of a wrapped opener may look like another, as in "his hat) & ANN:".
+    if start.begins is :speech(opener) and (start.end == read_to or not opener.is_among(speakers)) {
+      continue
+    }
+
+    // Anything else that starts inside a wrapped opener is inside its brackets.
+    if start.at < read_to { fail Problem.unclosed_bracket(reader.body_line) }
+
+    reader.body.add(plain[read_to..start.at])
+    read_to = start.end
+    match start.begins {
+      :scene(heading) => reader.start_scene(heading, start.line_number)
+      :speech(opener) => reader.start_speech(opener, start.line_number)
     }
   }
 
+  reader.body.add(plain[read_to..])
   reader.finish_scene()
   if reader.speeches.is_empty() { fail Problem.no_speeches }
   Script { roles: reader.roles, scenes: reader.scenes, speeches: reader.speeches }

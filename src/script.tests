@@ -95,6 +95,53 @@ test "a direction beside a name doesn't make a name or a colon part of the speec
   expect speech.words[0].direction == direction
 }
 
+test "words in small letters after a name's comma are a direction" {
+  (head, label, speakers, direction) = each(
+    ("BOB, rising", "BOB", [1][..], "(rising)"),
+    ("BOB, rising, to Ann (softly: so)", "BOB", [1][..], "(rising, to Ann) (softly: so)"),
+    ("BOB, and ANN, together", "BOB, and ANN", [1, 0][..], "(together)"),
+    ("BOB, off (far\naway) & ANN", "BOB & ANN", [1, 0][..], "(off) (far away)"),
+  )
+  [_, _, speech] = parse("ANN: Hello.\nBOB: Hush.\n{head}: Not now.").speeches else panic("split")
+  expect (speech.label, speech.speakers) == (label, speakers)
+  expect words.spoken_text(speech.words) == "Not now." and speech.words[0].direction == direction
+}
+
+test "a comma after a name begins no speech if it's indented, in small letters or in a direction" {
+  line = each(
+    "  BOB, rising: no.",
+    "  [Enter.] BOB, rising: no.",
+    "Bob, listen: no.",
+    "BOB & Ann, listen: no.",
+    "BOB, Angrily now: no.",
+    "BOB, go (I said: now) away.",
+    "[A sign says\nBOB, beware: no.]",
+  )
+  expect labels("BOB: Hush.\nANN: Hello.\n{line}") == ["BOB", "ANN"]
+}
+
+test "a direction before a name is read as if it had a line to itself" {
+  (before, direction) = each(
+    ("", "[Enter BOB.]"),
+    ("ANN: Hello.\n", "[Enter BOB.] (A pause.)"),
+    ("ANN: Hello.\n  ", "[Enter\nBOB.]"),
+    ("ANN: Hello. ", "[She\nsits.]"),
+  )
+  script = parse("{before}{direction} BOB: Hush.\nBOB: Now.")
+  apart = parse("{before}{direction}\nBOB: Hush.\nBOB: Now.")
+  expect script.scenes == apart.scenes
+  expect script.speeches.map(speech => (speech.label, speech.words, speech.closing_direction))
+    == apart.speeches.map(speech => (speech.label, speech.words, speech.closing_direction))
+}
+
+test "a direction after a name doesn't run over a speech or a heading to find its colon" {
+  inside = each("ANN: Two.\nBOB: First a) this: no.", "ACT II\nof it): No.", "Act 2, at last):")
+  expect parse("ANN: One.\nBOB (aside\n{inside}\nBOB: Three.") fails :unclosed_bracket(2)
+}
+
+expect parse("BOB: One.\nBOB (a\nb): Two\n(three.") fails :unclosed_bracket(4)
+expect labels("BOB: One.\nANN: Two.\nBOB (a\nb) three\nand four: five.") == ["BOB", "ANN"]
+
 test "a sentence with a direction after its first word doesn't bring in a role" {
   expect labels("ANN: Well then,\nI (she sighs) tell you this: no.\nBOB: Oh.") == ["ANN", "BOB"]
 }
