@@ -25,6 +25,17 @@ test "a speech is still found if it's indented, or its speaker has a long name" 
   expect labels("A: One.\nTHE OLD MAN OF THE SEA: Two.") == ["A", "THE OLD MAN OF THE SEA"]
 }
 
+test "a title line doesn't hide an indented cast" {
+  script = parse("""
+    Title: The goose
+    Author: A. Writer
+      ANN: Who is there?
+      BOB: Only the miller.
+      ANN: Come in then.
+    """)
+  expect script.roles == ["ANN", "BOB"]
+}
+
 test "a name may have more capitals than small letters" {
   script = parse("""
     NORA: Who is at the door?
