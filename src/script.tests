@@ -584,6 +584,33 @@ test "a play reads the same with any kinds of space and line ending" (
   expect parse(typeset) == parse(playwright.text)
 }
 
+// Each line is a choice of opener, and whether it's indented. One with two names counts once.
+test "if most speeches are indented it makes no difference, and otherwise it brings in no name" (
+  lines: List<(u8, Bool)>,
+) {
+  heads = ["ANN", "BOB & CY", "Title", "Dee (aside)", "NB", "[Enter.] ANN", "ANN (wet\nthrough)"]
+  drawn = [(u8(0), false)][..] + lines.first_items(9)
+  flush = drawn.map(((choice, _)) => "{pick(heads, choice)}: No.\n")
+  written = drawn.map(((choice, is_indented)) => {
+    "{if is_indented { "  " } else { "" }}{pick(heads, choice)}: No.\n"
+  })
+
+  unindented = written.filter(line => not line.starts_with(" "))
+  text = written.join("")
+  if unindented.size * 2 < written.size {
+    expect parse(text) == parse(flush.join(""))
+  } else {
+    expect Set.of(parse(text).roles) == Set.of(parse(unindented.join("")).roles)
+  }
+}
+
+test "a line that can't begin a speech doesn't count as indented or as unindented" {
+  lines =
+    each("I tell you once more: no.\n", "I (sighs) say: no.\n", "[It is\nTime: night]\n").repeat(2)
+  expect parse("ANN: One.\n  NB: two.\n  " + lines.replace("\n", "\n  ")).roles == ["ANN"]
+  expect parse("Title: One\n" + lines + "  ANN: Two.\n".repeat(3)).roles == ["ANN"]
+}
+
 const apostrophes = ["'", "’", "‘", "ʼ", "ʻ"]
 
 test "a play has the same speakers with any mix of apostrophes, listed as they're first written" (
