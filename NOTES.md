@@ -9,9 +9,6 @@
   of his speech, that breaks rule 1: the line is on the menu, and the rest of the speech is shown as
   a setting. Asking for a blank line before such a heading would stop that, but would lose the
   headings of scripts that have no blank lines.
-- **Should a title page be able to hide an indented cast?** Here one unindented line such as `Title:
-  The goose` is a speech, so the indented names don't count and `Title` is the only role. Counting
-  them whenever they far outnumber the rest would find them, but could take `NB:` for a name.
 - **May a role be found from `GUARD (off) shouting:` alone?** Here it isn't, since that can't be
   told from `I (she sighs) tell you this: no`, which would cut a speech short and invent a role.
 
@@ -66,6 +63,9 @@
   are ruled out if at least half have no small letters. A name of over four words with some small
   letters is left out of that count, and is also a name if at least half are mostly capitals.
   No heading is counted.
+- To tell whether most speeches are indented, a line is counted once if it would begin a speech were
+  every name in the script to count. That takes in `[Enter.] OTTO:`, but no line inside a direction.
+  If they're as many as the unindented ones, indented names don't count.
 - Accents tell two names apart, but the dotted and dotless i of Turkish don't. Nor do the
   apostrophes `'`, `’`, `‘`, `ʼ` and `ʻ`, though having one at all does.
 - In `OTTO, turning to ANN:`, only the first word after the comma needs a small letter, and all of

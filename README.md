@@ -50,8 +50,10 @@ A script is a plain text file in UTF-8. plays/goose.txt is a short farce to try.
   `Mrs. X:` don't, and stay in the speech before them.
 - In any other script, a name counts if it's all capitals or has at most four words. A name such as
   `Dr. RANK` never makes another stop counting, so where they're the majority, `Listen:` is a name.
-- A name has to be unindented somewhere, unless every speech is indented. Once it counts, it may be
-  indented, or written as `Otto` for `OTTO`.
+- A name has to be unindented somewhere, unless more of the lines that could begin a speech are
+  indented than not. Then the rules about capitals apply to all of those lines, so `Title: The goose`
+  isn't a speech above an indented `ANN:` and `BOB:`.
+- Once a name counts, it may be indented, or written as `Otto` for `OTTO`.
 - `O’NEIL` and `O'NEIL` are one role. It's listed as first written, and `--role` takes either.
 - A direction may follow any name, as in `OTTO (aside) & MABEL (off):`.
 - These forms begin a speech too, but only if the name counts from some other line, since they may

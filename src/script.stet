@@ -243,12 +243,27 @@ fn names_in(starts: [Start], is_counted: fn(Start) -> Bool) -> Names {
   names
 }
 
+// Whether more of the lines that could begin a speech, if all these names counted, are indented.
+fn is_mostly_indented(starts: [Start], names: [Text]) -> Bool {
+  keys = Set.of(Set.of(names).map(name => role_key(name)))
+  var excess = 0
+  for start in starts {
+    :speech(opener) = start.begins else continue
+    if start.is_in_brackets or not (opener.brings_in_names() or opener.is_among(keys)) { continue }
+    excess += if start.is_indented { 1 } else { -1 }
+  }
+
+  excess > 0
+}
+
 // In a script that writes its names in capitals, a line such as "Listen: I won't" is the middle of
 // a speech. So there a name only counts if it's written mostly in capitals somewhere. An indented
-// line can't bring in a new name either, unless every speech is indented.
+// line can't bring in a new name either, unless most speeches are indented.
 fn speaker_keys(starts: [Start]) -> Set<Text> {
   unindented = names_in(starts, start => not start.is_indented)
-  names = if unindented.plain.is_empty() { names_in(starts, _ => true) } else { unindented }
+  everywhere = names_in(starts, _ => true)
+  is_cast_indented = unindented.plain.is_empty() or is_mostly_indented(starts, everywhere.all)
+  names = if is_cast_indented { everywhere } else { unindented }
   capitals = names.all.filter(name => is_mostly_capitals(name))
 
   // Only names with no small letters can rule out the others, or "Mr. T" would cost "Bob" his part.
@@ -348,7 +363,14 @@ type Beginning = scene(Heading) | speech(Opener)
 data Line { text: Str, at: Size, number: Int }
 
 // A heading, or an opener whose names may or may not count. It's the text from `at` up to `end`.
-data Start { begins: Beginning, at: Size, end: Size, line_number: Int, is_indented: Bool }
+data Start {
+  begins: Beginning,
+  at: Size,
+  end: Size,
+  line_number: Int,
+  is_indented: Bool,
+  is_in_brackets: Bool = false,
+}
 
 fn Line.is_indented(self) -> Bool { @text.trim_start().size < @text.size }
 
@@ -390,7 +412,7 @@ fn find_starts(plain: Str) -> List<Start> {
     // If a line inside a direction begins a speech, the script is refused for an unclosed bracket.
     lead = lead_of(text, depth)
     if depth > 0 and read_opener(lead) is some(opener) {
-      starts.push(Start.new(:speech(opener), line, 0))
+      starts.push(Start { ..Start.new(:speech(opener), line, 0), is_in_brackets: true })
     }
 
     if read_after_lead(line, lead, plain[line.at + lead.size..]) is some(opener) {
