@@ -50,6 +50,15 @@ fn main() {
   wait_for(terminal, edit screen, "Curtain.")
   terminal.add("\r".bytes)
   wait_for(terminal, edit screen, "1 entrance: 1 late.")
+
+  // He runs it again, takes a prompt, and stops there.
+  terminal.add("r".bytes)
+  wait_for(terminal, edit screen, "Everyone is looking at you.")
+  terminal.add("\t\x1b".bytes)
+  wait_for(terminal, edit screen, "Paused.")
+  terminal.add("\r".bytes)
+  wait_for(terminal, edit screen, "You stopped the scene here.")
+  if screen.frame(0).text().contains("goat") { panic("its note showed his speech") }
   terminal.add("q".bytes)
 
   // Read to the end, since it can't end while the terminal's buffer is full.
