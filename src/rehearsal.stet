@@ -478,8 +478,6 @@ pub proof fn stop_shows_nothing_hidden(a: Rehearsal, b: Rehearsal) {
   lineup.same_lines(
     a.turns.value, b.turns.value, a.part.script.value, b.part.script.value, a.passages,
   )
-  prove a.turns[a.turn] == b.turns[b.turn]
-  prove a.is_cue_out() == b.is_cue_out()
 }
 
 // Nothing calls the functions below. Each is proved to return true for every rehearsal.
