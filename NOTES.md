@@ -1,16 +1,11 @@
 # Notes
 
 ## Open questions
-- **Is he early if he comes in over the cue's last word but one?** Here he is, since README.md only
-  lets him in over the last word. A word's grace would be kinder to someone who knows the cue well,
-  but would let him take a cue of two words from its first. `Rehearsal.is_due` decides this.
-- **Is `Scene twenty, I think, was worse.` a heading?** Here it is, because a scene's name may follow
-  a comma, as in `Scene twenty, the mill`, and nothing in the text tells them apart. If it's a line
-  of his speech, that breaks rule 1: the line is on the menu, and the rest of the speech is shown as
-  a setting. Asking for a blank line before such a heading would stop that, but would lose the
-  headings of scripts that have no blank lines.
-- **May a role be found from `GUARD (off) shouting:` alone?** Here it isn't, since that can't be
-  told from `I (she sighs) tell you this: no`, which would cut a speech short and invent a role.
+- **Should `OTTO, rising:` count in a script that indents its speeches?** Here it doesn't, since the
+  form only counts on an unindented line. In such a script it stays in the speech before, so he sees
+  that line, against rule 1. It could count wherever indented names do.
+- **Should `Title:` be a role above an indented cast of `Ann` and `Bob`?** Here it is, beside them,
+  since only capitals can tell it from a name.
 
 ## Rules that must always hold
 1. I don't see a line of mine until I've attempted it or asked for a prompt.

@@ -12,7 +12,8 @@ you hear your cue, type the opening of your speech and press Enter.
 
 - **When.** Your first letter is what's timed. You may come in over the last word of the cue, as
   soon as it appears, or in the pause after it. Everyone else takes that same pause, so if you wait
-  to see whether the silence is yours, you're late.
+  to see whether the silence is yours, you're late. There's no word's grace, so coming in over the
+  last word but one is early.
 - **What.** Type three words, or all of a shorter speech. If a different speech of yours begins the
   same way, keep going until they part. Case, accents, spaces and punctuation don't matter.
 - **Drills.** Cues that end alike but call for different speeches are taken from all over the play,
