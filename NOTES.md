@@ -1,11 +1,9 @@
 # Notes
 
 ## Open questions
-- **Should `OTTO, rising:` count in a script that indents its speeches?** Here it doesn't, since the
-  form only counts on an unindented line. In such a script it stays in the speech before, so he sees
-  that line, against rule 1. It could count wherever indented names do.
-- **Should `Title:` be a role above an indented cast of `Ann` and `Bob`?** Here it is, beside them,
-  since only capitals can tell it from a name.
+- **Should closing the terminal, or Ctrl-C, count as stopping at an entrance?** Here it doesn't. The
+  grades already given are kept, but an entrance where he's late or prompted and hasn't yet spoken
+  gets none, so it doesn't go on the list. Stopping with Esc and Enter does put it there.
 
 ## Rules that must always hold
 1. I don't see a line of mine until I've attempted it or asked for a prompt.
@@ -19,6 +17,11 @@
    or prompted is graded once and is in the notes, even if I stopped there.
 8. A heading or a speaker's name, written as README.md describes, is never part of anybody's speech.
 9. Each speech belongs to the speaker and the scene that the script gives it.
+10. An entrance that I missed is on the list, from one day to the next, until I've been on cue there
+    twice running or the script no longer has it. No other entrance is on it.
+11. In Trouble spots, each listed entrance of my roles comes up with its cue, and every entrance
+    played is graded exactly once.
+12. The script is never written to, and nor is a list's file that can't be read or understood.
 
 ## Other rules
 - All of his roles count as one part. Two speeches are different if their letters and digits are.
@@ -50,7 +53,18 @@
 - A direction after a speech is cut short if it would fill more than half of the stage. The stage
   needs a terminal of seven rows, or eight if the title takes two.
 - A title that's too long for two rows loses its middle.
-- The menu only has the scenes in which he speaks. Nothing is saved between runs.
+- The menu only has the scenes in which he speaks. Its highlight stays on what he last ran, even if
+  Trouble spots has come or gone above it.
+- Only the list of trouble spots is saved. Its file has none of the script's words.
+- An entrance that the script no longer has is dropped from the file when the program starts, so
+  putting the old words back later doesn't bring it back.
+- The order of a shared speech's names doesn't make it another entrance. A scene's first speech has
+  no cue's words, so it's another entrance once a speech comes before it in its scene.
+- The file is read again at each grade. So two terminals can share a list, and deleting the file
+  while the program runs starts afresh from the next grade.
+- If the file can't be used, it's tried again at each grade. Once it can be, it gets the changes that
+  it missed, and the warning goes.
+- In Trouble spots, passages that only touch aren't joined. Those that are joined get one lead-in.
 - A line that gives an act and a scene begins both, even after `#` or `##`. With a mark between
   them, anything may follow, as in `ACT I, SCENE 2 continued`. But if `scene` and the word after its
   number both begin with small letters, as in `Act one, scene two was dull`, it's a sentence.
@@ -59,8 +73,10 @@
   letters is left out of that count, and is also a name if at least half are mostly capitals.
   No heading is counted.
 - To tell whether most speeches are indented, a line is counted once if it would begin a speech were
-  every name in the script to count. That takes in `[Enter.] OTTO:`, but no line inside a direction.
-  If they're as many as the unindented ones, indented names don't count.
+  every name in the script to count. That takes in `[Enter.] OTTO:` and `OTTO, rising:`, but no line
+  inside a direction. If they're as many as the unindented ones, indented names don't count.
+- `OTTO, rising:` counts on an indented line only in a script where indented names count.
+- `Title:` is a role above an indented cast of `Ann` and `Bob`, as only capitals tell it from a name.
 - Accents tell two names apart, but the dotted and dotless i of Turkish don't. Nor do the
   apostrophes `'`, `’`, `‘`, `ʼ` and `ʻ`, though having one at all does.
 - In `OTTO, turning to ANN:`, only the first word after the comma needs a small letter, and all of
