@@ -61,8 +61,8 @@ A script is a plain text file in UTF-8. plays/goose.txt is a short farce to try.
   be sentences. So `GUARD (off) shouting:` alone brings in no role.
   - `OTTO (aside) to MABEL:`. The words between the direction and the colon aren't spoken.
   - `OTTO, rising:`. After the comma comes a direction, which begins with a small letter. The line
-    can't be indented, and the name has to be mostly capitals there, so `Otto, listen: no` stays in
-    its speech.
+    can only be indented in a script where indented names count. The name has to be mostly capitals
+    there, so `Otto, listen: no` stays in its speech.
   - `[Enter OTTO.] OTTO:`. The direction is read as if it had a line to itself.
   - `OTTO (shaking the snow` and then `from his hat):`. A line can only end before the colon if it
     ends inside a direction.

@@ -102,6 +102,8 @@ data Opener {
   size: Size,
   // It's a line's start, with only names and bracketed directions before a colon on that line.
   is_exact: Bool,
+  // A comma sets off its direction, as in "OTTO, rising:".
+  has_comma: Bool = false,
 }
 
 // Otherwise it may be a sentence, such as "I (she sighs) tell you this: no" or "I tell you once
@@ -225,7 +227,8 @@ fn read_comma_opener(text: Str) -> Opener? {
 
   opener = try read_manner(text, parts[..name_count].join(",").trim(), written.size)
   if not opener.names.all(name => is_mostly_capitals(name)) { return none }
-  Opener { ..opener, directions: "({direction}) {opener.directions}", is_exact: false }
+  directions = "({direction}) {opener.directions}"
+  Opener { ..opener, directions, is_exact: false, has_comma: true }
 }
 
 // The names on the lines that may begin a speech, and on those of them that have only plain names.
@@ -256,10 +259,17 @@ fn is_mostly_indented(starts: [Start], names: [Text]) -> Bool {
   excess > 0
 }
 
+// The names that count, and whether an indented line can bring one in.
+data Cast { keys: Set<Text>, is_indented: Bool }
+
+fn Cast.admits(self, opener: Opener, is_indented: Bool) -> Bool {
+  opener.is_among(@keys) and (@is_indented or not (is_indented and opener.has_comma))
+}
+
 // In a script that writes its names in capitals, a line such as "Listen: I won't" is the middle of
 // a speech. So there a name only counts if it's written mostly in capitals somewhere. An indented
 // line can't bring in a new name either, unless most speeches are indented.
-fn speaker_keys(starts: [Start]) -> Set<Text> {
+fn find_cast(starts: [Start]) -> Cast {
   unindented = names_in(starts, start => not start.is_indented)
   everywhere = names_in(starts, _ => true)
   is_cast_indented = unindented.plain.is_empty() or is_mostly_indented(starts, everywhere.all)
@@ -275,7 +285,7 @@ fn speaker_keys(starts: [Start]) -> Set<Text> {
     names.plain
   }
 
-  Set.of(speakers.map(name => role_key(name)))
+  Cast { keys: Set.of(speakers.map(name => role_key(name))), is_indented: is_cast_indented }
 }
 
 // In `act_and_scene`, `act` is just the act and its number, such as "ACT II".
@@ -392,9 +402,8 @@ fn lead_of(line: Str, open: Size) -> Str {
 }
 
 // Reads the opener that follows a line's lead. `rest` is all of the script from there on.
-fn read_after_lead(line: Line, lead: Str, rest: Str) -> Opener? {
-  opener = read_opener(rest)
-    else return if line.is_indented() { none } else { read_comma_opener(rest) }
+fn read_after_lead(lead: Str, rest: Str) -> Opener? {
+  opener = read_opener(rest) else return read_comma_opener(rest)
   if lead.is_blank() { opener } else { Opener { ..opener, is_exact: false } }
 }
 
@@ -415,7 +424,7 @@ fn find_starts(plain: Str) -> List<Start> {
       starts.push(Start { ..Start.new(:speech(opener), line, 0), is_in_brackets: true })
     }
 
-    if read_after_lead(line, lead, plain[line.at + lead.size..]) is some(opener) {
+    if read_after_lead(lead, plain[line.at + lead.size..]) is some(opener) {
       starts.push(Start.new(:speech(opener), line, lead.size))
     }
 
@@ -537,11 +546,12 @@ fn plain_text(text: Str) -> Text {
 pub fn parse(text: Str) -> Script {
   plain = plain_text(text)
   starts = find_starts(plain)
-  speakers = speaker_keys(starts)
+  cast = find_cast(starts)
   var reader = Reader {}, read_to: Size = 0
   for start in starts {
     // The second line of a wrapped opener may look like another, as in "his hat) & ANN:".
-    if start.begins is :speech(opener) and (start.end == read_to or not opener.is_among(speakers)) {
+    if start.begins is :speech(opener)
+        and (start.end == read_to or not cast.admits(opener, start.is_indented)) {
       continue
     }
 

@@ -118,7 +118,19 @@ test "words in small letters after a name's comma are a direction" {
   expect words.spoken_text(speech.words) == "Not now." and speech.words[0].direction == direction
 }
 
-test "a comma after a name begins no speech if it's indented, in small letters or in a direction" {
+test "a comma's direction may be on an indented line, where indented names count" {
+  script = parse("""
+    {each("", "Title: The mill")}
+      ANN: Who is there?
+      OTTO, calling: Only the miller.
+      ANN: Come in then.
+      OTTO: Thank you kindly.
+    """)
+  expect script.speeches.map(speech => speech.label) == ["ANN", "OTTO", "ANN", "OTTO"]
+  expect words.spoken_text(script.speeches[0].words) == "Who is there?"
+}
+
+test "elsewhere it begins no speech if it's indented, nor in small letters or in a direction" {
   line = each(
     "  BOB, rising: no.",
     "  [Enter.] BOB, rising: no.",
@@ -588,7 +600,10 @@ test "a play reads the same with any kinds of space and line ending" (
 test "if most speeches are indented it makes no difference, and otherwise it brings in no name" (
   lines: List<(u8, Bool)>,
 ) {
-  heads = ["ANN", "BOB & CY", "Title", "Dee (aside)", "NB", "[Enter.] ANN", "ANN (wet\nthrough)"]
+  heads = [
+    "ANN", "BOB & CY", "Title", "Dee (aside)", "NB", "[Enter.] ANN", "ANN (wet\nthrough)",
+    "ANN, rising",
+  ]
   drawn = [(u8(0), false)][..] + lines.first_items(9)
   flush = drawn.map(((choice, _)) => "{pick(heads, choice)}: No.\n")
   written = drawn.map(((choice, is_indented)) => {
