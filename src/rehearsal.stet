@@ -11,6 +11,9 @@ import ./script { Speech }
 import ./wording
 import ./words { Word }
 
+// How many of a speech's last words are spoken one at a time, if the rehearsal is abridged.
+const abridged_words = 15
+
 // What he's typing. He came in at its first letter, so typing slowly doesn't make him late.
 pub data Attempt { typed: Text, late_by: Duration?, was_asked_for_more: Bool = false }
 
@@ -25,6 +28,8 @@ pub type Rehearsal {
   pub readonly passages: List<Passage>,
   turns: Frozen<List<Speech>>,
   pub readonly pace: Pace,
+  // All but the end of a long speech appears at once.
+  pub readonly is_abridged: Bool,
   // The turn that's being spoken, and how many of its words are out.
   pub readonly turn: Size = 0,
   pub readonly spoken: Size = 1,
@@ -48,6 +53,8 @@ pub type Rehearsal {
   claim every method {
     @part == old @part and @passages == old @passages and @turns == old @turns
   }
+
+  claim every method { @is_abridged == old @is_abridged }
 
   // **Graded once.** Each entrance that has been reached has one mark, and nothing else has any.
   claim every index in 0..@turns.size {
@@ -152,14 +159,20 @@ pub spec fn differ_only_in_hidden_words(a: Rehearsal, b: Rehearsal) -> Bool {
     }
 }
 
-pub fn Rehearsal.new(take part: Part, take passages: List<Passage>, pace: Pace) -> Rehearsal {
+pub fn Rehearsal.new(
+  take part: Part,
+  take passages: List<Passage>,
+  pace: Pace,
+  is_abridged: Bool = false,
+) -> Rehearsal {
   require passages.size > 0
+  claim result.is_abridged == is_abridged
   claim result.part == old part and result.passages == old passages and result.marks.is_empty()
   claim result.false_starts.is_empty() and result.attempt is none and result.prompt is none
   claim result.strays.is_empty() and (result.turn, result.spoken) == (0, 1) and not result.is_over
 
   turns = lineup.of(part.script.value, passages)
-  Rehearsal { part, passages, turns: Frozen.of(turns), pace }
+  Rehearsal { part, passages, turns: Frozen.of(turns), pace, is_abridged }
 }
 
 // A slower pace makes the pause longer, but can't bring back one that he has missed.
@@ -182,6 +195,12 @@ pub fn Rehearsal.heard(self) -> [Speech] {
 pub fn Rehearsal.entrance_count(self) -> Size { @turns.value.count(speech => @part.plays(speech)) }
 
 fn Rehearsal.words_left(self) -> Int { @turns[@turn].words.size - @spoken }
+
+// How many words appear as the next speech begins.
+fn Rehearsal.words_at_once(self) -> Size {
+  count = @turns[@turn + 1].words.size
+  if @is_abridged and count > abridged_words { count - abridged_words } else { 1 }
+}
 
 fn Rehearsal.is_next_mine(self) -> Bool {
   @turn + 1 < @turns.size and @part.plays(@turns[@turn + 1])
@@ -222,12 +241,15 @@ fn Rehearsal.play_word(edit self) -> Bool {
   claim @strays + @false_starts == old @strays + old @false_starts
   claim if (old self).is_cue_out() { not result and identical(self, old self) }
 
-  // No word is skipped or played twice.
+  // No word is skipped or played twice. They come one at a time, apart from all but the last 15 of
+  // an abridged speech.
   claim (@turn, @spoken)
     == if not result {
       (old @turn, old @spoken)
     } else if old @spoken < @turns[old @turn].words.size {
       (old @turn, old @spoken + 1)
+    } else if @is_abridged and @turns[old @turn + 1].words.size > 15 {
+      (old @turn + 1, @turns[old @turn + 1].words.size - 15)
     } else {
       (old @turn + 1, 1)
     }
@@ -248,7 +270,7 @@ fn Rehearsal.play_word(edit self) -> Bool {
   }
 
   @since_last_word -= pace.pause(@pace)
-  (@turn, @spoken) = (@turn + 1, 1)
+  (@turn, @spoken) = (@turn + 1, @words_at_once())
   if lineup.is_call(@turns[@turn]) { @end_passage() }
   true
 }
@@ -337,13 +359,14 @@ fn Rehearsal.mark_for(self, take delivery: Delivery) -> Mark {
   }
 }
 
-// Grades his entrance, and goes on with his speech from the last of its first `word_count` words.
+// Grades his entrance, and goes on with his speech from the last of its first `word_count` words,
+// or from further on if it's abridged.
 fn Rehearsal.enter(edit self, take delivery: Delivery, word_count: Size) {
   proved require @is_due()
 
   @marks.push(@mark_for(delivery))
   @false_starts.clear()
-  (@turn, @spoken, @since_last_word) = (@turn + 1, word_count, 0s)
+  (@turn, @spoken, @since_last_word) = (@turn + 1, max(word_count, @words_at_once()), 0s)
   (@attempt, @prompt, @was_late) = (none, none, false)
 }
 

@@ -15,11 +15,11 @@ const play = """
   """
 
 // Starts the first scene.
-fn rehearse(text: Str, names: [Str]) -> Rehearsal {
+fn rehearse(text: Str, names: [Str], is_abridged: Bool = false) -> Rehearsal {
   parsed = script.parse(text)
   roles = names.filter_map(name => parsed.find_role(name))
   passage = lineup.whole_scene(parsed, 0)
-  Rehearsal.new(Part { script: Frozen.of(parsed), roles }, [passage], test_pace)
+  Rehearsal.new(Part { script: Frozen.of(parsed), roles }, [passage], test_pace, is_abridged)
 }
 
 // Plays up to the instant that this word of this turn appears.
@@ -238,6 +238,37 @@ test "a false start at the end of a passage doesn't count against the next passa
   run.play_to(4, 3)
   run.press("i have lost\r")
   expect run.marks == [Mark { turn: 2 }, Mark { turn: 5 }] and run.strays.size == 1
+}
+
+// Each word has four letters, so it takes half a second.
+fn numbered_words(count: Size) -> Text {
+  List.filled_by(count, index => "w{(index + 1).zero_pad(3)}").join(" ")
+}
+
+test "abridged, all but the last 15 words of a speech appear at once, and the rest in time" {
+  (count, at_once) = each((1, 1), (15, 1), (16, 1), (17, 2), (40, 25))
+  var run = rehearse("ANN: {numbered_words(count)}\nBOB: No.", ["BOB"], is_abridged: true)
+  run.play_to(0, 6)
+  run.advance(2s)
+  for word in at_once..=count {
+    expect (run.turn, run.spoken) == (1, word)
+    run.advance(500ms)
+  }
+
+  run.advance(1499ms)
+  expect run.lateness() is none
+  run.advance(1ms)
+  expect run.lateness() == 2s
+}
+
+test "his own speech is abridged too, once he has attempted it, and never goes back" {
+  (keys, spoken) =
+    each(("{numbered_words(3)}\r", 25), ("no\r", 25), ("\t\t", 25), ("{numbered_words(30)}\r", 30))
+  var run = rehearse("BOB: {numbered_words(40)}", ["BOB"], is_abridged: true)
+  run.advance(1m)
+  expect run.heard().size == 1
+  run.press(keys)
+  expect (run.turn, run.spoken) == (1, spoken)
 }
 
 type Step = wait(tenths: u8) | right | other | letter | erase | enter | prompt
