@@ -1,9 +1,13 @@
 // Finds cues that end alike but call for different speeches, which can send a scene into the wrong
-// act.
+// act, and chooses the passages that lead to those entrances or to his trouble spots.
+import random
 import ./lineup { Passage }
 import ./part { Part }
 import ./script { Script, Speech }
 import ./words { Word }
+
+// How many speeches may come before a trouble spot's passage.
+const max_lead_in = 2
 
 pub data Drill {
   // Positions in the script of his speeches that follow these cues.
@@ -46,6 +50,14 @@ pub spec fn leads_to(passages: [Passage], entrance: Int) -> Bool {
   any passage in passages { passage.first < entrance < passage.end }
 }
 
+// One of the passages has the entrance. Its cue is there too, or is the call that opens its scene.
+pub spec fn brings_up(script: Script, passages: [Passage], entrance: Int) -> Bool {
+  any passage in passages {
+    passage.has(entrance)
+      and (passage.first < entrance or script.scenes.any(scene => scene.first == entrance))
+  }
+}
+
 pub spec fn are_drilled_together(drills: [Drill], one: Int, other: Int) -> Bool {
   any drill in drills {
     leads_to(drill.passages, one) and leads_to(drill.passages, other)
@@ -55,6 +67,13 @@ pub spec fn are_drilled_together(drills: [Drill], one: Int, other: Int) -> Bool 
 spec fn is_rising(entrances: [Size]) -> Bool {
   every later in 0..entrances.size {
     every earlier in 0..later { entrances[earlier] < entrances[later] }
+  }
+}
+
+// These are speeches of his, in the script's order.
+pub spec fn are_his(part: Part, entrances: [Size]) -> Bool {
+  is_rising(entrances) and every entrance in entrances {
+    entrance < part.script.speeches.size and part.plays(part.script.speeches[entrance])
   }
 }
 
@@ -162,9 +181,14 @@ fn landmarks(part: Part) -> List<Bool> {
 // Each passage goes from a landmark, or the top of a scene, to an entrance. If it would overlap the
 // passage before, the two are joined, so that no entrance comes up twice.
 fn passages_to(part: Part, entrances: [Size], is_landmark: [Bool]) -> List<Passage> {
-  proved require are_cued(part, entrances)
+  proved require are_his(part, entrances)
   claim lineup.are_apart(part.script.value, result)
-  claim every entrance in entrances { leads_to(result, entrance) }
+  claim every entrance in entrances {
+    if is_cued(part, entrance) { leads_to(result, entrance) }
+  }
+
+  claim every entrance in entrances { brings_up(part.script.value, result, entrance) }
+  claim every passage in result { entrances.has(passage.end - 1) }
 
   script = part.script.value
   var passages = List<Passage>()
@@ -173,10 +197,45 @@ fn passages_to(part: Part, entrances: [Size], is_landmark: [Bool]) -> List<Passa
 
     top = script.scenes[script.speeches[entrance].scene].first
     taken = passages.last()?.end else 0
-    var first = entrance - 1
+    var first = max(entrance - 1, top)
     while first > top and first >= taken and not is_landmark[first] { first -= 1 }
     if first < taken and passages.pop() is some(previous) { first = previous.first }
     passages.push(Passage { first, end: entrance + 1 })
+  }
+
+  passages
+}
+
+// Where a passage starts if it adds up to `count` of the speeches just before `first`.
+fn lead_in(part: Part, first: Size, count: Size) -> Size {
+  // **Lead-in.** It adds no speech of his, and none from another scene.
+  claim first - count <= result <= first
+  claim every index in result..first {
+    not part.plays(part.script.speeches[index])
+      and part.script.speeches[index].scene == part.script.speeches[first].scene
+  }
+
+  speeches = part.script.speeches
+  top = max(part.script.scenes[speeches[first].scene].first, first - count)
+  var start = first
+  while start > top and not part.plays(speeches[start - 1]) { start -= 1 }
+  start
+}
+
+// The passages for his trouble spots. Each starts where a drill's would, or at random a little
+// sooner, so that he can't count on the first pause being his.
+pub fn trouble_passages(part: Part, entrances: [Size], edit rng: random.Rng) -> List<Passage> {
+  proved require are_his(part, entrances)
+
+  // **Each with its cue,** and no speech twice.
+  claim every entrance in entrances { brings_up(part.script.value, result, entrance) }
+  claim lineup.are_apart(part.script.value, result)
+
+  // The passage before ends with a speech of his, so a lead-in can't reach into it.
+  var passages = List<Passage>()
+  for passage in passages_to(part, entrances, landmarks(part)) {
+    first = lead_in(part, passage.first, rng.below(max_lead_in + 1))
+    passages.push(Passage { first, end: passage.end })
   }
 
   passages
