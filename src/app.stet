@@ -7,6 +7,7 @@ import ./pace { Pace }
 import ./part { Part }
 import ./rehearsal { Rehearsal }
 import ./script { Role, Script }
+import ./trouble_list { TroubleList }
 
 // Something that he can rehearse.
 pub data Exercise { title: Text, detail: Text, passages: List<Passage> }
@@ -15,6 +16,9 @@ pub type Screen = cast | menu | stage(Rehearsal) | notes(Frozen<Notes>)
 
 pub data App {
   part: Part,
+  list: TroubleList,
+  // How many trouble spots his roles had when he chose them, or when he last left the stage.
+  trouble_count: Size = 0,
   pace: Pace,
   rng: random.Rng,
   screen: Screen = :cast,
@@ -26,8 +30,8 @@ pub data App {
 }
 
 // If he has already chosen his roles, it starts at the menu.
-pub fn App.new(take part: Part, pace: Pace, seed: Int) -> App {
-  var app = App { part, pace, rng: random.new(seed) }
+pub fn App.new(take part: Part, take list: TroubleList, pace: Pace, seed: Int) -> App {
+  var app = App { part, list, pace, rng: random.new(seed) }
   if not app.part.roles.is_empty() { app.confirm_roles() }
   app
 }
@@ -120,6 +124,7 @@ pub fn App.confirm_roles(edit self) {
 
   if @part.roles.is_empty() { @toggle_role() }
   @exercises = Frozen.of(scenes_for(@part) + drills.find(@part).map(drill => drill_exercise(drill)))
+  @trouble_count = @list.entrances_for(@part).size
   (@screen, @selected_exercise) = (:menu, 0)
 }
 
@@ -138,11 +143,21 @@ pub fn App.start(edit self) {
   (@screen, @is_paused) = (:stage(Rehearsal.new(@part, passages, @pace)), false)
 }
 
+// Lets `act` carry the rehearsal on. Any grade that it gives goes to the list at once.
+pub fn App.perform(edit self, act: fn(edit Rehearsal)) {
+  :stage(run) = edit @screen else return
+  count = run.marks.size
+  act(edit run)
+  for mark in run.marks[count..] { @list.record(run.entrance_of(mark), mark.grade()) }
+}
+
 // The next rehearsal starts at the pace that this one ended with.
 pub fn App.leave_stage(edit self) {
   claim if old @screen is :stage(run) { @screen is :notes(shown) and shown.value.cover(run) }
 
   :stage(run) = @screen else return
+  if run.mark_if_stopped() is some(mark) { @list.record(run.entrance_of(mark), mark.grade()) }
+  @trouble_count = @list.entrances_for(@part).size
   @pace = run.pace
   @screen = :notes(Frozen.of(notes.of(run)))
 }

@@ -10,6 +10,7 @@ import ./app { App }
 import ./pace { Pace }
 import ./part { Part }
 import ./script { Role }
+import ./trouble_list { TroubleList }
 import ./view
 
 // Plays the other roles in SCRIPT, and tests whether you know your cues.
@@ -51,8 +52,9 @@ fn main() -> u8 {
     roles.push_unique(role)
   }
 
-  var app =
-    App.new(Part { script: Frozen.of(play), roles }, options.pace, Random.below(Int.max_value()))
+  list = TroubleList.new(play)
+  part = Part { script: Frozen.of(play), roles }
+  var app = App.new(part, list, options.pace, Random.below(Int.max_value()))
   ending = run_on_screen(edit app) catch e {
     return io.report(1, "cue: can't use the terminal: {e}")
   }

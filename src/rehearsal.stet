@@ -484,6 +484,13 @@ pub fn Rehearsal.mark_if_stopped(self) -> Mark? {
   if has_dried { @mark_for(:stopped) } else { none }
 }
 
+// The position in the script of the entrance that has this mark.
+pub fn Rehearsal.entrance_of(self, mark: Mark) -> Size {
+  claim result < @part.script.speeches.size and @part.script.speeches[result] == @turns[mark.turn]
+
+  @part.script.speeches.find(@turns[mark.turn]) else panic("a call is never marked")
+}
+
 // Where the speech that's due begins in the script.
 pub fn Rehearsal.due_line_number(self) -> Int {
   require @is_due()

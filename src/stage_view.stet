@@ -86,7 +86,7 @@ fn draw(stage: Stage) {
 }
 
 pub fn show(edit app: App) {
-  :stage(run) = edit app.screen else return
+  :stage(run) = app.screen else return
   draw(Stage.of(run, app.is_paused))
 
   // No letter is a shortcut here, since he may still be typing when the scene ends.
@@ -96,7 +96,7 @@ pub fn show(edit app: App) {
     if ui.is_pressed(:escape, help: "carry on") { app.is_paused = false }
     if ui.is_pressed(:enter, help: "stop here") { app.leave_stage() }
   } else {
-    play(edit run)
+    app.perform((edit current) => play(edit current))
     if ui.is_pressed(:escape, help: "pause") { app.is_paused = true }
   }
 }

@@ -65,6 +65,7 @@ fn read_notes(edit app: App) {
   ui.column(() => {
     ui.label("Notes on {app.exercise().title}", style: heading)
     ui.text(notes.tally)
+    ui.text(trouble_tally(app.trouble_count))
   })
 
   if notes.items.is_empty() {
@@ -77,6 +78,11 @@ fn read_notes(edit app: App) {
   if ui.is_pressed(:char('r'), help: "run it again") { app.start() }
   if ui.is_pressed(:escape, help: "menu") { app.screen = :menu }
   if ui.is_pressed(:char('q'), help: "quit") { ui.quit() }
+}
+
+fn trouble_tally(count: Size) -> Text {
+  if count == 0 { return "You have no trouble spots." }
+  "You have {count.with_noun("trouble spot", "trouble spots")}."
 }
 
 fn show_note(note: Note) {

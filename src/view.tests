@@ -1,6 +1,7 @@
 // A Session runs the view with no terminal.
 import ./part { Part }
 import ./script
+import ./trouble_list { TroubleList }
 
 const up = "\x1b[A"
 const down = "\x1b[B"
@@ -25,7 +26,8 @@ type Seat { app: App, session: ui.Session }
 
 fn Seat.new(text: Str, roles: List<Size> = [], size: (Int, Int) = (80, 24)) -> Seat {
   part = Part { script: Frozen.of(script.parse(text)), roles }
-  Seat { app: App.new(part, 120, 0), session: ui.Session.new(size) }
+  list = TroubleList.new(part.script.value)
+  Seat { app: App.new(part, list, 120, 0), session: ui.Session.new(size) }
 }
 
 // Types the keys, and returns the text that's then on the screen.
@@ -259,6 +261,27 @@ test "where he stops, a false start counts against him, and what he hasn't sent 
   expect notes.contains("2 entrances: 1 early, 1 not reached.") and notes.count(", line ") == 1
   expect notes.contains("Early: you came in with “hello”") and notes.contains("Late: ")
   expect not ["mistaken", "wrong", "stray"].any(word => notes.lower_ascii().contains(word))
+}
+
+test "any miss is a trouble spot, even where he stops, and a stray or an unreached entrance isn't" {
+  (early_keys, wait, keys, tally) = each(
+    ("", 0s, "only the miller\r", "no trouble spots"),
+    ("", 3s, "only the miller\r", "1 trouble spot"),
+    ("no\r", 0s, "only the miller\r", "1 trouble spot"),
+    ("", 0s, "\tonly the miller\r", "1 trouble spot"),
+    ("", 0s, "\t\t", "1 trouble spot"),
+    ("", 0s, "no\r", "1 trouble spot"),
+    ("", 3s, "", "1 trouble spot"),
+    ("", 0s, "\t", "1 trouble spot"),
+    ("", 0s, "", "no trouble spots"),
+    ("no\r", 0s, "", "no trouble spots"),
+  )
+  var seat = miller_at("Who")
+  _ = seat.press(early_keys)
+  seat.wait_for("there?")
+  _ = seat.wait(wait)
+  _ = seat.press(keys)
+  expect seat.stop().contains("You have {tally}.")
 }
 
 test "he can scroll to every note, down to a stray after his last entrance" {
