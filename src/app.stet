@@ -12,6 +12,9 @@ import ./trouble_list { TroubleList }
 // Something that he can rehearse.
 pub data Exercise { title: Text, detail: Text, passages: List<Passage> }
 
+// A row of the menu. It's not kept as a number, since the first row comes and goes.
+pub type Choice = trouble_spots | exercise(Size)
+
 pub type Screen = cast | menu | stage(Rehearsal) | notes(Frozen<Notes>)
 
 pub data App {
@@ -25,7 +28,7 @@ pub data App {
   exercises: Frozen<List<Exercise>> = Frozen.of(List<Exercise>()),
   // The highlighted rows of the cast list and the menu.
   selected_role: Role = 0,
-  selected_exercise: Size = 0,
+  choice: Choice = :exercise(0),
   is_paused: Bool = false,
 }
 
@@ -125,22 +128,83 @@ pub fn App.confirm_roles(edit self) {
   if @part.roles.is_empty() { @toggle_role() }
   @exercises = Frozen.of(scenes_for(@part) + drills.find(@part).map(drill => drill_exercise(drill)))
   @trouble_count = @list.entrances_for(@part).size
-  (@screen, @selected_exercise) = (:menu, 0)
+  (@screen, @choice) = (:menu, @choice_at(0))
+}
+
+fn App.first_exercise_row(self) -> Size {
+  if @trouble_count > 0 { 1 } else { 0 }
 }
 
 // Every role has a speech, so the menu is never empty.
-pub fn App.exercise(self) -> read Exercise { @exercises[@selected_exercise] }
+pub fn App.menu_size(self) -> Size { @first_exercise_row() + @exercises.size }
 
-// A drill's passages are shuffled, so that he has to go by the cues and not by their order.
-pub fn App.start(edit self) {
+pub fn App.choice_at(self, row: Size) -> Choice {
+  if row < @first_exercise_row() { :trouble_spots } else { :exercise(row - @first_exercise_row()) }
+}
+
+// If he has just cleared his trouble spots, it's the row that has taken their place.
+pub fn App.selected_row(self) -> Size {
+  if @choice is :exercise(index) { @first_exercise_row() + index } else { 0 }
+}
+
+// Returns what the menu calls it, and how much it has.
+pub fn App.describe(self, choice: Choice) -> (Text, Text) {
+  match choice {
+    :trouble_spots => ("Trouble spots", @trouble_count.with_noun("entrance", "entrances"))
+    :exercise(index) => (@exercises[index].title, @exercises[index].detail)
+  }
+}
+
+// The passages are shuffled, so that he has to go by the cues and not by their order.
+fn App.take_stage(edit self, passages: [Passage], is_abridged: Bool) {
   claim @screen is :stage(run)
     and run.part == @part
-    and is_permutation(run.passages, @exercise().passages)
+    and is_permutation(run.passages, passages)
     and run.marks.is_empty()
+    and run.is_abridged == is_abridged
 
-  var passages = copy @exercise().passages
-  @rng.shuffle(edit passages)
-  (@screen, @is_paused) = (:stage(Rehearsal.new(@part, passages, @pace)), false)
+  var shuffled = copy passages
+  @rng.shuffle(edit shuffled)
+  (@screen, @is_paused) = (:stage(Rehearsal.new(@part, shuffled, @pace, is_abridged)), false)
+}
+
+// Trouble spots runs the list as it now stands, and goes to the menu if that's empty.
+pub fn App.start(edit self) {
+  claim if @choice is :exercise(index) {
+    @screen is :stage(run)
+      and run.part == @part
+      and is_permutation(run.passages, @exercises[index].passages)
+      and run.marks.is_empty()
+      and not run.is_abridged
+  }
+
+  // **Trouble spots.** Each listed entrance of his roles comes up with its cue.
+  claim every index, speech in @part.script.speeches {
+    if @choice is :trouble_spots and @part.plays(speech) and @list.has(index) {
+      @screen is :stage(run) and drills.brings_up(@part.script.value, run.passages, index)
+    }
+  }
+
+  // No speech comes up twice there.
+  claim if @choice is :trouble_spots and @screen is :stage(run) {
+    run.part == @part
+      and run.marks.is_empty()
+      and run.is_abridged
+      and every index: Size { run.passages.count(passage => passage.has(index)) <= 1 }
+  }
+
+  if @choice is :exercise(index) {
+    return @take_stage(@exercises[index].passages, is_abridged: false)
+  }
+
+  entrances = @list.entrances_for(@part)
+  if entrances.is_empty() {
+    @screen = :menu
+    return
+  }
+
+  passages = drills.trouble_passages(@part, entrances, edit @rng)
+  @take_stage(passages, is_abridged: true)
 }
 
 // Lets `act` carry the rehearsal on. Any grade that it gives goes to the list at once.

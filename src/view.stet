@@ -43,13 +43,15 @@ fn choose_roles(edit app: App) {
 fn choose_exercise(edit app: App) {
   names = app.part.roles.map(role => app.part.script.roles[role]).join(" and ")
   ui.label("You're playing {names}. What shall we rehearse?", style: heading)
-  app.selected_exercise = ui.list("menu", app.exercises.size, app.selected_exercise, index => {
-    exercise = app.exercises[index]
+  selected = ui.list("menu", app.menu_size(), app.selected_row(), row => {
+    (title, detail) = app.describe(app.choice_at(row))
     ui.row(gap: 2, () => {
-      stage_view.title_label(exercise.title)
-      ui.label(exercise.detail)
+      stage_view.title_label(title)
+      ui.label(detail)
     })
   })
+
+  app.choice = app.choice_at(selected)
 
   ui.text(
     "When you hear your cue, break in by typing the first three words of your speech, and then Enter. Your first letter is what's timed.",
@@ -63,7 +65,7 @@ fn choose_exercise(edit app: App) {
 fn read_notes(edit app: App) {
   :notes(notes) = app.screen else return
   ui.column(() => {
-    ui.label("Notes on {app.exercise().title}", style: heading)
+    ui.label("Notes on {app.describe(app.choice).0}", style: heading)
     ui.text(notes.tally)
     ui.text(trouble_tally(app.trouble_count))
   })

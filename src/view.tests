@@ -326,7 +326,7 @@ fn screens_of_drill(text: Str) -> List<Text> {
   var seat = Seat.new(text, [1])
   _ = seat.press(down.repeat(seat.app.exercises.size) + "\r")
   var screens = List<Text>()
-  for _ in seat.app.exercise().passages {
+  for _ in seat.app.exercises[seat.app.exercises.size - 1].passages {
     seat.wait_for("looking at you")
     screens.push(seat.press(""))
     _ = seat.press("\t\t")
@@ -495,6 +495,179 @@ test "a script can't send commands to the terminal" {
   expect not seat.press("").contains("\x1b") and not seat.press("").contains("\x07")
 }
 
+const mill = """
+  SCENE 1
+  ANN: Who is there?
+  BOB: Only the miller, with your flour.
+  ANN: Come in then.
+  BOB: Thank you kindly.
+  SCENE 2
+  BOB: What a night it is.
+  CY: The river is rising.
+  DEE: The bridge is down.
+  CY: Nobody can cross.
+  ANN: You must stay here.
+  BOB: I cannot possibly.
+  """
+
+// Returns the screen on one line.
+fn Seat.read(edit self, keys: Str = "") -> Text { @press(keys).words().list().join(" ") }
+
+fn Seat.highlighted(edit self) -> Text {
+  frame = @session.render((edit provider) => with ui.View = edit provider { show(edit @app) })
+  ui.highlighted_text(frame).words().list().join(" ")
+}
+
+// Starts the row of the menu that has this title.
+fn Seat.choose(edit self, title: Str) {
+  _ = @press(up.repeat(@app.menu_size()))
+  for _ in 0..@app.menu_size() {
+    if not @highlighted().contains(title) { _ = @press(down) }
+  }
+
+  expect @highlighted().contains(title)
+  _ = @press("\r")
+}
+
+// Presses the keys as each cue ends, and returns the notes that follow the curtain.
+fn Seat.play(edit self, answers: [(Str, Str)]) -> Text {
+  for (cue, keys) in answers {
+    @wait_for(cue)
+    _ = @press(keys)
+  }
+
+  @wait_for("Curtain.")
+  @read("\r")
+}
+
+// Bob, at the menu, having missed the entrances on these lines.
+fn bob_missing(lines: [Int], text: Str = mill) -> Seat {
+  var seat = Seat.new(text, [1])
+  for index, speech in seat.app.part.script.speeches {
+    if lines.has(speech.line_number) { seat.app.list.record(index, :late) }
+  }
+
+  seat.app.confirm_roles()
+  seat
+}
+
+const first_cue = ("there?", "only the miller\r")
+const second_cue = ("then.", "thank you kindly\r")
+
+test "a trouble spot comes off after he's on cue twice running, in any kinds of run" {
+  var seat = bob_missing([3])
+  expect seat.highlighted().contains("Trouble spots 1 entrance")
+  seat.choose("Trouble spots")
+  notes = seat.play([first_cue])
+  expect notes.contains("Notes on Trouble spots 1 entrance: 1 on cue. You have 1 trouble spot.")
+  _ = seat.press("r")
+  expect seat.play([("there?", "\tonly the miller\r")]).contains("You have 1 trouble spot.")
+  _ = seat.press("r")
+  expect seat.play([first_cue]).contains("You have 1 trouble spot.")
+  _ = seat.press(escape)
+  seat.choose("SCENE 1")
+  expect seat.play([first_cue, second_cue]).contains("You have no trouble spots.")
+  expect not seat.read(escape).contains("Trouble spots") and seat.highlighted().contains("SCENE 1")
+}
+
+test "after Trouble spots, r runs the list as it now stands, or goes to the menu" {
+  var seat = bob_missing([3, 5])
+  seat.app.list.record(1, :on_cue)
+  seat.choose("Trouble spots")
+  is_in_order = seat.app.screen is :stage(run) and run.passages[0].first == 0
+  answers = if is_in_order { [first_cue, second_cue] } else { [second_cue, first_cue] }
+  expect seat.play(answers).contains("2 entrances: 2 on cue. You have 1 trouble spot.")
+  _ = seat.press("r")
+  notes = seat.play([second_cue])
+  expect notes.contains("Notes on Trouble spots 1 entrance: 1 on cue. You have no trouble spots.")
+  expect not seat.read("r").contains("Trouble spots") and seat.highlighted().contains("SCENE 1")
+  expect seat.read("\r").contains("Stage manager")
+}
+
+test "after a scene that gave him his first trouble spot, r and the menu keep to that scene" {
+  var seat = Seat.new(mill, [1])
+  seat.choose("SCENE 2")
+  answers = [("curtain up.", "no\r"), ("here.", "i cannot possibly\r")]
+  expect seat.play(answers).contains("Notes on SCENE 2 2 entrances")
+  _ = seat.press("r")
+  expect seat.play(answers).contains("Notes on SCENE 2 2 entrances")
+  expect seat.read(escape).contains("Trouble spots 1 entrance")
+  expect seat.highlighted().contains("SCENE 2")
+}
+
+// The lines that Trouble spots plays, in each of the ways that it comes out. A call is line 0.
+fn lines_played(edit seat: Seat) -> List<List<Int>> {
+  var seen = List<List<Int>>()
+  for _ in 0..40 {
+    seat.app.start()
+    :stage(run) = edit seat.app.screen else panic("it isn't on stage")
+    while not run.is_over {
+      run.advance(1m)
+      for _ in 0..2 { run.ask_for_prompt() }
+    }
+
+    seen.push_unique(run.heard()
+      .map(speech => if speech.speakers.is_empty() { 0 } else { speech.line_number }))
+  }
+
+  seen.sorted()
+}
+
+test "a passage begins at its cue or up to two speeches sooner, and passages come in any order" {
+  var seat = bob_missing([12])
+  expect lines_played(edit seat) == [[0, 9, 10, 11, 12], [0, 10, 11, 12], [0, 11, 12]]
+  seat = bob_missing([7])
+  expect lines_played(edit seat) == [[0, 7]]
+  seat = bob_missing([5])
+  expect lines_played(edit seat) == [[0, 4, 5]]
+  seat = bob_missing([5, 7])
+  expect lines_played(edit seat) == [[0, 4, 5, 0, 7], [0, 7, 0, 4, 5]]
+}
+
+test "passages that overlap are joined, and the entrances on the way are graded too" {
+  var seat = bob_missing([3, 5])
+  _ = seat.press(escape)
+  expect seat.read(" \r").contains("playing BOB and ANN")
+  expect seat.highlighted().contains("Trouble spots 2 entrances")
+  expect lines_played(edit seat) == [[0, 2, 3, 4, 5]]
+  seat.app.start()
+  notes = seat.play([("curtain up.", "no\r"), first_cue, ("flour.", "come in then\r"), second_cue])
+  expect notes.contains("4 entrances: 3 on cue, 1 mistaken. You have 3 trouble spots.")
+}
+
+test "a shared speech is one trouble spot, whichever of its roles he plays" {
+  var seat = bob_missing([2], "ANN: Ready?\nBOB & CY: We are.")
+  roles: List<Size> = each([1], [2], [1, 2])
+  seat.app.part.roles = roles
+  seat.app.confirm_roles()
+  expect seat.highlighted().contains("Trouble spots 1 entrance")
+}
+
+// Bob, as the first words of a speech of forty appear.
+fn bob_after_forty_words(title: Str) -> Seat {
+  speech = List.filled_by(40, index => "w{index + 1}").join(" ")
+  var seat = bob_missing([2], "ANN: {speech}\nBOB: Only the miller.")
+  seat.choose(title)
+  seat.wait_for("w1")
+  seat
+}
+
+test "in Trouble spots alone, all but the last 15 words of a speech appear at once" {
+  (title, at_once) = each(("Trouble spots", 25), ("Scene 1", 1))
+  var seat = bob_after_forty_words(title)
+  for count in at_once..40 {
+    expect seat.read().contains("w{count}") and not seat.read().contains("w{count + 1}")
+    seat.wait_for("w{count + 1}")
+  }
+}
+
+test "he's early or on cue there as he would be in the scene" {
+  (word, message) = each(("w39", "That was too soon."), ("w40", "On cue."))
+  var seat = bob_after_forty_words("Trouble spots")
+  seat.wait_for(word)
+  expect seat.press("only the miller\r").contains(message)
+}
+
 // In the plays below, his speeches are in capitals and carry their line numbers. Nothing else is,
 // and he types in small letters, so any word of his on the screen can be traced.
 
@@ -576,6 +749,23 @@ test "whatever he presses, no screen shows a speech that he hasn't attempted" (
   var prompter = Prompter.new(lines.first_items(8))
   for _ in 0..exercise % prompter.seat.app.exercises.size { prompter.make(:down_key) }
   prompter.make(:enter)
+  for move in moves.first_items(30) { prompter.make(move) }
+}
+
+test "nor does Trouble spots, whichever entrances are on the list" (
+  lines: List<(Line, Bool)>,
+  moves: List<Move>,
+) {
+  drawn = lines.first_items(8)
+  var prompter = Prompter.new(drawn.map(((line, _)) => line))
+  prompter.seat.app.list.record(0, :late)
+  for index, (_, is_listed) in drawn {
+    if is_listed { prompter.seat.app.list.record(index + 1, :late) }
+  }
+
+  prompter.seat.app.confirm_roles()
+  prompter.make(:enter)
+  expect prompter.seat.app.choice is :trouble_spots
   for move in moves.first_items(30) { prompter.make(move) }
 }
 
