@@ -52,7 +52,7 @@ fn main() -> u8 {
     roles.push_unique(role)
   }
 
-  list = TroubleList.new(play)
+  list = TroubleList.open(options.script.path(), play)
   part = Part { script: Frozen.of(play), roles }
   var app = App.new(part, list, options.pace, Random.below(Int.max_value()))
   ending = run_on_screen(edit app) catch e {

@@ -10,7 +10,7 @@ fn disk_with_play() -> FakeDisk {
 }
 
 with Env = FakeEnv { vars: Map(), arguments: ["play.txt"] },
-  Fs, Disk = disk_with_play(),
+  Fs, Disk, FileInfo, FileControl = disk_with_play(),
   Log = FakeLog.new(),
   Signals = FakeSignals.new(),
   Stdin = FakeStdin { input: [], stays_open: true },
@@ -64,6 +64,21 @@ test "a role on the command line goes straight to the menu, and the scene plays 
   Stdin.after(9500ms, "it was the\r")
   Stdin.after(10s, "\x03")
   expect main() == 130 and Stdout.out.contains("On cue.")
+}
+
+test "a miss is kept beside the script, even if the terminal is closed in mid-scene" {
+  run_as_written()
+  text = "ANN: Who left the gate open?\nBOB: It was the goat.\nANN: Then go and fetch it.\nBOB: No."
+  Fs.files["play.txt"] = copy text.bytes
+  Env.arguments = ["play.txt", "--role", "bob", "--pace", "120"]
+  Stdin.after(1s, "\r")
+  Stdin.after(9500ms, "the sheep\r")
+  Signals.after(each(9501ms, 13s), :hup)
+  _ = main()
+  expect Fs.files.keys().sorted() == ["play.txt", "play.txt.cues"]
+  expect Fs.files["play.txt"] == text.bytes
+  list = TroubleList.open("play.txt", script.parse(text))
+  expect list.has(1) and not list.has(3)
 }
 
 test "a role that isn't in the script, or a pace that's out of range, is refused" {

@@ -16,7 +16,7 @@ const max_label_width = 16
 
 const muted = Style { dim: true }
 const direction_style = Style { dim: true, italic: true }
-const warning = Style { color: :yellow }
+pub const warning = Style { color: :yellow }
 
 pub table grade_style(grade: Grade) -> Style {
   :mistaken       => Style { color: :red, bold: true }

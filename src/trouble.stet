@@ -1,12 +1,14 @@
 // Which entrances are trouble spots, and how an entrance is known again after a rewrite.
 import codec
+import json { Json }
 import sha256
 import ./marks { Grade }
 import ./script { Script }
 import ./words
 
 // Returns a key for each of the script's speeches, which doesn't depend on where the speech is. It
-// has a hash in place of the words, so that a saved list can't show him his lines.
+// has a hash in place of the words, so that a saved list can't show him his lines. Lists are saved
+// under these keys, so any change to how they're made would drop what he has missed.
 pub fn keys_of(script: Script) -> List<Text> {
   claim result.size == script.speeches.size
 
@@ -32,6 +34,8 @@ pub type Standing = missed | on_cue_once
 
 // The trouble spots of all roles, by their keys.
 pub data Spots { standings: Map<Text, Standing> }
+
+pub Spots is Json { is_saved = true }
 
 pub fn Spots.new() -> Spots { Spots { standings: Map() } }
 

@@ -53,6 +53,7 @@ fn choose_exercise(edit app: App) {
 
   app.choice = app.choice_at(selected)
 
+  show_warning(app)
   ui.text(
     "When you hear your cue, break in by typing the first three words of your speech, and then Enter. Your first letter is what's timed.",
     style: muted,
@@ -68,6 +69,7 @@ fn read_notes(edit app: App) {
     ui.label("Notes on {app.describe(app.choice).0}", style: heading)
     ui.text(notes.tally)
     ui.text(trouble_tally(app.trouble_count))
+    show_warning(app)
   })
 
   if notes.items.is_empty() {
@@ -80,6 +82,10 @@ fn read_notes(edit app: App) {
   if ui.is_pressed(:char('r'), help: "run it again") { app.start() }
   if ui.is_pressed(:escape, help: "menu") { app.screen = :menu }
   if ui.is_pressed(:char('q'), help: "quit") { ui.quit() }
+}
+
+fn show_warning(app: App) {
+  if app.list.warning() is some(warning) { ui.text(warning, style: stage_view.warning) }
 }
 
 fn trouble_tally(count: Size) -> Text {

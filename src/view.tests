@@ -1,7 +1,10 @@
 // A Session runs the view with no terminal.
+import system { FakeDisk }
 import ./part { Part }
 import ./script
 import ./trouble_list { TroubleList }
+
+with Fs, Disk, FileInfo, FileControl = FakeDisk.new()
 
 const up = "\x1b[A"
 const down = "\x1b[B"
@@ -26,7 +29,7 @@ type Seat { app: App, session: ui.Session }
 
 fn Seat.new(text: Str, roles: List<Size> = [], size: (Int, Int) = (80, 24)) -> Seat {
   part = Part { script: Frozen.of(script.parse(text)), roles }
-  list = TroubleList.new(part.script.value)
+  list = TroubleList.open("mill.txt", part.script.value)
   Seat { app: App.new(part, list, 120, 0), session: ui.Session.new(size) }
 }
 
@@ -542,6 +545,7 @@ fn Seat.play(edit self, answers: [(Str, Str)]) -> Text {
 
 // Bob, at the menu, having missed the entrances on these lines.
 fn bob_missing(lines: [Int], text: Str = mill) -> Seat {
+  _ = Fs.files.swap_remove("mill.txt.cues")
   var seat = Seat.new(text, [1])
   for index, speech in seat.app.part.script.speeches {
     if lines.has(speech.line_number) { seat.app.list.record(index, :late) }
@@ -641,6 +645,56 @@ test "a shared speech is one trouble spot, whichever of its roles he plays" {
   seat.app.part.roles = roles
   seat.app.confirm_roles()
   expect seat.highlighted().contains("Trouble spots 1 entrance")
+}
+
+test "the list lasts from one start to the next, whatever roles he plays between" {
+  var seat = Seat.new(mill, [1])
+  expect not seat.read().contains("Trouble spots")
+  seat.choose("SCENE 1")
+  seat.wait_for("looking at you")
+  expect seat.play([first_cue, second_cue]).contains("You have 1 trouble spot.")
+  for (role, is_offered) in [(1, true), (0, false), (1, true)] {
+    seat = Seat.new(mill, [Size(role)])
+    expect seat.highlighted().contains("Trouble spots 1 entrance") == is_offered
+    expect seat.read().contains("Trouble spots") == is_offered and not seat.read().contains("cues")
+  }
+}
+
+test "a trouble spot survives cuts and rewrites, until its cue or its speech changes" {
+  _ = bob_missing([3, 12])
+  moved = mill
+    .replace("ANN: Who", "CY: Listen to that.\nANN: Who")
+    .replace("Only the miller, with your flour.", "(wet) Only the MILLER with your flour!")
+  var seat = Seat.new(moved, [2])
+  expect seat.read().contains("playing BOB") and seat.read().contains("Trouble spots 2 entrances")
+
+  // What has been dropped doesn't come back.
+  for text in [moved.replace("You must stay here.", "You must go home."), moved] {
+    seat = Seat.new(text, [2])
+    expect seat.read().contains("Trouble spots 1 entrance")
+  }
+}
+
+test "a file that isn't a list is named and left alone, and he has a list until he quits" {
+  Fs.files["mill.txt.cues"] = copy "not a list".bytes
+  var seat = Seat.new(mill, [1])
+  expect seat.read().contains("Can't use mill.txt.cues") and not seat.read().contains("Trouble")
+  seat.choose("SCENE 1")
+  seat.wait_for("there?")
+  _ = seat.press("\t")
+  expect seat.stop().contains("You have 1 trouble spot. Can't use mill.txt.cues")
+  expect seat.read(escape).contains("Trouble spots 1 entrance")
+  expect Fs.files["mill.txt.cues"] == "not a list".bytes
+}
+
+test "if the file can't be written, the notes and the menu say so" {
+  Fs.free_bytes = 0
+  var seat = Seat.new(mill, [1])
+  seat.choose("SCENE 1")
+  notes = seat.play([("there?", "no\r"), second_cue])
+  expect notes.contains("You have 1 trouble spot. Can't use mill.txt.cues")
+  menu = seat.read(escape)
+  expect menu.contains("Trouble spots 1 entrance") and menu.contains("Can't use mill.txt.cues")
 }
 
 // Bob, as the first words of a speech of forty appear.
