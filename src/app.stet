@@ -219,6 +219,11 @@ pub fn App.perform(edit self, act: fn(edit Rehearsal)) {
 pub fn App.leave_stage(edit self) {
   claim if old @screen is :stage(run) { @screen is :notes(shown) and shown.value.cover(run) }
 
+  // If he stops where he's late or has had a prompt, that entrance is on the list.
+  claim if old @screen is :stage(run) and run.mark_if_stopped() is some(mark) {
+    @list.has(run.entrance_of(mark))
+  }
+
   :stage(run) = @screen else return
   if run.mark_if_stopped() is some(mark) { @list.record(run.entrance_of(mark), mark.grade()) }
   @trouble_count = @list.entrances_for(@part).size

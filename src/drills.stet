@@ -231,10 +231,19 @@ pub fn trouble_passages(part: Part, entrances: [Size], edit rng: random.Rng) -> 
   claim every entrance in entrances { brings_up(part.script.value, result, entrance) }
   claim lineup.are_apart(part.script.value, result)
 
-  // The passage before ends with a speech of his, so a lead-in can't reach into it.
+  drilled = passages_to(part, entrances, landmarks(part))
   var passages = List<Passage>()
-  for passage in passages_to(part, entrances, landmarks(part)) {
+  for at, passage in drilled {
+    invariant passages.size == at and lineup.are_apart(part.script.value, passages)
+    invariant every done in 0..at {
+      passages[done].first <= drilled[done].first and passages[done].end == drilled[done].end
+    }
+
     first = lead_in(part, passage.first, rng.below(max_lead_in + 1))
+
+    // The passages before end with speeches of his, so a lead-in can't reach into them.
+    prove every done in 0..at { part.plays(part.script.speeches[drilled[done].end - 1]) }
+    prove every done in 0..at { drilled[done].end <= first }
     passages.push(Passage { first, end: passage.end })
   }
 

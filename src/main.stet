@@ -13,6 +13,10 @@ import ./script { Role }
 import ./trouble_list { TroubleList }
 import ./view
 
+// The only file that's written is a list's.
+claim never uses files except [files.read, io.update]
+claim before io.update(path, _, _, _) { path.display().ends_with(".cues") }
+
 // Plays the other roles in SCRIPT, and tests whether you know your cues.
 data Options {
   script: cli.File,

@@ -364,9 +364,10 @@ fn Rehearsal.mark_for(self, take delivery: Delivery) -> Mark {
 fn Rehearsal.enter(edit self, take delivery: Delivery, word_count: Size) {
   proved require @is_due()
 
+  spoken = max(word_count, @words_at_once())
   @marks.push(@mark_for(delivery))
   @false_starts.clear()
-  (@turn, @spoken, @since_last_word) = (@turn + 1, max(word_count, @words_at_once()), 0s)
+  (@turn, @spoken, @since_last_word) = (@turn + 1, spoken, 0s)
   (@attempt, @prompt, @was_late) = (none, none, false)
 }
 

@@ -20,7 +20,7 @@ pub type TroubleList {
   unsaved: Frozen<Set<Text>> = Frozen.of(Set<Text>()),
   // Why the file couldn't be used, the last time that it was tried.
   problem: Text? = none,
-}
+} where path.display().ends_with(".cues")
 
 // Entrances that the script no longer has are dropped. That's only done here, since another run
 // may later add some from a newer script.
