@@ -1,4 +1,5 @@
 // Rehearses a scene of a very long play in the built program, PROGRAM, on a terminal of its own.
+// Then it starts the program again, and works off the trouble spot that the scene left.
 import exec
 import io
 import net
@@ -26,7 +27,8 @@ fn long_play() -> Text {
   text
 }
 
-fn main() {
+// Starts the program on the play, lets `rehearse` use its terminal, and then quits.
+fn run_program<E>(rehearse: fn(net.Conn, edit tui.Pane) fails E) {
   program = settings.program("PROGRAM") else panic("PROGRAM isn't set")
   options = exec.Start {
     input: :terminal,
@@ -36,10 +38,18 @@ fn main() {
     input_permit: exec.any_input(),
   }
 
-  io.save("play.txt", long_play())
-  :started(child) = exec.start("{program} play.txt", options) else panic("it didn't start")
+  :started(child) = exec.start("{program} scripts/long.txt", options) else panic("it didn't start")
   terminal = Exec.stream(child, :input) else panic("it has no terminal")
   var screen = tui.Pane.new(80, 24, 0)
+  rehearse(terminal, edit screen)
+  terminal.add("q".bytes)
+
+  // Read to the end, since it can't end while the terminal's buffer is full.
+  while tasks.limit_waits(10s, () => terminal.next()) is not none {}
+  if not exec.wait_for_end(child) is :exited(0) { panic("it didn't end cleanly") }
+}
+
+fn miss_an_entrance(terminal: net.Conn, edit screen: tui.Pane) {
   wait_for(terminal, edit screen, "[ ] ANN")
   terminal.add("\x1b[B\r\r".bytes)
   wait_for(terminal, edit screen, "Everyone is looking at you.")
@@ -59,9 +69,27 @@ fn main() {
   terminal.add("\r".bytes)
   wait_for(terminal, edit screen, "You stopped the scene here.")
   if screen.frame(0).text().contains("goat") { panic("its note showed his speech") }
-  terminal.add("q".bytes)
+}
 
-  // Read to the end, since it can't end while the terminal's buffer is full.
-  while tasks.limit_waits(10s, () => terminal.next()) is not none {}
-  if not exec.wait_for_end(child) is :exited(0) { panic("it didn't end cleanly") }
+fn work_it_off(terminal: net.Conn, edit screen: tui.Pane) {
+  wait_for(terminal, edit screen, "[ ] ANN")
+  terminal.add("\x1b[B\r".bytes)
+  wait_for(terminal, edit screen, "Trouble spots")
+
+  for (key, tally) in [("\r", "You have 1 trouble spot."), ("r", "You have no trouble spots.")] {
+    terminal.add(key.bytes)
+    wait_for(terminal, edit screen, "gate open?")
+    terminal.add("it was the goat\r".bytes)
+    wait_for(terminal, edit screen, "Curtain.")
+    terminal.add("\r".bytes)
+    wait_for(terminal, edit screen, tally)
+  }
+}
+
+fn main() {
+  io.make_folders("scripts")
+  io.save("scripts/long.txt", long_play())
+  run_program(miss_an_entrance)
+  if io.list_names("scripts") != ["long.txt", "long.txt.cues"] { panic("its list isn't beside it") }
+  run_program(work_it_off)
 }
