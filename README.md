@@ -7,8 +7,8 @@ know when to come in and with which speech.
     tmp/main plays/goose.txt --role mabel --role goose --pace 140
 
 ## Rehearsing
-Choose one or more roles, and then a scene or a drill. The other parts appear a word at a time. When
-you hear your cue, type the opening of your speech and press Enter.
+Choose one or more roles, and then a scene, a drill or your trouble spots. The other parts appear a
+word at a time. When you hear your cue, type the opening of your speech and press Enter.
 
 - **When.** Your first letter is what's timed. You may come in over the last word of the cue, as
   soon as it appears, or in the pause after it. Everyone else takes that same pause, so if you wait
@@ -32,6 +32,32 @@ you hear your cue, type the opening of your speech and press Enter.
 | Up, Down | Change the pace |
 | Esc | Pause, and then Enter stops the scene |
 
+## Trouble spots
+An entrance goes on your list when it's graded late, early, prompted or mistaken, in any kind of run,
+even where you stopped. It comes off once you've been on cue there twice running. Strays and
+entrances not reached change nothing. The notes after any run say how many your roles have.
+
+- **Whose.** The list belongs to the script. You're offered the entrances of the roles that you've
+  chosen, and the others are kept. A shared speech is one entrance, whichever of its roles you play.
+- **Working on them.** If your roles have any, the menu begins with "Trouble spots", which plays a
+  passage for each in a random order. Afterward, `r` runs the list as it then stands, or goes to the
+  menu if it's empty.
+- **Passages.** One starts where a drill's would, or at random one or two speeches sooner, but adds
+  none of yours and none from another scene. The stage manager's call cues a scene's first speech.
+  Passages that overlap are joined, and any entrance on the way is graded too.
+- **Long speeches.** In this run alone, all but the last 15 words of a speech appear at once. Yours
+  do too, after your attempt. When you're early or late is the same as ever.
+- **The file.** The list for `mill.txt` is in `mill.txt.cues`, beside it. The first miss creates it,
+  and deleting it starts afresh. Each grade is saved as it's given. The script is never written to.
+- **If the file can't be used,** the menu and the notes say so, and you have a list that lasts until
+  you quit. One that can't be read or understood is left untouched. That it can't be written is only
+  found when there's something to save.
+- **Cuts and rewrites.** An entrance is the same one if its speakers, its speech and its cue's words
+  are the same, wherever it has moved. Case, accents, punctuation and directions don't matter. If
+  the script no longer has it, it's dropped.
+- **A limit.** Entrances that are the same in all three go by their order. So if you cut, add or move
+  one of those, a trouble spot may pass to another of them, or be dropped.
+
 ## Scripts
 A script is a plain text file in UTF-8. plays/goose.txt is a short farce to try.
 
@@ -53,7 +79,7 @@ A script is a plain text file in UTF-8. plays/goose.txt is a short farce to try.
   `Dr. RANK` never makes another stop counting, so where they're the majority, `Listen:` is a name.
 - A name has to be unindented somewhere, unless more of the lines that could begin a speech are
   indented than not. Then the rules about capitals apply to all of those lines, so `Title: The goose`
-  isn't a speech above an indented `ANN:` and `BOB:`.
+  isn't a speech above an indented `ANN:` and `BOB:`. Above `Ann:` and `Bob:`, it is.
 - Once a name counts, it may be indented, or written as `Otto` for `OTTO`.
 - `O’NEIL` and `O'NEIL` are one role. It's listed as first written, and `--role` takes either.
 - A direction may follow any name, as in `OTTO (aside) & MABEL (off):`.
@@ -93,11 +119,12 @@ A script is a plain text file in UTF-8. plays/goose.txt is a short farce to try.
   those of the whole speech, you're marked right by the second Enter at the latest. That typing the
   prompt as it's written gives those letters is only tested.
 - **Graded once.** Each speech is in exactly one scene, and the menu offers the whole of each scene
-  that you speak in. A scene or a drill plays each speech of its passages once. Each entrance that
-  it has reached has exactly one mark, which never changes, and the curtain doesn't fall until it
-  has reached them all. If you stop where you're late or prompted, that entrance gets one mark too,
-  with just the faults that you had made. Each word that's played is the very next one. That the
-  words keep coming, and where your own speech is taken up after an attempt, are only tested.
+  that you speak in. Any run plays each speech of its passages once. Each entrance that it has
+  reached has exactly one mark, which never changes, and the curtain doesn't fall until it has
+  reached them all. If you stop where you're late or prompted, that entrance gets one mark too, with
+  just the faults that you had made. Each word that's played is the very next one, except that
+  Trouble spots begins someone else's long speech with all but its last 15 words. That the words
+  keep coming, and where your own speech is taken up after an attempt, are only tested.
 - **Early and late.** Speaking or asking for a prompt before the last word of your cue has appeared
   is a false start, and nothing else is. It counts against your next entrance, unless the passage
   ends first. You're late exactly if the pause is over when you begin to type or ask for a prompt.
@@ -118,6 +145,15 @@ A script is a plain text file in UTF-8. plays/goose.txt is a short farce to try.
   entrances, apart from those on cue, and one for each stray false start. That counts the entrance
   where you stopped, if you were late or prompted there. Which entrance an entry quotes, its wording,
   the places that it names and the tally are only tested.
+- **Trouble spots.** Recording a miss lists that entrance, and recording a grade changes no other.
+  After two grades, an entrance is listed exactly if one of them was a miss. If you stop where you're
+  late or prompted, that entrance is listed. Trouble spots plays each listed entrance of your roles
+  with its cue, and no speech twice. What it adds before a passage is at most two speeches, none of
+  them yours or from another scene. That every other grade is recorded, once and for the right
+  entrance, is only tested. So are the counts that you're shown, that the lead-in varies, keeping
+  the list in its file, and knowing an entrance again after a rewrite.
+- **Files.** The program only saves to a name that ends in `.cues`, which is checked at run time.
+  That it's the one beside the script is only tested.
 
 The proofs begin from the script as it was read. Finding its names and headings, and so who says
 what in which scene, is only tested. So are the keys, the timer and the drawing. Indexes and
@@ -130,5 +166,6 @@ words.
 | script, words | Reading a script |
 | wording, part | How much of a speech has to be typed |
 | lineup, pace, rehearsal, marks | Playing a scene and grading its entrances |
-| drills, notes | Cues that end alike, and the list afterward |
+| drills, notes | Cues that end alike, the passages that lead to an entrance, and the notes afterward |
+| trouble, trouble_list | Which entrances are trouble spots, and the file that keeps them |
 | app, view, stage_view, main | The screens, the keys and the command line |
