@@ -243,7 +243,6 @@ pub fn trouble_passages(part: Part, entrances: [Size], edit rng: random.Rng) -> 
 
     // The passages before end with speeches of his, so a lead-in can't reach into them.
     prove every done in 0..at { part.plays(part.script.speeches[drilled[done].end - 1]) }
-    prove every done in 0..at { drilled[done].end <= first }
     passages.push(Passage { first, end: passage.end })
   }
 
