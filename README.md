@@ -146,12 +146,12 @@ A script is a plain text file in UTF-8. plays/goose.txt is a short farce to try.
   where you stopped, if you were late or prompted there. Which entrance an entry quotes, its wording,
   the places that it names and the tally are only tested.
 - **Trouble spots.** Recording a miss lists that entrance, and recording a grade changes no other.
-  After two grades, an entrance is listed exactly if one of them was a miss. If you stop where you're
-  late or prompted, that entrance is listed. Trouble spots plays each listed entrance of your roles
-  with its cue, and no speech twice. What it adds before a passage is at most two speeches, none of
-  them yours or from another scene. That every other grade is recorded, once and for the right
-  entrance, is only tested. So are the counts that you're shown, that the lead-in varies, keeping
-  the list in its file, and knowing an entrance again after a rewrite.
+  After two grades, an entrance is listed exactly if one of them was a miss. If you stop where
+  you're late or prompted, that entrance is listed. Trouble spots plays each listed entrance of your
+  roles with its cue, and no speech twice. The speeches that it chooses to add before a passage
+  aren't yours or from another scene. That every other grade is recorded, once and for the right
+  entrance, is only tested. So are the counts that you're shown, how many speeches are added,
+  keeping the list in its file, and knowing an entrance again after a rewrite.
 - **Files.** The program only saves to a name that ends in `.cues`, which is checked at run time.
   That it's the one beside the script is only tested.
 
