@@ -1,9 +1,11 @@
 # Notes
 
 ## Open questions
-- **Should closing the terminal, or Ctrl-C, count as stopping at an entrance?** Here it doesn't. The
-  grades already given are kept, but an entrance where he's late or prompted and hasn't yet spoken
-  gets none, so it doesn't go on the list. Stopping with Esc and Enter does put it there.
+- **What if a slip leaves an answer as near to another of his speeches?** Rule 2 comes first, so it
+  isn't forgiven. With `Bring me the cat` due and `Bring me the hat` elsewhere, `bring me the hat` is
+  still the other speech, and `bring me the bat` gets him asked for more.
+- **Does a slip in too few words get him asked for more, even under six letters?** Here it does, so
+  after `onyl` he can go on to `onyl the miller`. The six letters are counted in what's accepted.
 
 ## Rules that must always hold
 1. I don't see a line of mine until I've attempted it or asked for a prompt.
@@ -22,14 +24,28 @@
 11. In Trouble spots, each listed entrance of my roles comes up with its cue, and every entrance
     played is graded exactly once.
 12. The script is never written to, and nor is a list's file that can't be read or understood.
+13. A forgiven entrance gets the grade that it would have had without the slip.
+14. Forgiving slips takes nothing away: an answer that's right letter for letter, and enough, is
+    accepted, however near it is to another speech.
+15. An answer that's two or more slips away from every opening of my speech is never accepted.
 
 ## Other rules
 - All of his roles count as one part. Two speeches are different if their letters and digits are.
 - A stroke, a joined letter or the vowel points of Hebrew and Arabic count as accents, so `o` will do
   for `ø` and `oe` for `œ`. The vowel signs of Hindi or Thai have to be typed. Symbols never do.
-- Every word that he types has to be right, even beyond those required, and he has to end on a whole
-  word. A spelling mistake that he doesn't erase makes the entrance mistaken.
-- Right words that stop too soon aren't a mistake. He's asked for more.
+- Apart from one slip, every word that he types has to be right, even beyond those required, and he
+  has to end on a whole word. A slip is one letter or digit that's wrong, missing or extra, or two
+  neighbors swapped, and it's only forgiven if the words that he meant have six letters or more.
+- Slips and the six letters are counted as answers are compared. So `ß` and `œ` are two letters each,
+  and so is a Korean syllable of two sounds. A vowel sign of Hindi or Thai is one.
+- Right words that stop too soon aren't a mistake, with one slip or without. He's asked for more. If
+  he stops inside a word after a slip, that needs six letters.
+- Leaving off a word of one letter is too few words, and not a slip, so `here is` for `Here is a
+  letter` gets him asked for more. If it's the speech's last word, a second Enter forgives it.
+- A slip isn't forgiven if a different speech of his begins with just those letters, or has an opening
+  of six letters or more that's one slip from them. Once he says that it's the whole speech, only
+  one that begins with just those words, or that's one slip from them as a whole, stands in the way.
+- If he gives another of his speeches with a slip that would be forgiven there, he's told which it was.
 - An entrance with several faults is graded by the worst (mistaken, prompted, early, late), and its
   note gives them all.
 - The pause after a speech is as long as four average words, so a slower pace gives him longer.
