@@ -6,6 +6,8 @@ pub data FalseStart { turn: Size, spoken: Size, said: Text? }
 
 pub type Delivery =
   | right
+  // The right speech, with one slip of the finger.
+  | forgiven
   // `instead` is the position in the script of the speech that he gave, if it's one of his.
   | wrong(said: Text, instead: Size?)
   | gave_up
@@ -35,7 +37,7 @@ pub fn Mark.grade(self) -> Grade {
   claim (result is :mistaken) == (@delivery is :wrong(_, _))
 
   // If he has had no help and made no mistake, only his timing counts.
-  spec is_unaided = @delivery is :right | :stopped and not @was_prompted
+  spec is_unaided = @delivery is :right | :forgiven | :stopped and not @was_prompted
   claim (result is :on_cue) == (is_unaided and @false_starts.is_empty() and @late_by is none)
   claim (result is :early) == (is_unaided and @false_starts.size > 0)
   claim (result is :late) == (is_unaided and @false_starts.is_empty() and @late_by is not none)

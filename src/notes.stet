@@ -109,7 +109,7 @@ fn describe_faults(record: Record, mark: Mark) -> List<Text> {
 
   if mark.was_prompted { lines.push("Prompted: you asked for the opening.") }
   match mark.delivery {
-    :right | :gave_up => {}
+    :right | :forgiven | :gave_up => {}
     :stopped => lines.push("You stopped the scene here.")
     :wrong(said, none) => lines.push("Mistaken: you said “{said}”.")
     :wrong(said, some(other)) => {

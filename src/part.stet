@@ -1,5 +1,6 @@
 // The actor's part, and how much of a speech he has to type to show that he knows which it is.
 import ./script { Role, Script, Speech }
+import ./slips
 import ./wording { Wording }
 
 pub data Part { script: Frozen<Script>, roles: List<Role> }
@@ -35,10 +36,44 @@ fn is_enough(answer: Answer, wording: Wording, is_ambiguous: Bool) -> Bool {
     or (wording.opens_with(answer.letters) and not is_ambiguous)
 }
 
-pub fn Part.accepts(self, answer: Answer, speech: Speech) -> Bool {
+// Whether the answer is right letter for letter, and is enough of the speech.
+pub fn Part.accepts_exactly(self, answer: Answer, speech: Speech) -> Bool {
   // Only the speech's own opening is accepted.
   claim if result { speech.wording.letters.starts_with(answer.letters) }
 
+  is_enough(answer, speech.wording, @is_ambiguous(answer.letters))
+}
+
+// Whether the answer would be forgiven, if he had no other speech.
+fn is_enough_but_for_a_slip(answer: Answer, wording: Wording) -> Bool {
+  meant = wording.meant_by(answer.letters) else return false
+  if not slips.can_be_forgiven_in(meant) { return false }
+  if answer.is_whole { return meant == wording.letters }
+
+  // Leaving off a word of one letter is too few words, and not a slip.
+  wording.opens_with(meant) and not wording.begins_with(answer.letters)
+}
+
+// Whether he might have been giving this speech, with a slip or without.
+fn could_be(answer: Answer, wording: Wording) -> Bool {
+  if answer.is_whole {
+    return wording.begins_with(answer.letters) or is_enough_but_for_a_slip(answer, wording)
+  }
+
+  wording.letters.starts_with(answer.letters)
+    or (wording.meant_by(answer.letters) is some(meant) and slips.can_be_forgiven_in(meant))
+}
+
+// Whether the answer has one slip, and still tells the speech from every different one of his.
+pub fn Part.forgives(self, answer: Answer, speech: Speech) -> Bool {
+  is_enough_but_for_a_slip(answer, speech.wording) and not @script.speeches.any(other => {
+    @plays(other)
+      and could_be(answer, other.wording)
+      and other.wording.letters != speech.wording.letters
+  })
+}
+
+pub fn Part.accepts(self, answer: Answer, speech: Speech) -> Bool {
   // Someone who knows the whole speech is never refused.
   claim if answer.is_whole and answer.letters == speech.wording.letters { result }
 
@@ -52,7 +87,7 @@ pub fn Part.accepts(self, answer: Answer, speech: Speech) -> Bool {
     result
   }
 
-  is_enough(answer, speech.wording, @is_ambiguous(answer.letters))
+  @accepts_exactly(answer, speech) or @forgives(answer, speech)
 }
 
 // Nothing that he can type would pass for two different speeches of his.
@@ -65,7 +100,14 @@ pub proof fn no_answer_fits_two_speeches(part: Part, answer: Answer, one: Size, 
   claim part.script.speeches[one].wording.letters == part.script.speeches[other].wording.letters
 }
 
-// Returns the position in the script of his first speech that the answer would be accepted for.
+fn Part.identify_exactly(self, answer: Answer) -> Size? {
+  is_ambiguous = @is_ambiguous(answer.letters)
+  @script.speeches.find_where(speech => {
+    @plays(speech) and is_enough(answer, speech.wording, is_ambiguous)
+  })
+}
+
+// Returns the position in the script of a speech of his that the answer would be accepted for.
 pub fn Part.identify(self, answer: Answer) -> Size? {
   claim if result is some(index) {
     index < @script.speeches.size
@@ -73,10 +115,14 @@ pub fn Part.identify(self, answer: Answer) -> Size? {
       and @accepts(answer, @script.speeches[index])
   }
 
-  is_ambiguous = @is_ambiguous(answer.letters)
-  @script.speeches.find_where(speech => {
-    @plays(speech) and is_enough(answer, speech.wording, is_ambiguous)
+  if @identify_exactly(answer) is some(index) { return index }
+
+  // If the slip isn't forgiven in the first such speech, it isn't in any.
+  index = try @script.speeches.find_where(speech => {
+    @plays(speech) and is_enough_but_for_a_slip(answer, speech.wording)
   })
+
+  if @forgives(answer, @script.speeches[index]) { index } else { none }
 }
 
 // Which other speech he gave in place of `due`, if any. The same words may be divided otherwise
@@ -93,7 +139,7 @@ pub fn Part.given_instead(self, answer: Answer, due: Speech) -> Size? {
 // Whether these letters begin a speech of his, but stop too soon. This doesn't depend on which
 // speech is due, so asking him to go on doesn't tell him that he's right so far.
 pub fn Part.needs_more(self, letters: Str) -> Bool {
-  @identify(Answer { letters }) is none and @script.speeches.any(speech => {
+  @identify_exactly(Answer { letters }) is none and @script.speeches.any(speech => {
     @plays(speech) and speech.wording.letters.starts_with(letters)
   })
 }
@@ -118,7 +164,8 @@ pub fn Part.required_words(self, speech: Speech) -> Size {
   claim every count in 0..result { not @is_told_by(speech, count) }
 
   for index, end in speech.wording.word_ends {
-    if @accepts(Answer { letters: speech.wording.letters[..end] }, speech) { return index + 1 }
+    opening = Answer { letters: speech.wording.letters[..end] }
+    if @accepts_exactly(opening, speech) { return index + 1 }
   }
 
   speech.words.size

@@ -72,3 +72,78 @@ test "the words required are the fewest that no different speech begins with" (l
     expect not part.accepts(typed(said(line[..count - 1]), true), speech)
   }
 }
+
+const mill = """
+  A: Only the miller, with your flour.
+  B: Indeed.
+  A: Never.
+  B: Мой дом.
+  A: Мой сон.
+  B: Ну да.
+  A: Room 101, please.
+  """
+
+test "one slip is forgiven in an opening of six letters, in any alphabet" {
+  (text, index) = each(
+    ("only teh miller", 0),
+    ("onlyt he mille", 0),
+    ("only the miller w", 0),
+    ("only the miller with yuor flour", 0),
+    ("inded", 1),
+    ("мой дым", 3),
+    ("room 110 please", 6),
+  )
+  part = part_in(mill)
+  expect part.identify(typed(text)) == index
+  expect part.forgives(typed(text), part.script.speeches[index])
+}
+
+test "two slips aren't, and nor is one in too few words or in fewer letters" {
+  text = each("only teh miler", "only teh", "nevre", "neverr", "ну до", "room 011 pleas", "inedde")
+  expect part_in(mill).identify(typed(text, each(false, true))) is none
+}
+
+const alike = """
+  A: Bring me the cat from the yard.
+  B: Bring me the hat.
+  A: Only the miller.
+  B: Only the millet-seller.
+  A: Mother.
+  B: Mother is out.
+  A: Here is a letter.
+  B: Neither am I.
+  A: Nevers.
+  B: Never.
+  C: Only the filler.
+  """
+
+test "a slip is only forgiven if the answer still tells his speeches apart" {
+  (text, is_whole, expected) = each<(Str, Bool, Size?)>(
+    ("bring me the cat", false, 0),
+    ("bring me the hat", false, 1),
+    ("brnig me the cat", false, 0),
+    ("bring me the bat", false, none),
+    ("bring me the bat from", false, 0),
+    ("bring me the bat", true, 1),
+    ("only the millet", false, none),
+    ("only the filler", false, 2),
+    ("mohter", false, none),
+    ("mohter", true, 4),
+    ("mothe", true, 4),
+    ("never", true, 9),
+    ("neverr", false, 8),
+  )
+  part = part_in(alike)
+  answer = typed(text, is_whole)
+  expect part.identify(answer) == expected
+  for index, speech in part.script.speeches.first_items(10) {
+    expect part.accepts(answer, speech) == (expected == some(index))
+  }
+}
+
+test "leaving off a word of one letter is too few words, unless he says that he has finished" {
+  part = part_in(alike)
+  expect part.identify(typed("here is", each(false, true))) is none
+  expect part.identify(typed("neither am")) is none
+  expect part.identify(typed("neither am", true)) == 7
+}

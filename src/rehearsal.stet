@@ -387,10 +387,16 @@ pub fn Rehearsal.submit(edit self) {
     }
   }
 
-  // On his cue, the entrance is marked right exactly when his part accepts what he typed.
+  // On his cue, the entrance is marked right or forgiven exactly when his part accepts what he
+  // typed, and right exactly when that has no slip.
+  claim if old @attempt is some(tried) and (old self).is_cue_out() {
+    (@marks.size > (old @marks).size and @marks[@marks.size - 1].delivery is :right | :forgiven)
+      == @part.accepts(tried.answer(), @turns[old @turn + 1])
+  }
+
   claim if old @attempt is some(tried) and (old self).is_cue_out() {
     (@marks.size > (old @marks).size and @marks[@marks.size - 1].delivery is :right)
-      == @part.accepts(tried.answer(), @turns[old @turn + 1])
+      == @part.accepts_exactly(tried.answer(), @turns[old @turn + 1])
   }
 
   // The right words are never a mistake, unless he says that they're all of the speech.
@@ -420,8 +426,11 @@ pub fn Rehearsal.submit(edit self) {
 
   answer = attempt.answer()
   speech = @turns[@turn + 1]
-  if @part.accepts(answer, speech) {
+  if @part.accepts_exactly(answer, speech) {
     @enter(:right, speech.wording.word_count(answer.letters.size))
+  } else if speech.wording.meant_by(answer.letters) is some(meant)
+      and @part.forgives(answer, speech) {
+    @enter(:forgiven, speech.wording.word_count(meant.size))
   } else if not answer.is_whole
       and (speech.wording.begins_with(answer.letters) or @part.needs_more(answer.letters)) {
     @attempt = Attempt { ..attempt, was_asked_for_more: true }

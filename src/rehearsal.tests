@@ -154,6 +154,24 @@ test "the wrong words are a mistake, and another speech of his is recognized" {
   expect run.marks[0].grade() is :mistaken
 }
 
+test "a slip is forgiven, and his speech goes on from the words that he meant" {
+  (said, spoken) =
+    each(("it si open", 3), ("it is ope", 3), ("it is openn", 3), ("it is open alredy", 4))
+  var run = bob_at(5)
+  run.press("{said}\r")
+  expect run.marks == [Mark { turn: 2, delivery: :forgiven }]
+    and (run.turn, run.spoken) == (2, spoken)
+  expect run.marks[0].grade() is :on_cue
+}
+
+test "another speech of his is recognized with a slip, and isn't taken for a slip in this one" {
+  said = each("bring me the hat", "brnig me the hat")
+  var run = rehearse("ME: Bring me the cat.\nME: Bring me the hat.", ["ME"])
+  run.play_to(0, 6)
+  run.press("{said}\r")
+  expect run.marks == [Mark { turn: 1, delivery: :wrong(said, 1) }]
+}
+
 test "too few words aren't graded until he goes on or insists" {
   (more, grade) = each((" open\r", marks.Grade.on_cue), ("\r", marks.Grade.mistaken))
   var run = bob_at(5)

@@ -1,5 +1,8 @@
 // A slip of the finger: one letter that's wrong, missing or extra, or two neighbors swapped.
 
+// Anything shorter has to be exact.
+const least_letters = 6
+
 // In UTF-8, a slip changes the size of a text by at most one letter's bytes.
 pub const max_size_change = 4
 
@@ -17,3 +20,5 @@ pub fn is_one(typed: Str, meant: Str) -> Bool {
   (typed.size - meant.size).abs() <= max_size_change
     and differ_by_a_slip(typed.char_list(), meant.char_list())
 }
+
+pub fn can_be_forgiven_in(meant: Str) -> Bool { meant.char_count() >= least_letters }

@@ -148,7 +148,8 @@ fn status(run: Rehearsal, is_paused: Bool) -> Run {
   false_start = run.false_starts.last()
   if false_start?.turn == run.turn { return Run { text: "That was too soon.", style: warning } }
   if run.marks.last() is some(mark) and run.turn <= mark.turn + 1 {
-    return Run { text: verdict(mark), style: grade_style(mark.grade()) }
+    pardon = if mark.delivery is :forgiven { " One slip forgiven." } else { "" }
+    return Run { text: verdict(mark) + pardon, style: grade_style(mark.grade()) }
   }
 
   Run { text: " " }

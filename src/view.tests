@@ -722,6 +722,108 @@ test "he's early or on cue there as he would be in the scene" {
   expect seat.press("only the miller\r").contains(message)
 }
 
+const wet_night = """
+  ANN: Who is there?
+  BOB: Only the miller, with your flour.
+  ANN: Is it wet out?
+  BOB: Indeed.
+  ANN: Will you leave me?
+  BOB: Never.
+  """
+
+// Bob, just as the cue for this line ends, having been on cue so far.
+fn bob_at_line(line: Int) -> Seat {
+  var seat = Seat.new(wet_night, [1])
+  _ = seat.press("\r")
+  for (keys, cue) in [("", "there?"), ("only the miller\r", "out?"), ("indeed\r", "me?")][..line
+      / 2] {
+    _ = seat.press(keys)
+    seat.wait_for(cue)
+  }
+
+  seat
+}
+
+test "one slip is forgiven at the first Enter, and the stage says so" {
+  (line, said) = each(
+    (2, "only teh miller"),
+    (2, "only the miler"),
+    (2, "only the milller"),
+    (2, "inly the miller"),
+    (2, "only the mille"),
+    (2, "only the miller with yuor flour"),
+    (4, "inded"),
+  )
+  var seat = bob_at_line(line)
+  expect seat.read("{said}\r").contains("On cue. One slip forgiven.")
+}
+
+test "case and punctuation aren't a slip" {
+  var seat = bob_at_line(2)
+  screen = seat.read("ONLY the miller!\r")
+  expect screen.contains("On cue.") and not screen.contains("slip")
+}
+
+test "two slips are mistaken, and so is one in fewer than six letters" {
+  (line, said) =
+    each((2, "only teh miler"), (2, "only the miller wiht yuor flour"), (6, "nevre"), (6, "neverr"))
+  var seat = bob_at_line(line)
+  screen = seat.read("{said}\r")
+  expect screen.contains("That isn't how it goes.") and not screen.contains("slip")
+  expect seat.stop().contains("MISTAKEN Scene 1, line {line}")
+}
+
+test "with a slip he can still be late, prompted or early, and gets the notes that he would without" {
+  (is_early, wait, keys, verdict, tally) = each(
+    (false, 3s, "", "The right speech, but late.", "1 late"),
+    (false, 0s, "\t", "With a prompt.", "1 prompted"),
+    (true, 0s, "", "The right speech, after a false start.", "1 early"),
+  )
+  var notes = Set<Text>()
+  for (said, pardon) in [("only teh miller", " One slip forgiven."), ("only the miller", " >")] {
+    var seat = bob_missing([], wet_night)
+    _ = seat.press("\r")
+    seat.wait_for("Who")
+    if is_early {
+      expect seat.read("only teh miller\r").contains("That was too soon.")
+    }
+
+    seat.wait_for("there?")
+    _ = seat.wait(wait)
+    expect seat.read("{keys}{said}\r").contains("{verdict}{pardon}")
+    notes.add(seat.stop())
+  }
+
+  expect notes.size == 1
+    and notes.all(text => text.contains("3 entrances: {tally}, 2 not reached."))
+}
+
+const slipped_cue = ("there?", "only teh miller\r")
+
+test "a slip leaves no note, no trouble spot and no file" {
+  var seat = Seat.new(wet_night, [1])
+  _ = seat.press("\r")
+  notes = seat.play([slipped_cue, ("out?", "inded\r"), ("me?", "never\r")])
+  expect notes.contains("3 entrances: 3 on cue. You have no trouble spots. No notes.")
+  expect not Fs.files.has("mill.txt.cues")
+}
+
+test "forgiven answers work off a trouble spot" {
+  var seat = bob_missing([2], wet_night)
+  seat.choose("Trouble spots")
+  expect seat.play([slipped_cue]).contains("You have 1 trouble spot.")
+  _ = seat.press("r")
+  expect seat.play([slipped_cue]).contains("You have no trouble spots.")
+}
+
+test "a slip is forgiven in a drill" {
+  var seat = Seat.new(play, [1])
+  seat.choose("Drill")
+  said = if seat.read().contains("ACT II") { "blame teh weather" } else { "blame teh goat" }
+  seat.wait_for("open")
+  expect seat.read("{said}\r").contains("On cue. One slip forgiven.")
+}
+
 // In the plays below, his speeches are in capitals and carry their line numbers. Nothing else is,
 // and he types in small letters, so any word of his on the screen can be traced.
 

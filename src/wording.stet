@@ -1,4 +1,5 @@
 // A speech as it's compared with what the actor types.
+import ./slips
 import ./words { Word }
 
 // He types at least this many words, unless the speech is shorter.
@@ -58,4 +59,11 @@ pub fn Wording.word_count(self, letter_count: Size) -> Size {
 // Whether these letters would be enough of the speech if no other began like it.
 pub fn Wording.opens_with(self, letters: Str) -> Bool {
   @begins_with(letters) and (@letters == letters or @word_count(letters.size) >= least_words)
+}
+
+// The words that he meant, if what he typed is one slip from the speech's first word, its first two
+// words, and so on. If it's one slip from several of those, he's taken to have meant the longest.
+pub fn Wording.meant_by(self, typed: Str) -> Str? {
+  end = try @word_ends.last_where(end => slips.is_one(typed, @letters[..end]))
+  @letters[..end]
 }
