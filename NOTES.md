@@ -39,7 +39,8 @@
 - Slips and the six letters are counted as answers are compared. So `ß` and `œ` are two letters each,
   and so is a Korean syllable of two sounds. A vowel sign of Hindi or Thai is one.
 - Right words that stop too soon aren't a mistake, with one slip or without. He's asked for more. If
-  he stops inside a word after a slip, that needs six letters.
+  he stops inside a word after a slip, that needs six letters. Stopping one letter from enough words
+  is a second slip, so `only teh mil` needs more, but `only teh mille` is mistaken.
 - Leaving off a word of one letter is too few words, and not a slip, so `here is` for `Here is a
   letter` gets him asked for more. If it's the speech's last word, a second Enter forgives it.
 - A slip isn't forgiven if a different speech of his begins with just those letters, or has an opening

@@ -18,17 +18,18 @@ pub fn Part.plays(self, speech: Speech) -> Bool {
   speech.speakers.any(role => @roles.has(role))
 }
 
-// Whether two different speeches of his begin with these letters.
-fn Part.is_ambiguous(self, letters: Str) -> Bool {
-  first = @script.speeches.first_where(speech => {
-    @plays(speech) and speech.wording.begins_with(letters)
-  }) else return false
+// Whether two different speeches of his both fit.
+fn Part.has_two(self, fits: fn(Wording) -> Bool) -> Bool {
+  first = @script.speeches.first_where(speech => @plays(speech) and fits(speech.wording))
+    else return false
 
   @script.speeches.any(speech => {
-    @plays(speech)
-      and speech.wording.begins_with(letters)
-      and speech.wording.letters != first.wording.letters
+    @plays(speech) and fits(speech.wording) and speech.wording.letters != first.wording.letters
   })
+}
+
+fn Part.is_ambiguous(self, letters: Str) -> Bool {
+  @has_two(wording => wording.begins_with(letters))
 }
 
 fn is_enough(answer: Answer, wording: Wording, is_ambiguous: Bool) -> Bool {
@@ -136,12 +137,33 @@ pub fn Part.given_instead(self, answer: Answer, due: Speech) -> Size? {
   if @script.speeches[index].wording.letters == due.wording.letters { none } else { index }
 }
 
-// Whether these letters begin a speech of his, but stop too soon. This doesn't depend on which
-// speech is due, so asking him to go on doesn't tell him that he's right so far.
+// Whether these letters have one slip, and would be too little of the speech without it.
+fn slips_and_stops_short(letters: Str, wording: Wording) -> Bool {
+  if wording.meant_by(letters) is some(meant) { return not wording.opens_with(meant) }
+
+  // He may have stopped inside a word. If that's a slip too, he has made two.
+  for size in letters.size - slips.max_size_change..=letters.size + slips.max_size_change {
+    meant = wording.letters.slice(0, size) else continue
+    if slips.is_one(letters, meant)
+        and slips.can_be_forgiven_in(meant)
+        and not is_enough_but_for_a_slip(Answer { letters: meant }, wording) {
+      return true
+    }
+  }
+
+  false
+}
+
+// Whether these letters begin a speech of his, with a slip or without, but stop too soon. This
+// doesn't depend on which speech is due, so asking him to go on doesn't tell him that he's right so
+// far.
 pub fn Part.needs_more(self, letters: Str) -> Bool {
-  @identify_exactly(Answer { letters }) is none and @script.speeches.any(speech => {
-    @plays(speech) and speech.wording.letters.starts_with(letters)
-  })
+  if @identify_exactly(Answer { letters }) is not none { return false }
+  @script.speeches.any(speech => {
+    @plays(speech)
+      and (speech.wording.letters.starts_with(letters)
+        or slips_and_stops_short(letters, speech.wording))
+  }) or @has_two(wording => wording.meant_by(letters) is not none)
 }
 
 // Typing that many of the speech's words is accepted, without his saying that they're all of it.

@@ -147,3 +147,23 @@ test "leaving off a word of one letter is too few words, unless he says that he 
   expect part.identify(typed("neither am")) is none
   expect part.identify(typed("neither am", true)) == 7
 }
+
+test "too few words with a slip need more, and so does a slip that could be in either speech" {
+  (script_text, text) = each(
+    (mill, "only teh"),
+    (mill, "onyl"),
+    (mill, "only teh mil"),
+    (mill, "мйо"),
+    (alike, "brnig me the"),
+    (alike, "bring me the bat"),
+    (alike, "only the millet"),
+    (alike, "mohter"),
+    (alike, "here is"),
+  )
+  expect part_in(script_text).needs_more(typed(text).letters)
+}
+
+test "two slips don't, and nor does one in enough words or in part of a short word" {
+  text = each("onyl teh", "only teh miler", "only teh mille", "only teh miller", "nevre", "no", "x")
+  expect not part_in(mill).needs_more(typed(text).letters)
+}

@@ -172,6 +172,20 @@ test "another speech of his is recognized with a slip, and isn't taken for a sli
   expect run.marks == [Mark { turn: 1, delivery: :wrong(said, 1) }]
 }
 
+test "a slip that could be in either of two speeches is forgiven once he has told them apart" {
+  (more, delivery) = each(
+    (" from\r", Delivery.forgiven),
+    (" at\r", Delivery.wrong("bring me the bat at", 1)),
+    ("\r", Delivery.wrong("bring me the bat", none)),
+  )
+  var run = rehearse("ME: Bring me the cat from home.\nME: Bring me the hat at once.", ["ME"])
+  run.play_to(0, 6)
+  run.press("bring me the bat\r")
+  expect run.marks.is_empty() and run.attempt?.was_asked_for_more == true
+  run.press(more)
+  expect run.marks == [Mark { turn: 1, delivery }]
+}
+
 test "too few words aren't graded until he goes on or insists" {
   (more, grade) = each((" open\r", marks.Grade.on_cue), ("\r", marks.Grade.mistaken))
   var run = bob_at(5)

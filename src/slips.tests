@@ -15,7 +15,7 @@ const alphabet = ['a', 'д', 'е', 'क', '𠀕']
 fn spell(letters: [Char]) -> Text { letters.map(letter => "{letter}").join("") }
 
 // Everything that one slip could make of `meant`, using these letters.
-pub fn all_of(meant: Str, letters: [Char]) -> Set<Text> {
+fn all_of(meant: Str, letters: [Char]) -> Set<Text> {
   chars = meant.char_list()
   var typed = Set<Text>()
   for at in 0..=chars.size {

@@ -773,6 +773,17 @@ test "two slips are mistaken, and so is one in fewer than six letters" {
   expect seat.stop().contains("MISTAKEN Scene 1, line {line}")
 }
 
+test "too few words with a slip get him asked for more, and that's still his one slip" {
+  (more, verdict) = each(
+    (" miller", "On cue. One slip forgiven."),
+    (" miler", "That isn't how it goes."),
+    ("", "That isn't how it goes."),
+  )
+  var seat = bob_at_line(2)
+  expect seat.read("only teh\r").contains("Go on")
+  expect seat.read("{more}\r").contains(verdict)
+}
+
 test "with a slip he can still be late, prompted or early, and gets the notes that he would without" {
   (is_early, wait, keys, verdict, tally) = each(
     (false, 3s, "", "The right speech, but late.", "1 late"),
