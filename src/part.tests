@@ -167,3 +167,112 @@ test "two slips don't, and nor does one in enough words or in part of a short wo
   text = each("onyl teh", "only teh miler", "only teh mille", "only teh miller", "nevre", "no", "x")
   expect not part_in(mill).needs_more(typed(text).letters)
 }
+
+// The model below judges an answer from the lists of a part's words, and counts slips by a table.
+
+fn slip_count(one: Str, other: Str) -> Int {
+  (a, b) = (one.char_list(), other.char_list())
+  var cost = List.filled_by(a.size + 1, i => List.filled_by(b.size + 1, j => i + j))
+  for i in 1..=a.size {
+    for j in 1..=b.size {
+      var least = min(cost[i - 1][j], cost[i][j - 1]) + 1
+      least = min(least, cost[i - 1][j - 1] + if a[i - 1] == b[j - 1] { 0 } else { 1 })
+      if i > 1 and j > 1 and a[i - 1] == b[j - 2] and a[i - 2] == b[j - 1] {
+        least = min(least, cost[i - 2][j - 2] + 1)
+      }
+
+      cost[i][j] = least
+    }
+  }
+
+  cost[a.size][b.size]
+}
+
+// The letters of a speech's first few words, and of all of it.
+data Opening { letters: Text, speech: Text, word_count: Int }
+
+fn openings(line: [Text]) -> List<Opening> {
+  List.filled_by(line.size, at => {
+    Opening { letters: line[..at + 1].join(""), speech: line.join(""), word_count: at + 1 }
+  })
+}
+
+fn Opening.is_whole(self) -> Bool { @letters == @speech }
+
+fn Opening.is_enough(self) -> Bool { @word_count >= 3 or @is_whole() }
+
+fn Opening.is_near(self, letters: Str) -> Bool {
+  @letters.char_count() >= 6 and slip_count(letters, @letters) == 1
+}
+
+fn model_accepts(answer: Answer, due: [Text], lines: [List<Text>]) -> Bool {
+  letters = answer.letters
+  own = openings(due)
+  others = lines.filter(line => line.join("") != due.join("")).flat_map(line => openings(line))
+  is_anothers = others.any(other => other.letters == letters)
+  if answer.is_whole and letters == due.join("") { return true }
+  if own.any(one => one.letters == letters and one.is_enough()) and not is_anothers { return true }
+
+  if answer.is_whole {
+    return own.any(one => one.is_whole() and one.is_near(letters))
+      and not is_anothers
+      and not others.any(other => other.is_whole() and other.is_near(letters))
+  }
+
+  own.any(one => one.is_enough() and one.is_near(letters))
+    and not own.any(one => one.letters == letters)
+    and not others.any(other => other.speech.starts_with(letters) or other.is_near(letters))
+}
+
+// These are a slip apart, or run into each other.
+const near_words: List<Text> = ["the", "then", "a", "at", "cat", "act", "кот", "mother", "other"]
+const near_letters = ['a', 't', 'n', 'm', 'о']
+
+type Slip = wrong(u8, u8) | missing(u8) | extra(u8, u8) | swapped(u8)
+
+fn with_slips(meant: Str, made: [Slip]) -> Text {
+  var chars = meant.char_list()
+  for slip in made {
+    size = chars.size
+    if size < 2 { break }
+    match slip {
+      :wrong(at, letter) => chars[at % size] = near_letters[letter % near_letters.size]
+      :missing(at) => _ = chars.remove(at % size)
+      :extra(at, letter) => chars.insert(at % (size + 1), near_letters[letter % near_letters.size])
+      :swapped(at) => chars.swap(at % (size - 1), at % (size - 1) + 1)
+    }
+  }
+
+  chars.map(char => "{char}").join("")
+}
+
+// Each speech is the stem and then its own ending, so that they begin alike.
+test "an answer is judged as the model says, however alike his speeches are" (
+  stem: List<u8>,
+  endings: [([u8; 3], u8); 4],
+  made: [Slip; 2],
+) {
+  lines = endings.map(((picks, count)) => {
+    (stem.first_items(count / 3 % 4) + picks[..count % 3 + 1]).map(
+      pick => near_words[pick % near_words.size]
+    )
+  })
+
+  part = part_in(lines.map(line => "A: {line.join(" ")}").join("\n"))
+  for opening in lines.flat_map(line => openings(line)) {
+    for count in 0..=2 {
+      letters = with_slips(opening.letters, made[..count])
+      for is_whole in [false, true] {
+        answer = Answer { letters, is_whole }
+        accepted = part.script.speeches.map(speech => part.accepts(answer, speech))
+        expect accepted == lines.map(line => model_accepts(answer, line, lines))
+        expect if part.identify(answer) is some(at) { accepted[at] } else { not accepted.has(true) }
+      }
+
+      // One slip in six letters never leaves him mistaken, unless it makes another speech.
+      if count <= 1 and opening.letters.char_count() >= 6 {
+        expect part.identify(Answer { letters }) is not none or part.needs_more(letters)
+      }
+    }
+  }
+}

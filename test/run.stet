@@ -76,10 +76,14 @@ fn work_it_off(terminal: net.Conn, edit screen: tui.Pane) {
   terminal.add("\x1b[B\r".bytes)
   wait_for(terminal, edit screen, "Trouble spots")
 
-  for (key, tally) in [("\r", "You have 1 trouble spot."), ("r", "You have no trouble spots.")] {
+  for (key, keys, verdict, tally) in [
+    ("\r", "it was the goat\r", "On cue.", "You have 1 trouble spot."),
+    ("r", "it was teh\r goat\r", "On cue. One slip forgiven.", "You have no trouble spots."),
+  ] {
     terminal.add(key.bytes)
     wait_for(terminal, edit screen, "gate open?")
-    terminal.add("it was the goat\r".bytes)
+    terminal.add(keys.bytes)
+    wait_for(terminal, edit screen, verdict)
     wait_for(terminal, edit screen, "Curtain.")
     terminal.add("\r".bytes)
     wait_for(terminal, edit screen, tally)
