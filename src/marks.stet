@@ -47,3 +47,8 @@ pub fn Mark.grade(self) -> Grade {
   if not @false_starts.is_empty() { return :early }
   if @late_by is not none { :late } else { :on_cue }
 }
+
+// A forgiven entrance gets the grade that it would have had without the slip.
+pub proof fn a_slip_changes_no_grade(mark: Mark) {
+  claim Mark { ..mark, delivery: :forgiven }.grade() == Mark { ..mark, delivery: :right }.grade()
+}

@@ -67,6 +67,13 @@ fn could_be(answer: Answer, wording: Wording) -> Bool {
 
 // Whether the answer has one slip, and still tells the speech from every different one of his.
 pub fn Part.forgives(self, answer: Answer, speech: Speech) -> Bool {
+  // The opening words of a different speech are never taken for a slip in this one.
+  claim every other in @script.speeches {
+    if result and @plays(other) and other.wording.begins_with(answer.letters) {
+      other.wording.letters == speech.wording.letters
+    }
+  }
+
   is_enough_but_for_a_slip(answer, speech.wording) and not @script.speeches.any(other => {
     @plays(other)
       and could_be(answer, other.wording)
@@ -74,7 +81,47 @@ pub fn Part.forgives(self, answer: Answer, speech: Speech) -> Bool {
   })
 }
 
+// What he typed is one slip from the speech's first `count` words, which have six letters or more.
+pub spec fn is_slip_in(typed: Str, speech: Speech, count: Int) -> Bool {
+  1 <= count <= speech.words.size
+    and speech.wording.is_near(typed, speech.wording.word_ends[count - 1])
+    and speech.wording.letters.bytes[..speech.wording.word_ends[count - 1]].char_count() >= 6
+}
+
+pub spec fn has_a_slip(typed: Str, speech: Speech) -> Bool {
+  any count in 1..=speech.words.size { is_slip_in(typed, speech, count) }
+}
+
+// If he's taken to have meant more words than he did, those are enough too.
+proof fn meant_is_no_shorter(typed: Str, speech: Speech, count: Int) {
+  require is_slip_in(typed, speech, count)
+  claim speech.wording.meant_by(typed) is some(meant)
+    and slips.can_be_forgiven_in(meant)
+    and if count >= min(3, speech.words.size) { speech.wording.opens_with(meant) }
+
+  ends = speech.wording.word_ends
+  letters = speech.wording.letters.bytes
+  if speech.wording.meant_by(typed) is some(meant) {
+    prove ends[count - 1] <= meant.size
+    prove meant.bytes == letters[..ends[count - 1]] + letters[ends[count - 1]..meant.size]
+    prove meant.char_count() >= 6
+    prove ends[..count].count(end => end <= meant.size) == count
+    prove ends == ends[..count] + ends[count..]
+    prove speech.wording.word_count(meant.size) >= count
+    prove if count == speech.words.size { meant == speech.wording.letters }
+  }
+}
+
 pub fn Part.accepts(self, answer: Answer, speech: Speech) -> Bool {
+  // **One slip at most.** Only the speech's own opening words are accepted, and under six letters
+  // they have to be exact.
+  claim if result {
+    speech.wording.begins_with(answer.letters) or has_a_slip(answer.letters, speech)
+  }
+
+  // Forgiving slips takes nothing away.
+  claim if @accepts_exactly(answer, speech) { result }
+
   // Someone who knows the whole speech is never refused.
   claim if answer.is_whole and answer.letters == speech.wording.letters { result }
 
@@ -86,6 +133,32 @@ pub fn Part.accepts(self, answer: Answer, speech: Speech) -> Bool {
         }
       }) {
     result
+  }
+
+  // Nor is one slip in three words, or in the whole speech, if no different speech is as near.
+  claim every count in 1..=speech.words.size {
+    if is_slip_in(answer.letters, speech, count)
+        and count >= min(3, speech.words.size)
+        and not answer.is_whole
+        and not speech.wording.begins_with(answer.letters)
+        and (every other in @script.speeches {
+          if @plays(other) and other.wording.letters != speech.wording.letters {
+            not other.wording.letters.starts_with(answer.letters)
+              and not has_a_slip(answer.letters, other)
+          }
+        }) {
+      result
+    }
+  }
+
+  prove every count in 1..=speech.words.size {
+    if is_slip_in(answer.letters, speech, count) and count >= min(3, speech.words.size) {
+      speech.wording.meant_by(answer.letters) is some(meant)
+        and slips.can_be_forgiven_in(meant)
+        and speech.wording.opens_with(meant)
+    }
+  } by {
+    meant_is_no_shorter(answer.letters, speech, count)
   }
 
   @accepts_exactly(answer, speech) or @forgives(answer, speech)
@@ -137,6 +210,13 @@ pub fn Part.given_instead(self, answer: Answer, due: Speech) -> Size? {
   if @script.speeches[index].wording.letters == due.wording.letters { none } else { index }
 }
 
+// These letters are accepted for some speech of his, just as they are.
+pub spec fn Part.is_an_answer(self, letters: Str) -> Bool {
+  any speech in @script.speeches {
+    @plays(speech) and @accepts_exactly(Answer { letters }, speech)
+  }
+}
+
 // Whether these letters have one slip, and would be too little of the speech without it.
 fn slips_and_stops_short(letters: Str, wording: Wording) -> Bool {
   if wording.meant_by(letters) is some(meant) { return not wording.opens_with(meant) }
@@ -158,6 +238,24 @@ fn slips_and_stops_short(letters: Str, wording: Wording) -> Bool {
 // doesn't depend on which speech is due, so asking him to go on doesn't tell him that he's right so
 // far.
 pub fn Part.needs_more(self, letters: Str) -> Bool {
+  // One slip in six letters or more is either forgiven or gets him asked for more, unless it makes
+  // the answer for a speech of his.
+  claim every speech in @script.speeches {
+    if @plays(speech) and has_a_slip(letters, speech) {
+      result or @forgives(Answer { letters }, speech) or @is_an_answer(letters)
+    }
+  }
+
+  prove every speech in @script.speeches {
+    every count in 1..=speech.words.size {
+      if is_slip_in(letters, speech, count) {
+        speech.wording.meant_by(letters) is some(meant) and slips.can_be_forgiven_in(meant)
+      }
+    }
+  } by {
+    meant_is_no_shorter(letters, speech, count)
+  }
+
   if @identify_exactly(Answer { letters }) is not none { return false }
   @script.speeches.any(speech => {
     @plays(speech)

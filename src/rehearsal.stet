@@ -411,6 +411,15 @@ pub fn Rehearsal.submit(edit self) {
     })
   }
 
+  // Nor is one slip in six letters or more, unless it makes the answer for another of his speeches.
+  claim if old @attempt is some(tried)
+      and not tried.was_asked_for_more
+      and @marks.size > (old @marks).size
+      and @marks[@marks.size - 1].delivery is :wrong(_, _) {
+    not part.has_a_slip(tried.answer().letters, @turns[old @turn + 1])
+      or @part.is_an_answer(tried.answer().letters)
+  }
+
   // If he's told that he gave another speech, it's his, it's different, and it accepts his answer.
   claim if old @attempt is some(tried)
       and @marks.size > (old @marks).size
