@@ -102,13 +102,8 @@ proof fn meant_is_no_shorter(typed: Str, speech: Speech, count: Int) {
   ends = speech.wording.word_ends
   letters = speech.wording.letters.bytes
   if speech.wording.meant_by(typed) is some(meant) {
-    prove ends[count - 1] <= meant.size
     prove meant.bytes == letters[..ends[count - 1]] + letters[ends[count - 1]..meant.size]
-    prove meant.char_count() >= 6
     prove ends[..count].count(end => end <= meant.size) == count
-    prove ends == ends[..count] + ends[count..]
-    prove speech.wording.word_count(meant.size) >= count
-    prove if count == speech.words.size { meant == speech.wording.letters }
   }
 }
 

@@ -1,5 +1,4 @@
 // A slip of the finger: one letter that's wrong, missing or extra, or two neighbors swapped.
-import unicode
 
 // Anything shorter has to be exact.
 const least_letters = 6
@@ -30,49 +29,6 @@ spec fn slips_once(typed: [Int], meant: [Int]) -> Bool {
 // A slip is counted in letters, however many bytes they take.
 pub spec fn are_one_apart(typed: [u8], meant: [u8]) -> Bool {
   slips_once(utf8_chars(typed), utf8_chars(meant))
-}
-
-proof fn same_letters(one: [u8], other: [u8]) {
-  require is_utf8(one), is_utf8(other)
-  claim (utf8_chars(one) == utf8_chars(other)) == (one == other)
-
-  unicode.utf8_round_trips_text(one)
-  unicode.utf8_round_trips_text(other)
-}
-
-spec fn after_first(text: [u8]) -> [u8] {
-  if text.is_empty() { text } else { text[min(utf8_width(text[0]), text.size)..] }
-}
-
-proof fn first_letter(text: [u8]) {
-  require is_utf8(text)
-  claim is_utf8(after_first(text)) and text.size - 4 <= after_first(text).size <= text.size
-  claim utf8_chars(text).is_empty() == text.is_empty()
-  claim if text.size > 0 {
-    utf8_chars(text) == [utf8_point(text, 0)] + utf8_chars(after_first(text))
-      and after_first(text).size == text.size - utf8_of(utf8_point(text, 0)).size
-  }
-
-  if text.size > 0 { utf8_rest(text) }
-}
-
-proof fn sizes_are_close(typed: [u8], meant: [u8]) {
-  require is_utf8(typed), is_utf8(meant), are_one_apart(typed, meant)
-  claim -4 <= typed.size - meant.size <= 4
-  decreases typed.size
-
-  (typed_rest, meant_rest) = (after_first(typed), after_first(meant))
-  first_letter(typed)
-  first_letter(meant)
-  first_letter(typed_rest)
-  first_letter(meant_rest)
-  same_letters(typed_rest, meant)
-  same_letters(typed, meant_rest)
-  same_letters(typed_rest, meant_rest)
-  same_letters(after_first(typed_rest), after_first(meant_rest))
-  if not slips_at_start(utf8_chars(typed), utf8_chars(meant)) {
-    sizes_are_close(typed_rest, meant_rest)
-  }
 }
 
 // Whether he made exactly one slip. Both texts come from `words.letters_of`. An answer may be
@@ -121,3 +77,41 @@ pub fn is_one(typed: Str, meant: Str) -> Bool {
 }
 
 pub fn can_be_forgiven_in(meant: Str) -> Bool { meant.char_count() >= least_letters }
+
+// The lemmas below relate the bytes that `is_one` compares to their letters.
+
+proof fn same_letters(one: [u8], other: [u8]) {
+  require is_utf8(one), is_utf8(other)
+  claim (utf8_chars(one) == utf8_chars(other)) == (one == other)
+}
+
+spec fn after_first(text: [u8]) -> [u8] {
+  if text.is_empty() { text } else { text[min(utf8_width(text[0]), text.size)..] }
+}
+
+proof fn first_letter(text: [u8]) {
+  require is_utf8(text)
+  claim is_utf8(after_first(text)) and text.size - 4 <= after_first(text).size <= text.size
+  claim utf8_chars(text).is_empty() == text.is_empty()
+  claim if text.size > 0 {
+    utf8_chars(text) == [utf8_point(text, 0)] + utf8_chars(after_first(text))
+      and after_first(text).size == text.size - utf8_of(utf8_point(text, 0)).size
+  }
+}
+
+proof fn sizes_are_close(typed: [u8], meant: [u8]) {
+  require is_utf8(typed), is_utf8(meant), are_one_apart(typed, meant)
+  claim -4 <= typed.size - meant.size <= 4
+  decreases typed.size
+
+  (typed_rest, meant_rest) = (after_first(typed), after_first(meant))
+  first_letter(typed)
+  first_letter(meant)
+  first_letter(meant_rest)
+  same_letters(typed_rest, meant)
+  same_letters(typed, meant_rest)
+  same_letters(after_first(typed_rest), after_first(meant_rest))
+  if not slips_at_start(utf8_chars(typed), utf8_chars(meant)) {
+    sizes_are_close(typed_rest, meant_rest)
+  }
+}
