@@ -41,6 +41,8 @@
 - Right words that stop too soon aren't a mistake, with one slip or without. He's asked for more. If
   he stops inside a word after a slip, that needs six letters. Stopping one letter from enough words
   is a second slip, so `only teh mil` needs more, but `only teh mille` is mistaken.
+- If his answer is one slip from two openings of a speech, he's taken to have meant the longer. So
+  `so am u` is `So am I` with a wrong letter, which is too short to forgive, and not too few words.
 - Leaving off a word of one letter is too few words, and not a slip, so `here is` for `Here is a
   letter` gets him asked for more. If it's the speech's last word, a second Enter forgives it.
 - A slip isn't forgiven if a different speech of his begins with just those letters, or has an opening

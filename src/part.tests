@@ -168,6 +168,12 @@ test "two slips don't, and nor does one in enough words or in part of a short wo
   expect not part_in(mill).needs_more(typed(text).letters)
 }
 
+test "a slip that could be in either of two openings is taken to be in the longer" {
+  part = part_in("A: So am I.\nB: Here is a letter.")
+  expect part.identify(typed("so am u")) is none and not part.needs_more(typed("so am u").letters)
+  expect part.identify(typed("here is u")) == 1
+}
+
 // The model below judges an answer from the lists of a part's words, and counts slips by a table.
 
 fn slip_count(one: Str, other: Str) -> Int {
