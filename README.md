@@ -16,6 +16,14 @@ word at a time. When you hear your cue, type the opening of your speech and pres
   last word but one is early.
 - **What.** Type three words, or all of a shorter speech. If a different speech of yours begins the
   same way, keep going until they part. Case, accents, spaces and punctuation don't matter.
+- **Slips.** One slip in your whole answer is forgiven: a letter or digit that's wrong, missing or
+  extra, or two neighbors swapped. The words that you meant have to come to six letters, so `Go`
+  won't do for `No`. The stage says "One slip forgiven.", and your grade, notes and trouble spots
+  are what they'd have been without it. Two slips are a mistake. Too few words, with a slip or
+  without, get you asked for more.
+- **Speeches that are a slip apart.** Your answer still has to tell your speeches apart. If you have
+  both `Bring me the cat` and `Bring me the hat`, neither will do for the other, and `bring me the
+  bat` gets you asked for more.
 - **Drills.** Cues that end alike but call for different speeches are taken from all over the play,
   and given to you one after another in a random order.
 - **Notes.** Afterward you get a list of the entrances that were late, early, mistaken or prompted.
@@ -23,6 +31,8 @@ word at a time. When you hear your cue, type the opening of your speech and pres
 - **Stopping.** If you stop at an entrance where you're already late or have had a prompt, it's
   graded by its faults so far, false starts included, and has a note. What you haven't sent isn't
   judged, and the speech stays hidden. If you're neither late nor prompted, it's not reached.
+  Closing the terminal or pressing Ctrl-C doesn't count as stopping at an entrance. The grades
+  already given are kept, but that entrance gets none, and doesn't become a trouble spot.
 
 | Key | On stage |
 |-|-|
@@ -110,11 +120,21 @@ A script is a plain text file in UTF-8. plays/goose.txt is a short farce to try.
 
 ## What's proved
 - **What you type.** Nothing that you can type passes for two different speeches of yours. An answer
-  is only accepted if it's how the speech begins, and an entrance is marked right exactly when its
-  answer is accepted. The right words are never a mistake, unless you say that they're the whole
-  speech, by pressing Enter again without typing or erasing. If you're told that you gave another
-  speech, it's a different one of yours that would have accepted your answer. Turning text into
-  words and letters is only tested, and so is the minimum of three words.
+  is only accepted if it's the speech's opening words, or one slip from opening words of six letters
+  or more. An entrance counts as the right speech exactly when its answer is accepted, and is marked
+  as forgiven exactly when that has a slip. The right words are never a mistake, unless you say that
+  they're the whole speech, by pressing Enter again without typing or erasing. If you're told that
+  you gave another speech, it's a different one of yours that would have accepted your answer.
+  Turning text into words and letters is only tested, and so is the minimum of three words.
+- **Slips.** A forgiven entrance gets the grade that it would have had without the slip. An exact
+  answer loses nothing by being near another speech, and the opening words of a different speech of
+  yours are never taken for a slip. One slip in three or more opening words, or in all of a shorter
+  speech, is forgiven at the first Enter if they come to six letters. The only exceptions are an
+  answer that's also exactly some of the speech's opening words, and one that a different speech
+  begins with or is as near to. Even those aren't a mistake at the first Enter, and nor is one slip
+  in too few words of six letters, unless it makes an exact answer for a speech of yours. Asking for
+  more after a slip in fewer letters or in part of a word, forgiving one at the second Enter, and
+  what the stage says are only tested.
 - **Prompts.** A prompt has the fewest words that would be accepted. If you type their letters, or
   those of the whole speech, you're marked right by the second Enter at the latest. That typing the
   prompt as it's written gives those letters is only tested.
@@ -164,7 +184,7 @@ words.
 | In src/ | What it has |
 |-|-|
 | script, words | Reading a script |
-| wording, part | How much of a speech has to be typed |
+| wording, slips, part | How much of a speech has to be typed, and which slips are forgiven |
 | lineup, pace, rehearsal, marks | Playing a scene and grading its entrances |
 | drills, notes | Cues that end alike, the passages that lead to an entrance, and the notes afterward |
 | trouble, trouble_list | Which entrances are trouble spots, and the file that keeps them |
