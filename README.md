@@ -120,24 +120,23 @@ A script is a plain text file in UTF-8. plays/goose.txt is a short farce to try.
 
 ## What's proved
 - **What you type.** Nothing that you can type passes for two different speeches of yours. An answer
-  is only accepted if it's the speech's opening words, or one slip from opening words of six letters
-  or more. An entrance counts as the right speech exactly when its answer is accepted, and is marked
-  as forgiven exactly when that has a slip. The right words are never a mistake, unless you say that
-  they're the whole speech, by pressing Enter again without typing or erasing. If you're told that
-  you gave another speech, it's a different one of yours that would have accepted your answer.
-  Turning text into words and letters is only tested, and so is the minimum of three words.
+  is only accepted if it's how the speech begins, or is one slip from opening words of six letters
+  or more. An entrance counts as the right speech exactly when its answer is accepted. The right
+  words are never a mistake, unless you press Enter again to say that they're the whole speech. If
+  you're told that you gave another speech, it's a different one of yours that would have accepted
+  your answer. That you have to type three words, and end on a whole word, is only tested.
 - **Slips.** A forgiven entrance gets the grade that it would have had without the slip. An exact
   answer loses nothing by being near another speech, and the opening words of a different speech of
-  yours are never taken for a slip. One slip in three or more opening words, or in all of a shorter
-  speech, is forgiven at the first Enter if they come to six letters. The only exceptions are an
-  answer that's also exactly some of the speech's opening words, and one that a different speech
-  begins with or is as near to. Even those aren't a mistake at the first Enter, and nor is one slip
-  in too few words of six letters, unless it makes an exact answer for a speech of yours. Asking for
-  more after a slip in fewer letters or in part of a word, forgiving one at the second Enter, and
-  what the stage says are only tested.
-- **Prompts.** A prompt has the fewest words that would be accepted. If you type their letters, or
-  those of the whole speech, you're marked right by the second Enter at the latest. That typing the
-  prompt as it's written gives those letters is only tested.
+  yours are never taken for a slip. If the words that you meant have six letters or more:
+  - One slip is never a mistake at the first Enter, unless it turns your answer into an exact one
+    for another of your speeches.
+  - One slip in three or more words, or in all of a shorter speech, is forgiven at the first Enter.
+    The exceptions are an answer that could be the start of another of your speeches, with a slip
+    or without, and one that stops just before a word of one letter, as `here is` does before `a`.
+
+  The other rules for slips are only tested, and so is when the stage says "One slip forgiven."
+- **Prompts.** A prompt has the fewest words that would be accepted. If you type those on your cue,
+  or the whole speech, it's accepted by the second Enter at the latest.
 - **Graded once.** Each speech is in exactly one scene, and the menu offers the whole of each scene
   that you speak in. Any run plays each speech of its passages once. Each entrance that it has
   reached has exactly one mark, which never changes, and the curtain doesn't fall until it has
@@ -165,20 +164,21 @@ A script is a plain text file in UTF-8. plays/goose.txt is a short farce to try.
   entrances, apart from those on cue, and one for each stray false start. That counts the entrance
   where you stopped, if you were late or prompted there. Which entrance an entry quotes, its wording,
   the places that it names and the tally are only tested.
-- **Trouble spots.** Recording a miss lists that entrance, and recording a grade changes no other.
-  After two grades, an entrance is listed exactly if one of them was a miss. If you stop where
-  you're late or prompted, that entrance is listed. Trouble spots plays each listed entrance of your
-  roles with its cue, and no speech twice. The speeches that it chooses to add before a passage
-  aren't yours or from another scene. That every other grade is recorded, once and for the right
-  entrance, is only tested. So are the counts that you're shown, how many speeches are added,
-  keeping the list in its file, and knowing an entrance again after a rewrite.
+- **Trouble spots.** If you stop where you're late or prompted, that entrance is listed. Trouble
+  spots plays each listed entrance of your roles with its cue, and no speech twice. The list's rule
+  is proved too: an entrance is on it exactly if one of its last two grades was a miss. That each
+  grade reaches the list, once and for that entrance alone, is only tested. So are the counts that
+  you're shown, keeping the list in its file, and knowing an entrance again after a rewrite. The
+  speeches that are picked to lead into a passage aren't yours or from another scene. How many of
+  them are played is only tested.
 - **Files.** The program only saves to a name that ends in `.cues`, which is checked at run time.
   That it's the one beside the script is only tested.
 
-The proofs begin from the script as it was read. Finding its names and headings, and so who says
-what in which scene, is only tested. So are the keys, the timer and the drawing. Indexes and
-arithmetic that the compiler can't prove safe are checked at run time, and so is that a speech has
-words.
+All of these proofs begin from the script as it was read. Finding its names and headings, and so who
+says what in which scene, is only tested. If a line of yours is read as someone else's, it's shown
+and isn't graded. Turning the script and your typing into words and letters is only tested too, and
+so are the keys, the timer and the drawing. Indexes and arithmetic that the compiler can't prove
+safe are checked at run time, and so is that a speech has words.
 
 ## The code
 | In src/ | What it has |
