@@ -79,3 +79,101 @@ I saw each of these. They follow README.md or NOTES.md, but could hurt.
 - **He can't type `&` as it's spoken.** `fish and chips` is mistaken for `Fish & chips for two`.
 - **A script that's opened through a link has a list of its own,** so the trouble spots that he made
   under its other name aren't offered.
+
+## 2027-01-07, second review, of 194dadf
+The code is the same as in the review above, so its findings stand and aren't repeated. I drove the
+built program in a terminal, and tried:
+- two of README.md's forms for a name on one line, headings with other dashes, and control characters
+- Chinese, ancient Greek, and words that only an ellipsis parts
+- pasting, bursts and floods of keys, Ctrl-Z, resizing, long prompts, and scrolling the notes
+- changing roles, playing every role, 300 roles, a script twice over, and a drill of 20,000 cues
+- a list's file that's from another version, or is spoiled and then deleted during a run
+- 80,000 random scripts, which were only loaded
+
+Nothing panicked or was slow, and no list was lost. He plays BOB below, unless it says otherwise.
+
+### Bugs, worst first
+1. **A shared speech with a direction after its first name can lose its second speaker.**
+
+       ANN: Who is there?
+       BOB: Only the miller.
+       CAT: Is it wet?
+       CAT (aside) & BOB, rising: Raining hard.
+
+   - Right: two entrances for BOB, as there are with `CAT & BOB, rising:`. README.md lets a direction
+     follow any name, and rules 1, 4 and 9 say that the line is his, hidden and graded.
+   - Seen: the menu has "1 entrance", and Cat alone says `(aside) (& BOB, rising) Raining hard.` in
+     full view, with no warning.
+   - `CAT (aside) & BOB (off) to ANN:` loses him too, and brings in a role called "BOB to ANN".
+     Without `(aside)`, it's read rightly.
+   - `CAT (aside) & BOB (off) shouting:` is glued to the speech before, names and all, against rule 8.
+2. **Someone who's only spoken to is given the speech.** Change the last line above to this:
+
+       ANN, turning to CAT (softly) and BOB: Come in, both.
+
+   - Right: it's Ann's alone, as it is without `(softly)`. NOTES.md says that all of the words after
+     the comma are the direction.
+   - Seen: BOB has "2 entrances", and the scene waits for him at Ann's line. Stopping there grades him
+     late, and makes it a trouble spot.
+   - With `ANN, to CAT (softly) and DAN:`, where Dan has no lines, it's all glued to Cat's speech.
+3. **In a language without spaces, every speech goes by in 1.4 seconds.** He plays 波, at the usual pace.
+
+       安: 我今天早上到磨坊去找你的时候，你不在那里，门也锁着，我在雨里等了整整两个钟头，后来只好一个人走回家去，你到底去哪儿了？
+       波: 我去城里了。
+
+   - Right: time to hear the cue, whose 53 characters take ten seconds or more to say. SPEC.md has the
+     other parts go by at speaking pace, and NOTES.md allows for such languages.
+   - Seen: the whole cue appears at once, and he's late 1.4 seconds afterward. Three such speeches in
+     a row were over in 4.3 seconds.
+4. **An ellipsis with no space after it hides a drill, and fails a right answer.**
+
+       ANN: But...what now?
+       BOB: We wait.
+       ANN: What now?
+       BOB: We run.
+
+   - Right: a drill of the cues that end "what now?", by SPEC.md and rule 6. NOTES.md does end words
+     only at spaces and dashes, but these cues end alike to anyone who hears them.
+   - Seen: the menu has no drill, with `...` or `…`. With a space after the ellipsis, it has one.
+   - For `Well...yes...perhaps it is me.`, the three words `well yes perhaps` get him asked for more,
+     and are mistaken at a second Enter.
+5. **Some dashes spoil a heading, and a hyphen makes one of a sentence.** `―` is U+2015.
+
+       ANN: Who is there?
+       BOB: Never.
+       SCENE 2 ― The mill
+       ANN: Hi.
+
+   - Right: a new scene, and `never` is on cue, as with `—`. README.md lets a name follow a dash.
+   - Seen: his speech is `Never. SCENE 2 ― The mill`, and `never` with a second Enter is mistaken,
+     against rule 8. A figure dash (U+2012) does the same, and so does `SCENE TWENTY-ONE` with a
+     non-breaking hyphen (U+2011).
+   - The other way about, take `BOB: They told me to` and then `Act two-faced or go home.` That line
+     runs straight on, so it should stay in his speech. It's cut off, and if he speaks again, the menu
+     shows those words of his as a scene's title, against rule 1.
+6. **A direction in full-width brackets has to be typed.** Chinese and Japanese scripts use these.
+   - Right: for `波: （鞠躬）是我。`, `是我` is on cue, since whatever is in brackets is a direction.
+   - Seen: it's mistaken. So is `only the miller` for `BOB: （bows） Only the miller.` And
+     `BOB （aside）: Raining hard.` is glued to the speech before.
+
+### For the owner to decide
+I saw each of these. They follow README.md or NOTES.md, or neither speaks of them, but they could hurt.
+- **A name made of initials can wipe out the other role.** Where `AJ:` and `Bob:` take turns, half of
+  the names are in capitals, so Bob isn't a role. AJ's speech is `Who is there? Bob: Only the miller.`
+- **One character can become two roles, with no warning.** `MRS. SMITH` and `MRS SMITH` are two, and
+  so is `JEAN-LUC` with two kinds of hyphen. `BOB to ANN:` is a role, and its line is spoken for him.
+- **Common headings are spoken as part of the speech before:** a centered `SCENE 2`, `SCENE 2A` and
+  `EPILOGUE`.
+- **A closed bracket can be called unclosed.** `[The mill.` and then `SOUND: rain on the roof.]` gets
+  the script refused with "a bracket on line 5 isn't closed", though SOUND is named nowhere else.
+- **A script with full-width colons (`：`) is refused** for having no speeches.
+- **Mending his first letter can make him late.** He types `i` on cue, erases it a second later, at
+  400 words a minute, and types `only the miller`. He's late, though leaving the slip is forgiven.
+- **A pause that the script asks for makes him late.** `[A long silence.]` after the cue, or
+  `BOB: (after a long pause)`, gives him no longer.
+- **Esc on the cue gives him as long as he likes.** The cue stays in view, and he's then on cue.
+- **Pasted text is ignored on stage,** without a word.
+- **A long prompt is cut off,** and can't be scrolled. If two speeches share a long opening, he sees
+  about 150 words of it at 80 columns by 24 rows, and 30 at 40 by 10.
+- **Some small marks have to be typed.** A footnote's `¹` is a digit, and the iota under a Greek vowel
+  is a letter, so `εν τη αρχη` is mistaken for `ἐν τῇ ἀρχῇ`.
