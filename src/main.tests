@@ -98,3 +98,10 @@ test "a name is one role with either apostrophe, and --role finds it by both" {
   Stdin.after(1s, "q")
   expect main() == 0 and Stdout.out.contains("2 entrances")
 }
+
+test "--role finds a name that was pasted with invisible characters" {
+  run_as_written()
+  Env.arguments = ["play.txt", "--role", "\u{200e}b\u{ad}ob\u{200f}"]
+  Stdin.after(1s, "q")
+  expect main() == 0 and Stdout.out.contains("playing BOB.")
+}

@@ -835,6 +835,47 @@ test "a slip is forgiven in a drill" {
   expect seat.read("{said}\r").contains("On cue. One slip forgiven.")
 }
 
+// A play of four speeches, whose last line is this.
+fn short_mill(last_line: Str) -> Text {
+  "ANN: Who is there?\nBOB: Only the miller.\nCAT: Is it wet?\n{last_line}\n"
+}
+
+// Bob, a second after the cue for that last line.
+fn bob_at_last_line(text: Str) -> Seat {
+  var seat = Seat.new(text, [1])
+  _ = seat.press("\r")
+  seat.wait_for("there?")
+  _ = seat.press("only the miller\r")
+  seat.wait_for("wet?")
+  _ = seat.wait(1s)
+  seat
+}
+
+test "an invisible character in his name or beside it doesn't lose him the line" {
+  name =
+    each("\u{200e}BOB", "BOB\u{200f}", "\u{200b}BOB", "\u{feff}BOB", "B\u{ad}OB", "BO\u{2060}B")
+  text = short_mill("{name}: Never.")
+  expect script.parse(text).roles == ["ANN", "BOB", "CAT"]
+  var menu = Seat.new(text, [1]), seat = bob_at_last_line(text)
+  expect menu.read().contains("2 entrances") and not seat.read().contains("Never")
+  screen = seat.read("never\r")
+  expect screen.contains("BOB Never.") and screen.contains("On cue.")
+}
+
+const greeting = "ANN: Hello.\nBOB: Good day."
+
+fn expect_second_scene(heading: Str) {
+  text = short_mill("BOB: Never.\n{heading}\n{greeting}")
+  expect Seat.new(text, [1]).app.exercises.map(scene => scene.detail)
+    == ["2 entrances", "1 entrance"]
+  var seat = bob_at_last_line(text)
+  expect seat.read("never\r").contains("On cue.")
+}
+
+test "an invisible character before a heading doesn't make it part of his speech" {
+  expect_second_scene("\u{200e}SCENE 2")
+}
+
 // In the plays below, his speeches are in capitals and carry their line numbers. Nothing else is,
 // and he types in small letters, so any word of his on the screen can be traced.
 
