@@ -596,6 +596,58 @@ test "a play reads the same with any kinds of space and line ending" (
   expect parse(typeset) == parse(playwright.text)
 }
 
+// The characters at the ends of the ranges that Unicode lists under this name.
+fn chars_in(property: Str) -> List<Char> {
+  codes = unicode.property_ranges(property) else panic("there's no such property")
+  codes.filter_map(code => Char.of(u32(code)))
+}
+
+const invisibles: List<Char> = chars_in("Cf").filter(c => unicode.is_default_ignorable(c))
+  + "\u{200c}\u{200d}\u{200e}\u{34f}\u{3164}\u{fe0f}\x00\x1a\x7f".char_list()
+
+// Who says what, in which scene and on which line.
+fn outline(script: Script) -> List<(Text, List<Text>, Wording, Text, Int)> {
+  script.speeches.map(speech => {
+    speakers = speech.speakers.map(role => script.roles[role])
+    (speech.label, speakers, speech.wording, script.scenes[speech.scene].title, speech.line_number)
+  })
+}
+
+test "a play reads the same with invisible characters anywhere in it" (
+  entries: List<Entry>,
+  choices: [u8?; 7],
+) {
+  var playwright = Playwright {}
+  playwright.speak([rank], "  NB: this is indented.\n\u{c}NB, on a new page.")
+  for entry in entries { playwright.write(entry) }
+
+  var pasted = ""
+  for at, c in playwright.text.char_list() {
+    if choices[at % choices.size] is some(choice) {
+      pasted.push_char(invisibles[choice % invisibles.size])
+    }
+
+    pasted.push_char(c)
+  }
+
+  expect outline(parse(pasted)) == outline(parse(playwright.text))
+}
+
+test "no invisible character changes a name or a heading, or indents it" {
+  mark = "{each(invisibles)}"
+  text = "~ANN~:~ One.\n~\u{c}~SC~ENE~ ~2~ ~\n~B~OB~ ~&~ ~ANN~:~ ~ Two.\n~ ~NB: three."
+  script = parse(text.replace("~", mark))
+  expect outline(script) == outline(parse(text.replace("~", "")))
+  expect script.roles == ["ANN", "BOB"] and script.find_role("~ b~ob ~".replace("~", mark)) == 1
+  expect script.scenes[1].setting == "" and script.speeches[1].words[0].direction == ""
+}
+
+test "a speech keeps the invisible characters that shape its letters" {
+  line = "I ❤\u{fe0f} 👩\u{200d}🌾, می\u{200c}روم"
+  script = parse("\u{200e}AN\u{ad}N: {line}\n\u{200e}BOB: {line}")
+  expect script.speeches.map(speech => words.spoken_text(speech.words)) == [line, line]
+}
+
 // Each line is a choice of opener, and whether it's indented. One with two names counts once.
 test "if most speeches are indented it makes no difference, and otherwise it brings in no name" (
   lines: List<(u8, Bool)>,
