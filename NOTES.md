@@ -18,7 +18,8 @@
 7. Every late, early or mistaken entrance is in the notes afterward. Every entrance where I was late
    or prompted is graded once and is in the notes, even if I stopped there.
 8. A heading or a speaker's name, written as README.md describes, is never part of anybody's speech.
-9. Each speech belongs to the speaker and the scene that the script gives it.
+9. Each speech belongs to the speaker and the scene that the script gives it, whatever invisible
+   characters are in their names.
 10. An entrance that I missed is on the list, from one day to the next, until I've been on cue there
     twice running or the script no longer has it. No other entrance is on it.
 11. In Trouble spots, each listed entrance of my roles comes up with its cue, and every entrance
@@ -105,6 +106,9 @@
 - `&`, `and`, `/` and a comma separate the speakers of a shared speech. ALL is a role like any other.
 - Every kind of space is a space, and every kind of line ending ends a line. A page break at the
   start of a line doesn't indent it.
+- The invisible characters are those that Unicode lets a screen ignore, and the control characters
+  that aren't spaces. Titles, names and the directions between a name and its colon are shown without
+  them. A speech keeps those inside its words or just after one.
 - Text before a scene's first speech is its setting, and a speech with no words is a direction.
 - A script with no speeches or with an unclosed bracket is refused. A bracket is unclosed if a
   heading, or a name that counts and its colon, begins a line inside it.

@@ -79,6 +79,9 @@ A script is a plain text file in UTF-8. plays/goose.txt is a short farce to try.
     MABEL: (aside) Whatever is in brackets is a stage direction.
     MABEL & OTTO: This speech belongs to both.
 
+Invisible characters, such as a direction mark, a zero-width space or a soft hyphen, make no
+difference to a name, a heading or `--role`. They don't indent a line.
+
 ### Names
 - A speech's names begin a line, and a colon follows them.
 - A name needs a letter, can't begin with a small one, and can't have `!`, `?`, `;` or `"` in it.

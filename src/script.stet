@@ -77,11 +77,18 @@ pub Problem is Shown {
   }
 }
 
+// It takes up no room in the script as he sees it.
+fn is_invisible(c: Char) -> Bool {
+  unicode.is_default_ignorable(c) or (c is '\x00'..='\x1f' | '\x7f'..='\u{9f}' and not c.is_space())
+}
+
+fn visible_text(text: Str) -> Text { unicode.split_where(text, c => is_invisible(c)).join("") }
+
 // Turkish pairs I with ı and İ with i, so for a name's case not to matter, all four are the same.
 // So are the characters that are typed for an apostrophe.
 fn role_key(name: Str) -> Text {
   var key = ""
-  for c in unicode.name_key(name).replace("ı", "i").replace("i\u{307}", "i").chars {
+  for c in unicode.name_key(visible_text(name)).replace("ı", "i").replace("i\u{307}", "i").chars {
     key.push_char(if c is '’' | '‘' | 'ʼ' | 'ʻ' { '\'' } else { c })
   }
 
@@ -369,7 +376,7 @@ fn read_heading(line: Str) -> Heading? {
 
 type Beginning = scene(Heading) | speech(Opener)
 
-// `at` is where it begins in the script's text.
+// `at` is where it begins in the script's visible text.
 data Line { text: Str, at: Size, number: Int }
 
 // A heading, or an opener whose names may or may not count. It's the text from `at` up to `end`.
@@ -407,10 +414,10 @@ fn read_after_lead(lead: Str, rest: Str) -> Opener? {
   if lead.is_blank() { opener } else { Opener { ..opener, is_exact: false } }
 }
 
-// `plain` comes from `plain_text`.
-fn find_starts(plain: Str) -> List<Start> {
+// `visible` has been through `plain_text` and `visible_text`.
+fn find_starts(visible: Str) -> List<Start> {
   var starts = List<Start>(), at: Size = 0, depth: Size = 0
-  for index, text in plain.lines() {
+  for index, text in visible.lines() {
     line = Line { text, at, number: index + 1 }
     at += text.size + 1
     if read_heading(text) is some(heading) {
@@ -424,7 +431,7 @@ fn find_starts(plain: Str) -> List<Start> {
       starts.push(Start { ..Start.new(:speech(opener), line, 0), is_in_brackets: true })
     }
 
-    if read_after_lead(lead, plain[line.at + lead.size..]) is some(opener) {
+    if read_after_lead(lead, visible[line.at + lead.size..]) is some(opener) {
       starts.push(Start.new(:speech(opener), line, lead.size))
     }
 
@@ -524,7 +531,8 @@ fn Reader.start_scene(edit self, heading: Heading, line_number: Int) {
 }
 
 // Ends every line with LF and makes every space a plain one or a tab, so that the rest of the
-// reader needs to know no others. A page break or a byte order mark takes up no room.
+// reader needs to know no others. A page break or a byte order mark takes up no room. Other
+// invisible characters are kept where they may shape a speech's letters, as in Persian or an emoji.
 fn plain_text(text: Str) -> Text {
   var plain = ""
   for line in text.lines() {
@@ -533,6 +541,9 @@ fn plain_text(text: Str) -> Text {
         '\r' | '\u{b}' | '\u{85}' | '\u{2028}' | '\u{2029}' => plain.push('\n')
         '\u{c}' => if not (plain.is_empty() or plain.ends_with("\n")) { plain.push(' ') }
         '\u{feff}' => {}
+        _ if is_invisible(c) => if plain.bytes.last() is some(last) and not last.is_space() {
+          plain.push_char(c)
+        }
         else => plain.push_char(if c.is_space() and c != '\t' { ' ' } else { c })
       }
     }
@@ -543,11 +554,24 @@ fn plain_text(text: Str) -> Text {
   plain
 }
 
+// Cuts `text` after that many bytes of visible characters, and any invisible ones that follow them.
+fn cut_visible(text: Str, size: Int) -> (Str, Str) {
+  var left = size
+  for (at, c) in unicode.char_indices(text) {
+    if is_invisible(c) { continue }
+    if left == 0 { return (text[..at], text[at..]) }
+    left -= c.utf8_size()
+  }
+
+  (text, "")
+}
+
+// Names and headings are found in the visible text, and what lies between them is read as it is.
 pub fn parse(text: Str) -> Script {
   plain = plain_text(text)
-  starts = find_starts(plain)
+  starts = find_starts(visible_text(plain))
   cast = find_cast(starts)
-  var reader = Reader {}, read_to: Size = 0
+  var reader = Reader {}, read_to: Size = 0, unread: Str = plain
   for start in starts {
     // The second line of a wrapped opener may look like another, as in "his hat) & ANN:".
     if start.begins is :speech(opener)
@@ -558,15 +582,16 @@ pub fn parse(text: Str) -> Script {
     // Anything else that starts inside a wrapped opener is inside its brackets.
     if start.at < read_to { fail Problem.unclosed_bracket(reader.body_line) }
 
-    reader.body.add(plain[read_to..start.at])
-    read_to = start.end
+    (body, rest) = cut_visible(unread, start.at - read_to)
+    reader.body.add(body)
+    (read_to, unread) = (start.end, cut_visible(rest, start.end - start.at).1)
     match start.begins {
       :scene(heading) => reader.start_scene(heading, start.line_number)
       :speech(opener) => reader.start_speech(opener, start.line_number)
     }
   }
 
-  reader.body.add(plain[read_to..])
+  reader.body.add(unread)
   reader.finish_scene()
   if reader.speeches.is_empty() { fail Problem.no_speeches }
   Script { roles: reader.roles, scenes: reader.scenes, speeches: reader.speeches }
