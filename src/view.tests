@@ -876,6 +876,57 @@ test "an invisible character before a heading doesn't make it part of his speech
   expect_second_scene("\u{200e}SCENE 2")
 }
 
+const hesitation = """
+  ANN: But...what now?
+  BOB: Well...yes...perhaps it is me.
+  ANN: Stop—my lord. What now?
+  BOB: 3.5 miles to go.
+  """
+
+// Bob, just as his first cue ends.
+fn bob_hesitating(ellipsis: Str) -> Seat {
+  var seat = Seat.new(hesitation.replace("...", ellipsis), [1])
+  _ = seat.press("\r")
+  seat.wait_for("now?")
+  seat
+}
+
+test "an ellipsis ends a word in what he has to type, and in a prompt" {
+  ellipsis = each("...", "…")
+  (keys, message) = each(
+    ("well yes perhaps\r", "On cue."),
+    ("well yes\r", "Go on"),
+    ("\t", "“Well...yes...perhaps”"),
+  )
+  var seat = bob_hesitating(ellipsis)
+  expect seat.read(keys).contains(message.replace("...", ellipsis))
+}
+
+test "an ellipsis ends a word in a drill's cue" {
+  var seat = Seat.new(hesitation.replace("...", each("...", "…")), [1])
+  expect seat.read().contains("Drill: cues that end “what now?” 2 cues")
+}
+
+test "the stage adds no space after an ellipsis or a dash, and one full stop doesn't end a word" {
+  ellipsis = each("...", "…")
+  var seat = bob_hesitating(ellipsis)
+  _ = seat.press("well yes perhaps it is me\r")
+  seat.wait_for("What now?")
+  for line in ["But...what now?", "Well...yes...perhaps it is me.", "Stop—my lord. What now?"] {
+    expect seat.read().contains(line.replace("...", ellipsis))
+  }
+
+  expect seat.read("3.5 miles\r").contains("Go on") and seat.read(" to\r").contains("On cue.")
+}
+
+// The key is the one that was saved when "Well...yes...perhaps" was a single word.
+test "a trouble spot doesn't depend on where its words end" {
+  key = "8a6a123f2ea4184295d28097e1769910f82d19efefa6499286f48475ac815f72-1"
+  Fs.files["mill.txt.cues"] = concat([`{"standings":{"`, key, `":"missed"}}`])
+  var seat = Seat.new(hesitation, [1])
+  expect seat.read().contains("Trouble spots 1 entrance") and seat.app.list.has(1)
+}
+
 // In the plays below, his speeches are in capitals and carry their line numbers. Nothing else is,
 // and he types in small letters, so any word of his on the screen can be traced.
 
