@@ -919,6 +919,16 @@ test "the stage adds no space after an ellipsis or a dash, and one full stop doe
   expect seat.read("3.5 miles\r").contains("Go on") and seat.read(" to\r").contains("On cue.")
 }
 
+test "the stage and the notes space a speech as the script does" {
+  (mark, left, right) = (each("...", "…", "—", "--", "---", "-"), each("", " "), each("", " "))
+  line = "{mark}{right}Well{left}{mark}{right}no{left}{mark}"
+  var seat = Seat.new("ANN: {line}\nBOB: Yes.", [1])
+  _ = seat.press("\r")
+  seat.wait_for("looking at you")
+  expect seat.read().contains("ANN {line} ")
+  expect seat.stop().contains("Well{left}{mark}{right}no{left}{mark}”")
+}
+
 // The key is the one that was saved when "Well...yes...perhaps" was a single word.
 test "a trouble spot doesn't depend on where its words end" {
   key = "8a6a123f2ea4184295d28097e1769910f82d19efefa6499286f48475ac815f72-1"
