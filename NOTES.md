@@ -112,4 +112,7 @@
 - Text before a scene's first speech is its setting, and a speech with no words is a direction.
 - A script with no speeches or with an unclosed bracket is refused. A bracket is unclosed if a
   heading, or a name that counts and its colon, begins a line inside it.
-- Words end at spaces and dashes, so in a language without spaces he types up to a space.
+- Words end at spaces, dashes and ellipses, in drills and in the pace too. So in a language without
+  spaces he types up to one of those.
+- Words are shown spaced as the script has them, but several spaces are one, and a direction is always
+  set off by spaces.

@@ -16,6 +16,8 @@ word at a time. When you hear your cue, type the opening of your speech and pres
   last word but one is early.
 - **What.** Type three words, or all of a shorter speech. If a different speech of yours begins the
   same way, keep going until they part. Case, accents, spaces and punctuation don't matter.
+  A word ends at a space, a dash or an ellipsis, which is `…` or two or more full stops together. So
+  `Well...yes` is two words, and `3.5` and `good-bye` are one each.
 - **Slips.** One slip in your whole answer is forgiven: a letter or digit that's wrong, missing or
   extra, or two neighbors swapped. The words that you meant have to come to six letters, so `Go`
   won't do for `No`. The stage says "One slip forgiven.", and your grade, notes and trouble spots

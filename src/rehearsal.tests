@@ -45,6 +45,15 @@ test "words appear at speaking pace, with a pause between speeches" {
   expect (run.turn, run.spoken) == (4, 1)
 }
 
+test "the word after an ellipsis comes in its own time, with a space or without" {
+  var run = rehearse("ANN: Well{each("...", "..", "…")}{each("", " ")}then go", [])
+  run.play_to(1, 1)
+  run.advance(999ms)
+  expect run.spoken == 1
+  run.advance(1ms)
+  expect run.spoken == 2
+}
+
 test "a scene that he isn't in plays to its end" {
   var run = rehearse(play, [])
   run.advance(1h)

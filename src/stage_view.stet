@@ -202,12 +202,13 @@ fn label_style(stage: Stage, turn: Size) -> Style {
 fn word_runs(spoken: [Word], is_call: Bool) -> List<Run> {
   var runs = List<Run>()
   for word in spoken {
+    if not (runs.is_empty() or word.is_joined) { runs.push(Run { text: " " }) }
     if not word.direction.is_empty() {
       gap = if is_call { "\n" } else { " " }
       runs.push(Run { text: word.direction + gap, style: direction_style })
     }
 
-    runs.push(Run { text: "{word.text} " })
+    runs.push(Run { text: word.text })
   }
 
   runs

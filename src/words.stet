@@ -9,6 +9,8 @@ pub data Word {
   letters: Text,
   // Any stage directions just before it.
   direction: Text = "",
+  // It follows a dash or an ellipsis with no space between.
+  is_joined: Bool = false,
 }
 
 pub data Prose { words: List<Word> = [], closing_direction: Text = "" }
@@ -47,28 +49,45 @@ fn Prose.add_direction(edit self, text: Str) {
   for piece in unicode.words(text) { add_spaced(edit @closing_direction, piece) }
 }
 
-// A dash ends a word, but a hyphen doesn't.
-fn space_dashes(text: Str) -> Text {
-  var spaced = ""
-  for c in text.replace("--", "-- ").chars {
-    spaced.push_char(c)
-    if c is '‒'..='―' | '⸺' | '⸻' { spaced.push(' ') }
+// A dash or an ellipsis ends a word, but one hyphen or one full stop doesn't.
+fn split_after_breaks(text: Str) -> List<Str> {
+  var pieces = List<Str>(), start: Size = 0, before = ' ', was_break = false
+  for (at, c) in unicode.char_indices(text) {
+    is_break = c is '‒'..='―' | '⸺' | '⸻' | '…' or (c is '-' | '.' and c == before)
+    if was_break and not is_break {
+      pieces.push(text[start..at])
+      start = at
+    }
+
+    (before, was_break) = (c, is_break)
   }
 
-  spaced
+  pieces.push(text[start..])
+  pieces
+}
+
+// `text` has no spaces. Punctuation stays with the word before it, or else with the one after.
+fn Prose.add_unspaced(edit self, text: Str) {
+  var lead = ""
+  for index, piece in split_after_breaks(text) {
+    letters = letters_of(piece)
+    if not letters.is_empty() {
+      is_joined = index > 0 and lead.is_empty()
+      direction = replace(edit @closing_direction, "")
+      @words.push(Word { text: replace(edit lead, "") + piece, letters, direction, is_joined })
+    } else if @closing_direction.is_empty() and edit @words.last() is some(previous) {
+      if index == 0 { previous.text.push(' ') }
+      previous.text.add(piece)
+    } else {
+      lead.add(piece)
+    }
+  }
+
+  @add_direction(lead)
 }
 
 fn Prose.add_spoken(edit self, text: Str) {
-  for piece in unicode.words(space_dashes(text)) {
-    letters = letters_of(piece)
-    if not letters.is_empty() {
-      @words.push(Word { text: piece, letters, direction: replace(edit @closing_direction, "") })
-    } else if @closing_direction.is_empty() and edit @words.last() is some(previous) {
-      add_spaced(edit previous.text, piece)
-    } else {
-      add_spaced(edit @closing_direction, piece)
-    }
-  }
+  for unspaced in unicode.words(text) { @add_unspaced(unspaced) }
 }
 
 // Whatever is in round or square brackets is a stage direction.
@@ -100,4 +119,11 @@ pub fn split(text: Str) -> Prose {
 }
 
 // Returns the words as they're written, without their directions.
-pub fn spoken_text(words: [Word]) -> Text { words.map(word => word.text).join(" ") }
+pub fn spoken_text(words: [Word]) -> Text {
+  var text = ""
+  for word in words {
+    if word.is_joined { text.add(word.text) } else { add_spaced(edit text, word.text) }
+  }
+
+  text
+}
