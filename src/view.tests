@@ -876,6 +876,30 @@ test "an invisible character before a heading doesn't make it part of his speech
   expect_second_scene("\u{200e}SCENE 2")
 }
 
+test "a shared speech is his and Cat's, whatever directions follow their names" {
+  head = each(
+    "CAT (aside) & BOB, rising",
+    "CAT (aside) & BOB (off) to ANN",
+    "CAT (aside) & BOB (off) shouting",
+  )
+  text = short_mill("{head}: Never.")
+  expect script.parse(text).roles == ["ANN", "BOB", "CAT"]
+  for (role, detail) in [(0, "1 entrance"), (1, "2 entrances"), (2, "2 entrances")] {
+    expect Seat.new(text, [Size(role)]).app.exercises[0].detail == detail
+  }
+
+  var bob = bob_at_last_line(text), cat = Seat.new(text, [2])
+  expect not bob.read().contains("Never") and bob.read("never\r").contains("On cue.")
+  _ = cat.press("\r")
+  expect cat.play([("miller.", "is it wet\rnever\r")]).contains("2 entrances: 2 on cue.")
+}
+
+test "he isn't given a speech for being spoken to in it" {
+  text = short_mill("ANN, turning to CAT (softly) and BOB: Come in, both.")
+  expect Seat.new(text, [0]).app.exercises[0].detail == "2 entrances"
+  expect Seat.new(text, [1]).app.exercises[0].detail == "1 entrance"
+}
+
 const hesitation = """
   ANN: But...what now?
   BOB: Well...yes...perhaps it is me.
