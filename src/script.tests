@@ -533,9 +533,12 @@ fn expect_read_back(entries: [Entry]) {
   // An aside only stays in its speech if at least half of the names are all capitals.
   closing_count = if entries.any(entry => entry is :aside(_, _)) { entries.size * 3 } else { 1 }
   for _ in 0..closing_count { playwright.write(:speech(rank)) }
+  playwright.expect_read_back()
+}
 
-  script = parse(playwright.text)
-  expect playwright.said == script.speeches.map(speech => Said {
+fn Playwright.expect_read_back(self) {
+  script = parse(@text)
+  expect @said == script.speeches.map(speech => Said {
     scene: speech.scene,
     title: script.scenes[speech.scene].title,
     speakers: speech.speakers.map(role => script.roles[role]),
@@ -760,6 +763,81 @@ test "every way of staging a speech gives it to its speaker, on the line that ha
   script = parse("OTTO: One.\n{head}: Two.\nOTTO: Three.")
   expect script.speeches.map(speech => speech.line_number)
     == [1, 2 + head.cut_text("OTTO").0.count("\n"), 3 + head.count("\n")]
+}
+
+const joins = [" & ", "&", " and ", " AND ", "\tand\t", "/", ", ", ", and "]
+
+// What may follow any of a speech's names, and what may only follow the last.
+const asides = ["", " (aside)", "[to~RANK & ANN, softly]", " (one~(two):~three) [four]"]
+
+const addresses = [
+  " (off) shouting",
+  " (off), shouting",
+  " (off) and then shouting",
+  " (off) to ANN & RANK",
+  " (off) to ANN (softly) and RANK, rising",
+  ", rising, and ANN",
+  ", turning to ANN (softly) and RANK",
+  ", to ANN [softly] & RANK (loudly), ANN",
+  ", to ANN (softly) and DAN",
+]
+
+data Sharer { name: Name, aside: u8, join: u8 }
+
+// `manner` follows the last name.
+fn expect_shared(sharers: [Sharer], lead: Str, manner: Str, is_wrapped: Bool) {
+  var playwright = Playwright {}, head = "{lead}"
+  playwright.speak_as("ANN", ["ANN"])
+  playwright.speak([rank])
+  for at, sharer in sharers {
+    playwright.speak([sharer.name])
+    head.add(sharer.name.spell())
+    if at + 1 < sharers.size {
+      head.add(pick(asides, sharer.aside) + pick(joins, sharer.join))
+    }
+  }
+
+  head = (head + manner).replace("~", if is_wrapped { "\n" } else { " " })
+  playwright.speak_as(head, sharers.map(sharer => sharer.name.spell()))
+  playwright.expect_read_back()
+}
+
+test "a speech goes to just its speakers, however the forms for names are combined" (
+  first: Sharer,
+  others: List<Sharer>,
+  staging: Staging,
+) {
+  sharers = [first][..] + others.first_items(3)
+  for manner in manners[..] + addresses[..] {
+    expect_shared(sharers, pick(leads, staging.lead), manner, staging.wraps[0])
+  }
+}
+
+test "any direction after a shared speech's first name goes with any form of its last" {
+  (aside, join) = (u8(each(0..asides.size)), u8(each(0..joins.size)))
+  sharers =
+    List.filled_by(2, at => Sharer { name: Name { prefix: 1, surname: u8(at) }, aside, join })
+  for manner in manners[..] + addresses[..] {
+    for is_wrapped in [false, true] { expect_shared(sharers, "", manner, is_wrapped) }
+  }
+}
+
+test "a direction after its first name makes no difference to whether a line begins a speech" {
+  (first, rest) = each(
+    ("  ANN", " & BOB, rising"),
+    ("Ann", " & BOB, rising"),
+    ("ANN", " & Bob, rising"),
+    ("Ann", " & Bob (off) shouting"),
+    ("ANN", " & DAN, rising"),
+    ("ANN", " & DAN (off) to BOB"),
+    ("ANN", " & DAN (off)"),
+  )
+  [directed, bare] = [" (aside)", ""].map(aside => {
+    script = parse("ANN: One.\nBOB: Two.\n{first}{aside}{rest}: Three.")
+    (script.roles, script.speeches.map(speech => speech.speakers))
+  }) else panic("there are two")
+
+  expect directed == bare
 }
 
 test "no way of staging a speech brings in a role, or changes which names count" (
