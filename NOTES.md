@@ -18,8 +18,8 @@
 7. Every late, early or mistaken entrance is in the notes afterward. Every entrance where I was late
    or prompted is graded once and is in the notes, even if I stopped there.
 8. A heading or a speaker's name, written as README.md describes, is never part of anybody's speech.
-9. Each speech belongs to the speaker and the scene that the script gives it, whatever invisible
-   characters are in their names.
+9. Each speech belongs to the scene that the script gives it, and to just those whom its line names
+   as speakers, however README.md's forms are combined and whatever invisible characters are there.
 10. An entrance that I missed is on the list, from one day to the next, until I've been on cue there
     twice running or the script no longer has it. No other entrance is on it.
 11. In Trouble spots, each listed entrance of my roles comes up with its cue, and every entrance
@@ -102,6 +102,8 @@
 - In `OTTO, turning to ANN:`, only the first word after the comma needs a small letter, and all of
   them are the direction. So `OTTO, rising, and ANN:` is Otto's alone. If several names come before
   the comma, each has to be mostly capitals.
+- More speakers may only follow a comma's direction if it has no capital letter and ends in brackets.
+  So `BOB, off (far away) & ANN:` is shared, but `ANN, turning to CAT (softly) and BOB:` is hers alone.
 - The direction before a name may be in either kind of bracket, and may have begun on an earlier line.
 - `&`, `and`, `/` and a comma separate the speakers of a shared speech. ALL is a role like any other.
 - Every kind of space is a space, and every kind of line ending ends a line. A page break at the

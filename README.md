@@ -107,6 +107,8 @@ difference to a name, a heading or `--role`. They don't indent a line.
   - `[Enter OTTO.] OTTO:`. The direction is read as if it had a line to itself.
   - `OTTO (shaking the snow` and then `from his hat):`. A line can only end before the colon if it
     ends inside a direction.
+- The forms can be combined, so `CAT (aside) & BOB, rising:` and `CAT (aside) & BOB (off) to ANN:`
+  both belong to Cat and Bob. The rules for a form then apply to each of the speakers' names.
 
 ### Headings
 - A heading has a line to itself, and isn't indented. It begins with `ACT` or `Act`, or `SCENE` or

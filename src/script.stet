@@ -143,11 +143,46 @@ fn is_mostly_capitals(text: Str) -> Bool {
   chars.count(c => unicode.is_upper(c)) > chars.count(c => unicode.is_lower(c))
 }
 
-fn read_names(label: Str) -> List<Text>? {
-  joined = label.replace(" and ", "&").replace(" AND ", "&").replace("/", "&").replace(",", "&")
-  names =
-    joined.split('&').map(name => name.words().list().join(" ")).filter(name => not name.is_empty())
-  if names.is_empty() or not names.all(name => is_name(name)) { none } else { names }
+// Puts `&` for each of the other ways of joining two names.
+fn with_ampersands(text: Str) -> Text {
+  spaced = text.replace("\t", " ")
+  spaced.replace(" and ", "&").replace(" AND ", "&").replace("/", "&").replace(",", "&")
+}
+
+fn read_names(text: Str) -> List<Text>? {
+  names = with_ampersands(text)
+    .split('&')
+    .map(name => name.words().list().join(" "))
+    .filter(name => not name.is_empty())
+  if names.all(name => is_name(name)) { names } else { none }
+}
+
+// In "OTTO & ANN, rising", the names are written as "OTTO & ANN", and `manner` is "rising".
+data Label { written: Text, names: List<Text>, manner: Text }
+
+fn read_label(text: Str) -> Label? {
+  var names = List<Text>()
+  parts = text.split(',').list()
+  for index, part in parts {
+    if read_names(part) is some(more) {
+      names.append(more)
+      continue
+    }
+
+    manner = parts[index..].join(",").trim()
+    if not begins_small(manner) { return none }
+    return Label { written: parts[..index].join(","), names, manner }
+  }
+
+  Label { written: text, names, manner: "" }
+}
+
+// Whether `next`, which follows this label's brackets, goes on with its list of speakers. In
+// "OTTO, turning to ANN (softly) and BOB", it goes on with the list of those he turns to.
+fn Label.leads_to(self, next: Label) -> Bool {
+  is_joined = with_ampersands(@written).trim().ends_with("&")
+    or with_ampersands(next.written).trim().starts_with("&")
+  is_joined and not @manner.chars.any(c => unicode.is_upper(c))
 }
 
 // How many brackets are open after `c`, if `depth` were before it.
@@ -155,22 +190,27 @@ fn depth_after(c: Char, depth: Size) -> Size {
   if c is '(' | '[' { depth + 1 } else if c is ')' | ']' and depth > 0 { depth - 1 } else { depth }
 }
 
-// What's in brackets and what's outside them, up to the first colon that's outside.
-data Head { directions: Text = "", outside: Text = "" }
+// Some text that's outside brackets, and the directions in brackets that follow it.
+data Piece { outside: Text = "", directions: Text = "" }
 
-// Returns that, and what follows the colon. It may only run over a line's end inside brackets.
-fn cut_head(text: Str) -> (Head, Str)? {
-  var head = Head {}, depth: Size = 0
+// Returns the pieces up to the first colon that's outside brackets, and what follows that. They may
+// only run over a line's end inside brackets.
+fn cut_head(text: Str) -> (List<Piece>, Str)? {
+  var pieces = List<Piece>(), piece = Piece {}, depth: Size = 0
   for (at, c) in unicode.char_indices(text) {
     if depth > 0 or c is '(' | '[' {
-      head.directions.push_char(c)
+      piece.directions.push_char(c)
       depth = depth_after(c, depth)
       continue
     }
 
-    if c == ':' { return (head, text[at + 1..]) }
+    if c == ':' { return (pieces + [piece], text[at + 1..]) }
     if c == '\n' { return none }
-    head.outside.push_char(c)
+    if not (c.is_space() or piece.directions.is_empty()) {
+      pieces.push(replace(edit piece, Piece { outside: " " }))
+    }
+
+    piece.outside.push_char(c)
   }
 
   none
@@ -182,60 +222,63 @@ fn before_manner(text: Str) -> Str? {
   if text[at] == '\n' { none } else { text[..at] }
 }
 
-// Reads the opener of `text`, whose first names are `label`, and whose brackets or colon begin at
-// `manner_at`.
-fn read_manner(text: Str, label: Str, manner_at: Size) -> Opener? {
-  names = try read_names(label)
-  (head, speech) = try cut_head(text[manner_at..])
-  is_exact = not head.directions.contains("\n")
-  opener = Opener {
-    label,
-    names,
-    directions: head.directions,
-    size: text.size - speech.size,
-    is_exact,
+// Returns a label for each piece, up to the last that names a speaker.
+fn read_labels(pieces: [Piece]) -> List<Label> {
+  var labels = List<Label>()
+  for piece in pieces {
+    label = read_label(piece.outside) else break
+    if labels.last() is some(previous) and not previous.leads_to(label) { break }
+    labels.push(label)
   }
 
-  if words.letters_of(head.outside).is_empty() { return opener }
+  while labels.last() is some(last) and last.names.is_empty() { _ = labels.pop() }
+  labels
+}
 
-  more = head.outside.words().list().join(" ")
-  if read_names("{label} {more}") is some(shared) and shared.starts_with(opener.names) {
-    return Opener { ..opener, label: "{label} {more}", names: shared }
+// Reads the speakers and directions of an opener that takes up `size` bytes.
+fn read_head(pieces: [Piece], size: Size) -> Opener? {
+  labels = read_labels(pieces)
+  names = labels.flat_map(label => label.names)
+  has_comma = labels.any(label => not label.manner.is_empty())
+
+  // "Otto, listen: no" is a sentence.
+  if has_comma and not names.all(name => is_mostly_capitals(name)) { return none }
+
+  var directions = ""
+  for index, piece in pieces {
+    if labels.get(index) is some(label) and not label.manner.is_empty() {
+      directions.add("({label.manner})")
+    }
+
+    directions.add(piece.directions)
   }
 
   // In "OTTO (aside) to MABEL: Hello", nothing before the colon is spoken.
-  Opener { ..opener, directions: "{opener.directions} ({more})", is_exact: false }
+  more = pieces[labels.size..].map(piece => piece.outside).join("").trim()
+  has_more = not words.letters_of(more).is_empty()
+  if has_more { directions.add("({more})") }
+
+  label = labels.map(label => label.written.trim()).join(" ")
+  is_exact = not (has_comma or has_more or directions.contains("\n"))
+  Opener { label, names, directions, size, is_exact, has_comma }
 }
 
-// Reads "OTTO:", "OTTO (aside):" or "OTTO (aside) & MABEL:" at the start of `text`.
+// Reads "OTTO:", "OTTO, rising:" or "OTTO (aside) & MABEL:" at the start of `text`.
 fn read_opener(text: Str) -> Opener? {
   written = try before_manner(text)
-  label = written.trim()
-  if read_manner(text, label, written.size) is some(opener) { return opener }
+  first = try read_label(written)
+  if first.names.is_empty() { return none }
+  if cut_head(text) is some((pieces, speech)) { return read_head(pieces, text.size - speech.size) }
 
   // The line's only colon may be inside a direction, as in "OTTO (to Ann: softly) Hello".
-  if not text.cut('\n').0.contains(":") { return none }
+  if not (first.manner.is_empty() and text.cut('\n').0.contains(":")) { return none }
   Opener {
-    label,
-    names: try read_names(label),
+    label: written.trim(),
+    names: first.names,
     directions: "",
     size: written.size,
     is_exact: false,
   }
-}
-
-// Reads "OTTO, rising:". The name has to be mostly capitals, as "Otto, listen: no" is a sentence.
-fn read_comma_opener(text: Str) -> Opener? {
-  written = try before_manner(text)
-  parts = written.split(',').list()
-  name_count = try parts.find_where(part => read_names(part) is none)
-  direction = parts[name_count..].join(",").trim()
-  if not begins_small(direction) { return none }
-
-  opener = try read_manner(text, parts[..name_count].join(",").trim(), written.size)
-  if not opener.names.all(name => is_mostly_capitals(name)) { return none }
-  directions = "({direction}) {opener.directions}"
-  Opener { ..opener, directions, is_exact: false, has_comma: true }
 }
 
 // The names on the lines that may begin a speech, and on those of them that have only plain names.
@@ -410,7 +453,7 @@ fn lead_of(line: Str, open: Size) -> Str {
 
 // Reads the opener that follows a line's lead. `rest` is all of the script from there on.
 fn read_after_lead(lead: Str, rest: Str) -> Opener? {
-  opener = read_opener(rest) else return read_comma_opener(rest)
+  opener = try read_opener(rest)
   if lead.is_blank() { opener } else { Opener { ..opener, is_exact: false } }
 }
 
@@ -427,7 +470,7 @@ fn find_starts(visible: Str) -> List<Start> {
 
     // If a line inside a direction begins a speech, the script is refused for an unclosed bracket.
     lead = lead_of(text, depth)
-    if depth > 0 and read_opener(lead) is some(opener) {
+    if depth > 0 and read_opener(lead) is some(opener) and not opener.has_comma {
       starts.push(Start { ..Start.new(:speech(opener), line, 0), is_in_brackets: true })
     }
 
