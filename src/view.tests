@@ -900,6 +900,41 @@ test "he isn't given a speech for being spoken to in it" {
   expect Seat.new(text, [1]).app.exercises[0].detail == "1 entrance"
 }
 
+test "mending his first letter doesn't make him late, in a scene, a drill or Trouble spots" {
+  text = "ANN: Who is there?\nBOB: Only the miller.\nACT II\nANN: Who is there?\nBOB: Never."
+  (title, missed) = each(("Scene 1", [0]), ("Drill", [0]), ("Trouble spots", [2]))
+  var seat = bob_missing(missed, text)
+  seat.choose(title)
+  answer = if seat.read().contains("ACT II") { "never" } else { "only the miller" }
+  seat.wait_for("there?")
+  _ = seat.press("pnl")
+  _ = seat.wait(3s)
+  expect seat.read("\x7f\x7f\x7f{answer}\r").contains("On cue.")
+  expect seat.app.list.has(1) == (title == "Trouble spots")
+}
+
+test "if he stops just after erasing it, the entrance isn't reached" {
+  var seat = miller_at("there?")
+  _ = seat.press("pnl")
+  _ = seat.wait(3s)
+  expect not seat.read("\x7f\x7f\x7f").contains("looking at you")
+  expect seat.stop().contains("2 entrances: 2 not reached. You have no trouble spots.")
+}
+
+test "erasing gives him no fresh pause, and doesn't undo being late" {
+  (before, typing, after) = each((1s, 3s, 1s), (1500ms, 0s, 0s))
+  var seat = Seat.new(miller, [1])
+  seat.app.pace = 170
+  _ = seat.press("\r")
+  seat.wait_for("there?")
+  for (time, keys) in [(before, "p"), (typing, "\x7f"), (after, "only the miller\r")] {
+    _ = seat.wait(time)
+    _ = seat.press(keys)
+  }
+
+  expect seat.read().contains("The right speech, but late.")
+}
+
 const hesitation = """
   ANN: But...what now?
   BOB: Well...yes...perhaps it is me.
