@@ -83,6 +83,24 @@ pub type Rehearsal {
     }
   }
 
+  // **The pause** stands still while anything is typed, and is never given back.
+  claim every method {
+    if (old self).is_cue_out() and @turn == old @turn {
+      @since_last_word >= old @since_last_word
+        and if old @attempt is not none { @since_last_word == old @since_last_word }
+    }
+  }
+
+  // While he types he's as late as when he began, so erasing finds the pause as he left it.
+  claim if @attempt is some(attempt) {
+    if attempt.late_by is none { not @was_late } else { @is_overdue() }
+  }
+
+  // Once he's late for an entrance, nothing undoes it.
+  claim every method {
+    if (old self).delay() is not none and @turn == old @turn { @delay() is not none }
+  }
+
   // A mark is never changed or taken back.
   claim every method {
     (old @marks).size <= @marks.size and @marks[..(old @marks).size] == old @marks
@@ -277,6 +295,7 @@ fn Rehearsal.play_word(edit self) -> Bool {
 
 // Lets time pass. The scene stops short of his next speech, however long he takes.
 pub fn Rehearsal.advance(edit self, time: Duration) {
+  require time >= 0s
   claim @marks == old @marks and @prompt == old @prompt and @attempt == old @attempt
 
   // Once his cue is out, all of the time that passes counts toward his being late.

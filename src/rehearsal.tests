@@ -337,6 +337,50 @@ test "whatever he does, each entrance is graded once" (steps: List<Step>, plays_
   expect run.is_over and run.marks.map(mark => mark.turn) == expected
 }
 
+type Tenths = Int where 0 <= it <= 12
+type Fumble = wait(Tenths) | letter | space | erase | erase_all | slower | faster
+
+test "he's late exactly if the pause runs out while he has nothing typed" (fumbles: List<Fumble>) {
+  var run = bob_at(5), typed = 0, silence = 0s, pause = 2s, is_late = false
+  for fumble in fumbles + [:erase_all] {
+    match fumble {
+      :wait(tenths) => {
+        run.advance(100ms * tenths)
+        if typed == 0 { silence += 100ms * tenths }
+      }
+      :letter | :space => {
+        run.press(if fumble is :letter { "x" } else { " " })
+        if fumble is :letter or typed > 0 { typed += 1 }
+      }
+      :erase | :erase_all => {
+        count = if fumble is :erase { 1 } else { typed }
+        run.press("\x7f".repeat(count))
+        typed = max(typed - count, 0)
+      }
+      :slower | :faster => {
+        run.set_pace(if fumble is :slower { 60 } else { 400 })
+        pause = if fumble is :slower { 4s } else { 600ms }
+      }
+    }
+
+    is_late = is_late or (typed == 0 and silence >= pause)
+    expect (run.mark_if_stopped() is not none) == is_late
+  }
+
+  run.press("it is open\r")
+  expect run.marks == [Mark { turn: 2, late_by: if is_late { silence } else { none } }]
+}
+
+test "changing the pace and back while he types neither makes him late nor undoes it" {
+  (wait, grade) = each((1999ms, marks.Grade.on_cue), (2s, marks.Grade.late))
+  var run = bob_at(5)
+  run.advance(wait)
+  run.press("x")
+  for pace in [Pace(400), 400, 60, test_pace, 100] { run.set_pace(pace) }
+  run.press("\x7fit is open\r")
+  expect run.marks.map(mark => mark.grade()) == [grade]
+}
+
 // The test below works out from the script alone when each cue ends, and comes in by that clock.
 
 type WordCount = Int where 1 <= it <= 5
