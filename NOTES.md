@@ -13,7 +13,8 @@
    in the script.
 3. If I know my speech, I can always get it accepted.
 4. Every entrance in the scene is graded exactly once.
-5. If I come in on my cue I'm never called early or late, and if I don't, I am.
+5. If I come in on my cue I'm never called early or late, and if I don't, I am. I'm late exactly if
+   the pause runs out, and it only runs while I have nothing typed.
 6. Cues that end alike and call for different speeches are drilled against each other.
 7. Every late, early or mistaken entrance is in the notes afterward. Every entrance where I was late
    or prompted is graded once and is in the notes, even if I stopped there.
@@ -54,6 +55,9 @@
   note gives them all.
 - The pause after a speech is as long as four average words, so a slower pace gives him longer.
   Once he's late, slowing down doesn't undo it.
+- If he changes the pace while he's typing and then erases it all, the time that he had already taken
+  is measured against the new pause.
+- The seconds in a late entrance's note leave out any time for which he had something typed.
 - The scene waits for ever at his entrance. After any graded attempt, his speech is played in full.
 - The others stop while he types out of turn. Erasing it all takes the attempt back, at no cost.
 - A false start doesn't use up the entrance. The scene goes on, the speech stays hidden, and he has

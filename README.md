@@ -13,7 +13,8 @@ word at a time. When you hear your cue, type the opening of your speech and pres
 - **When.** Your first letter is what's timed. You may come in over the last word of the cue, as
   soon as it appears, or in the pause after it. Everyone else takes that same pause, so if you wait
   to see whether the silence is yours, you're late. There's no word's grace, so coming in over the
-  last word but one is early.
+  last word but one is early. The pause stands still while you have anything typed. If you erase it
+  all, the pause runs on from where it stood, and your next first letter is timed against what's left.
 - **What.** Type three words, or all of a shorter speech. If a different speech of yours begins the
   same way, keep going until they part. Case, accents, spaces and punctuation don't matter.
   A word ends at a space, a dash or an ellipsis, which is `…` or two or more full stops together. So
@@ -154,8 +155,10 @@ difference to a name, a heading or `--role`. They don't indent a line.
 - **Early and late.** Speaking or asking for a prompt before the last word of your cue has appeared
   is a false start, and nothing else is. It counts against your next entrance, unless the passage
   ends first. You're late exactly if the pause is over when you begin to type or ask for a prompt.
-  Typing slowly doesn't make you late, and slowing the pace doesn't undo it. Typing that you erase
-  altogether counts for nothing, early or on cue. When each word appears, and so when the pause
+  The pause runs just while you have nothing typed, and none of it is ever given back. So typing
+  slowly or erasing doesn't make you late, unless you've sped up so much that none of the pause is
+  left. Nothing undoes being late, not even erasing or slowing the pace. Typing that you erase
+  altogether isn't a false start or an entrance. When each word appears, and so when the pause
   begins, is only tested.
 - **Hidden lines.** A speech of yours only joins the scene once it has been marked. Waiting, or
   typing without Enter, never does that, and never brings a prompt. What's handed to the code that

@@ -17,7 +17,7 @@ pub type Delivery =
 pub data Mark {
   turn: Size,
   false_starts: List<FalseStart> = [],
-  // If he was late, how long after the cue's last word he came in.
+  // If he was late, how long he had nothing typed after the cue's last word.
   late_by: Duration? = none,
   was_prompted: Bool = false,
   delivery: Delivery = :right,

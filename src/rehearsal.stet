@@ -33,6 +33,7 @@ pub type Rehearsal {
   // The turn that's being spoken, and how many of its words are out.
   pub readonly turn: Size = 0,
   pub readonly spoken: Size = 1,
+  // This leaves out any time for which he had something typed.
   since_last_word: Duration = 0s,
   // He was already late when the pace last changed.
   was_late: Bool = false,
@@ -195,9 +196,12 @@ pub fn Rehearsal.new(
 
 // A slower pace makes the pause longer, but can't bring back one that he has missed.
 pub fn Rehearsal.set_pace(edit self, pace: Pace) {
-  claim identical(self, Rehearsal { ..old self, pace, was_late: (old self).is_overdue() })
+  claim identical(self, Rehearsal { ..old self, pace, was_late: @was_late })
+  claim if @attempt is none { @was_late == (old self).is_overdue() }
 
-  (@was_late, @pace) = (@lateness() is not none, pace)
+  // The pause can't run out while he's typing.
+  late_by = if @attempt is some(attempt) { attempt.late_by } else { @lateness() }
+  (@was_late, @pace) = (late_by is not none, pace)
 }
 
 // The turns that have begun. The last is still being spoken.
@@ -246,15 +250,12 @@ fn Rehearsal.late_by(self) -> Duration? {
   if @attempt is some(attempt) { attempt.late_by } else { @lateness() }
 }
 
-// The other players stop if he breaks in on them.
-fn Rehearsal.is_interrupted(self) -> Bool { @attempt is not none and not @is_due() }
-
 // No entrance follows the pending false starts, so they can't count against one.
 fn Rehearsal.end_passage(edit self) { @strays.append(replace(edit @false_starts, [])) }
 
 // Plays the next word if its time has come, and returns whether it did.
 fn Rehearsal.play_word(edit self) -> Bool {
-  proved require not @is_interrupted()
+  proved require @attempt is none
   claim @marks == old @marks and @prompt == old @prompt and @attempt == old @attempt
   claim @strays + @false_starts == old @strays + old @false_starts
   claim if (old self).is_cue_out() { not result and identical(self, old self) }
@@ -293,13 +294,16 @@ fn Rehearsal.play_word(edit self) -> Bool {
   true
 }
 
-// Lets time pass. The scene stops short of his next speech, however long he takes.
+// Lets time pass. The scene stops short of his next speech, however long he takes, and it stands
+// still while he has anything typed.
 pub fn Rehearsal.advance(edit self, time: Duration) {
   require time >= 0s
   claim @marks == old @marks and @prompt == old @prompt and @attempt == old @attempt
 
-  // Once his cue is out, all of the time that passes counts toward his being late.
-  claim if (old self).is_cue_out() {
+  // Once his cue is out, all of the time that he has nothing typed counts toward his being late.
+  claim if old @attempt is not none {
+    identical(self, old self)
+  } else if (old self).is_cue_out() {
     identical(self, Rehearsal { ..old self, since_last_word: old @since_last_word + time })
   }
 
@@ -311,7 +315,7 @@ pub fn Rehearsal.advance(edit self, time: Duration) {
     or @is_over
     or any index in old @turn + 1..=@turn { lineup.is_call(@turns[index]) }
 
-  if @is_over or @is_interrupted() { return }
+  if @is_over or @attempt is not none { return }
   @since_last_word += time
   while @play_word() {
     invariant @turn >= old @turn

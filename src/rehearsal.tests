@@ -101,12 +101,14 @@ test "he's early until the last word appears" {
   expect run.false_starts == [FalseStart { turn: 1, spoken: 4, said: "it is open" }]
 }
 
-test "after the pause he's late, even if he held his place with a letter" {
+test "after the pause he's late, and only a letter holds his place" {
+  (keys, late_by) = each(("", some(2s)), (" .", some(2s)), ("x", none))
   var run = bob_at(5)
-  run.press(each("", "x", " ."))
+  run.press(keys)
   run.advance(2s)
   run.press("\x7fit is open\r")
-  expect run.marks == [Mark { turn: 2, late_by: 2s }] and run.marks[0].grade() is :late
+  expect run.marks == [Mark { turn: 2, late_by }]
+  expect run.marks[0].grade() == if late_by is none { :on_cue } else { :late }
 }
 
 test "slowing down gives him longer, but not once he's late" {
