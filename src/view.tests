@@ -876,6 +876,28 @@ test "an invisible character before a heading doesn't make it part of his speech
   expect_second_scene("\u{200e}SCENE 2")
 }
 
+test "a heading with any dash or hyphen isn't part of his speech" {
+  expect_second_scene(
+    each(
+      "SCENE 2 \u{2015} The mill",
+      "SCENE 2 \u{2012} The mill",
+      "SCENE TWENTY\u{2011}ONE",
+      "Scene twenty-one",
+      "Scene two-The mill",
+      "Scene two--the mill",
+    )
+  )
+}
+
+test "a hyphen after a number doesn't make a heading of his words" {
+  text = short_mill("BOB: They told me to\nAct two-faced or go home.\n{greeting}")
+  var menu = Seat.new(text, [1])
+  expect menu.app.exercises.map(scene => scene.detail) == ["3 entrances"]
+  expect not menu.read().contains("faced")
+  var seat = bob_at_last_line(text)
+  expect seat.read("they told me to act two faced\r").contains("On cue.")
+}
+
 test "a shared speech is his and Cat's, whatever directions follow their names" {
   head = each(
     "CAT (aside) & BOB, rising",
