@@ -54,6 +54,15 @@ test "the word after an ellipsis comes in its own time, with a space or without"
   expect run.spoken == 2
 }
 
+test "any dash takes the same breath" {
+  var run = rehearse("ANN: Well{each("—", "--", "–", "―", " - ", " \u{2010} ")}then go", [])
+  run.play_to(1, 1)
+  run.advance(749ms)
+  expect run.spoken == 1
+  run.advance(1ms)
+  expect run.spoken == 2
+}
+
 test "a scene that he isn't in plays to its end" {
   var run = rehearse(play, [])
   run.advance(1h)

@@ -599,10 +599,15 @@ test "a play reads the same with any kinds of space and line ending" (
   expect parse(typeset) == parse(playwright.text)
 }
 
-// The characters at the ends of the ranges that Unicode lists under this name.
+// The characters that have this property in Unicode.
 fn chars_in(property: Str) -> List<Char> {
-  codes = unicode.property_ranges(property) else panic("there's no such property")
-  codes.filter_map(code => Char.of(u32(code)))
+  ranges = unicode.property_ranges(property) else panic("there's no such property")
+  var chars = List<Char>()
+  for range in ranges.chunks(2) {
+    for code in range[0]..=range[1] { chars.push(Char.of(u32(code)) else panic("not a character")) }
+  }
+
+  chars
 }
 
 const invisibles: List<Char> = chars_in("Cf").filter(c => unicode.is_default_ignorable(c))
@@ -726,6 +731,61 @@ test "any mark that parts an act from its scene goes with any way of naming them
     :scene(count, name),
   ])
 }
+
+test "every dash and hyphen in Unicode does for a heading or a name what the usual one does" {
+  mark = "{each(chars_in("Dash"))}"
+  for heading in [
+    "SCENE 2 ~ The mill",
+    "Scene 2~the mill",
+    "Scene two~The mill",
+    "Scene two~~the mill",
+    "Scene twenty~one",
+    "SCENE TWENTY~ONE. The mill",
+    "Scene Twenty~Nobody comes",
+    "ACT II~SCENE 2",
+    "ACT TWENTY~ONE SCENE THIRTY~TWO",
+    "Act twenty~one; Scene 2",
+  ] {
+    usual = titles([heading.replace("~", "-"), "SCENE 3"])
+    expect usual[0] == heading.replace("~", "-")
+    expect titles([heading.replace("~", mark), "SCENE 3"])
+      == usual.map(title => title.replace("-", mark))
+  }
+
+  expect parse("JEAN-LUC: One.\nJEAN{mark}LUC: Two.").roles == ["JEAN-LUC"]
+}
+
+test "one hyphen between a number in words and a small letter runs straight on, and no dash does" {
+  (notation, lettering) = (each(Notation.all), each(Lettering.all))
+  (mark, is_hyphen) = each(
+    ("-", true),
+    ("\u{2010}", true),
+    ("\u{2011}", true),
+    ("\u{ff0d}", true),
+    ("--", false),
+    (" -", false),
+    ("- ", false),
+    ("\u{2012}", false),
+    ("—", false),
+  )
+  for number in [Number(1), 2, 10, 19, 20, 21, 90, 99] {
+    count = Count { number, notation, lettering }
+    (act, scene) = (count.after("Act"), count.after("Scene"))
+    is_sentence = is_hyphen and notation is :hyphenated | :spaced
+    for line in [
+      "{act}{mark}faced or go home.",
+      "{scene}{mark}été, he says.",
+      "{act}{mark}scene two",
+      "{act} {scene}{mark}odd",
+      "Act one, {scene.lower_ascii()}{mark}odd",
+    ] {
+      script = parse("ANN: I have to\n{line}\nBOB: No.")
+      expect (line, script.scenes.size) == (line, if is_sentence { 1 } else { 2 })
+    }
+  }
+}
+
+expect titles(["Scene twenty—one day on"]) == ["Scene twenty—one day on"]
 
 test "of the words made of I, V, X and L, just the numerals head an act" {
   // Old editions write IIII for IV, and so on.

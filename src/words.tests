@@ -16,8 +16,8 @@ test "a dash ends a word, and punctuation alone isn't one" {
   expect spoken_text(words) == "I—I won't -- ever :)"
 }
 
-const dashes = ["‒", "–", "—", "―", "⸺", "⸻", "--", "---", "——"]
-const hyphens = ["-", "\u{2010}", "\u{2011}", "\u{ad}"]
+const dashes = ["‒", "–", "—", "―", "⸺", "⸻", "--", "---", "——", "﹘", "〜", "\u{2011}\u{2011}"]
+const hyphens = ["-", "\u{2010}", "\u{2011}", "\u{ad}", "\u{5be}", "\u{ff0d}"]
 
 const ellipses = ["…", "..", "...", "....", "……", "?...", "...?", "…”", "...—", "--…"]
 const inner_marks = [".", ",", "'", ".-", "-."]
