@@ -92,6 +92,7 @@
 - A line that gives an act and a scene begins both, even after `#` or `##`. With a mark between
   them, anything may follow, as in `ACT I, SCENE 2 continued`. But if `scene` and the word after its
   number both begin with small letters, as in `Act one, scene two was dull`, it's a sentence.
+  The hyphen of `two-faced` is no mark there either, so `Act one, scene two-faced` is a sentence too.
 - To tell how a script writes its names, each is counted as often as it begins a line. Ordinary names
   are ruled out if at least half have no small letters. A name of over four words with some small
   letters is left out of that count, and is also a name if at least half are mostly capitals.
@@ -102,7 +103,10 @@
 - `OTTO, rising:` counts on an indented line only in a script where indented names count.
 - `Title:` is a role above an indented cast of `Ann` and `Bob`, as only capitals tell it from a name.
 - Accents tell two names apart, but the dotted and dotless i of Turkish don't. Nor do the
-  apostrophes `'`, `’`, `‘`, `ʼ` and `ʻ`, though having one at all does.
+  apostrophes `'`, `’`, `‘`, `ʼ` and `ʻ`, though having one at all does. Nor do the kinds of dash
+  and hyphen.
+- Every kind of dash ends a word, and so do any two hyphens together. A minus sign is a hyphen, and a
+  soft hyphen is an invisible character. A dash or a hyphen at a word's end takes a comma's breath.
 - In `OTTO, turning to ANN:`, only the first word after the comma needs a small letter, and all of
   them are the direction. So `OTTO, rising, and ANN:` is Otto's alone. If several names come before
   the comma, each has to be mostly capitals.

@@ -119,6 +119,10 @@ difference to a name, a heading or `--role`. They don't indent a line.
 - A name may follow the number, after a comma, full stop, colon, dash, `(` or `[`. A line that
   runs straight on, such as `Scene twenty was bad enough` or `Act one, scene two was dull`, stays in
   its speech. But `Scene two, I think, was worse` is read as a heading, so indent such a line.
+- A single hyphen between a number in words and a small letter makes no heading, unless it's part of
+  the number, as in `Scene twenty-one`. So `Act two-faced or go home.` stays in its speech, and so
+  does `Scene two-the mill`. Write that as `Scene two-The mill` or `Scene two--the mill`.
+- Every kind of dash and hyphen does where the usual one does.
 - One line can begin an act and a scene, as in `ACT 1 SCENE 2` or `Act One, Scene Two. The mill`.
   Spaces, a comma, a full stop, a colon, a semicolon or a dash may part them. That line is the
   scene's title, and a later `SCENE 3` is listed as "ACT 1, SCENE 3".

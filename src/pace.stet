@@ -18,7 +18,8 @@ fn beat(pace: Pace) -> Duration { 1m / pace }
 pub fn word_time(pace: Pace, word: Word) -> Duration {
   breath = match word.text.trim_chars(closing_marks).chars.last() {
     '.' | '!' | '?' | '…' => beat(pace)
-    ',' | ';' | ':' | '—' | '-' => beat(pace) / 2
+    ',' | ';' | ':' => beat(pace) / 2
+    some(c) if words.is_dash_or_hyphen(c) => beat(pace) / 2
     else => 0s
   }
 

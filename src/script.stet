@@ -85,11 +85,15 @@ fn is_invisible(c: Char) -> Bool {
 fn visible_text(text: Str) -> Text { unicode.split_where(text, c => is_invisible(c)).join("") }
 
 // Turkish pairs I with ı and İ with i, so for a name's case not to matter, all four are the same.
-// So are the characters that are typed for an apostrophe.
+// So are the characters that are typed for an apostrophe, and all dashes and hyphens.
 fn role_key(name: Str) -> Text {
   var key = ""
   for c in unicode.name_key(visible_text(name)).replace("ı", "i").replace("i\u{307}", "i").chars {
-    key.push_char(if c is '’' | '‘' | 'ʼ' | 'ʻ' { '\'' } else { c })
+    key.push_char(match c {
+      '’' | '‘' | 'ʼ' | 'ʻ' => '\''
+      _ if words.is_dash_or_hyphen(c) => '-'
+      else => c
+    })
   }
 
   key
@@ -360,7 +364,7 @@ fn is_numeral(word: Str) -> Bool {
       or roman_tens.any(start => word.strip_prefix(start) is some(rest) and roman_units.has(rest)))
 }
 
-fn is_separator(c: Char) -> Bool { c is ',' | '.' | ':' | '-' | '–' | '—' }
+fn is_separator(c: Char) -> Bool { c is ',' | '.' | ':' or words.is_dash_or_hyphen(c) }
 
 fn skip_spaces(text: Str) -> Str { unicode.split_prefix_where(text, c => c.is_space()).1 }
 
@@ -370,23 +374,47 @@ fn cut_word(text: Str) -> (Text, Str) {
   (word.lower_ascii(), rest)
 }
 
+// Returns the spaces and marks that may part an act from its scene, and what follows them.
+fn cut_parting(text: Str) -> (Str, Str) {
+  unicode.split_prefix_where(text, c => c.is_space() or is_separator(c) or c == ';')
+}
+
+// If `text` goes on with a number such as "twenty", as "-one" does, returns what follows.
+fn after_unit(text: Str, kind: Str) -> Str? {
+  mark = try text.chars.first()
+  is_marked = words.is_dash_or_hyphen(mark)
+  (unit, rest) = cut_word(if is_marked { text[mark.utf8_size()..] } else { skip_spaces(text) })
+
+  // A dash may set off a name, as in "Scene twenty—one day on", but not in "ACT TWENTY–ONE SCENE
+  // 2".
+  if not units.has(unit) { return none }
+  is_before_scene = kind == "act" and after_number(cut_parting(rest).1, "scene") is not none
+  if words.is_dash(mark) and not is_before_scene { none } else { rest }
+}
+
+// What follows a heading's number. `is_compound` says that the number only begins a longer word,
+// as in "Act two-faced".
+data Tail { text: Str, is_compound: Bool = false }
+
 // If `text` begins with `kind` and a number, as in "Scene twenty-one", returns what follows.
-fn after_number(text: Str, kind: Str) -> Str? {
+fn after_number(text: Str, kind: Str) -> Tail? {
   (word, after_word) = cut_word(text)
   if word != kind { return none }
-  (number, rest) = cut_word(skip_spaces(after_word))
-  if tens.has(number) {
-    (unit, after_unit) = cut_word(rest.strip_prefix("-") else skip_spaces(rest))
-    return if units.has(unit) { after_unit } else { rest }
-  }
+  (number, after) = cut_word(skip_spaces(after_word))
+  if is_numeral(number) { return Tail { text: after } }
+  if not (units.has(number) or teens.has(number) or tens.has(number)) { return none }
 
-  if is_numeral(number) or units.has(number) or teens.has(number) { rest } else { none }
+  rest = if tens.has(number) { after_unit(after, kind) else after } else { after }
+  is_compound = rest.chars.first() is some(mark)
+    and words.is_hyphen(mark)
+    and begins_small(rest[mark.utf8_size()..])
+  Tail { text: rest, is_compound }
 }
 
 // A heading ends at its number, or has a mark before its name. A sentence runs straight on.
-fn is_set_off(rest: Str) -> Bool {
-  next = skip_spaces(rest).chars.first() else return true
-  is_separator(next) or next is '(' | '['
+fn Tail.is_set_off(self) -> Bool {
+  next = skip_spaces(@text).chars.first() else return true
+  not @is_compound and (is_separator(next) or next is '(' | '[')
 }
 
 fn begins_small(text: Str) -> Bool { text.chars.first() is some(c) and unicode.is_lower(c) }
@@ -394,17 +422,18 @@ fn begins_small(text: Str) -> Bool { text.chars.first() is some(c) and unicode.i
 // Accepts "ACT II", "Scene 3. A heath" and "ACT 1 SCENE 2", but not "Act one more time".
 fn read_numbered(line: Str) -> Heading? {
   if line.starts_with("act") or line.starts_with("scene") { return none }
-  if after_number(line, "scene") is some(rest) and is_set_off(rest) { return :scene(line.trim()) }
+  if after_number(line, "scene") is some(tail) and tail.is_set_off() { return :scene(line.trim()) }
   after_act = try after_number(line, "act")
-  (parting, scene) =
-    unicode.split_prefix_where(after_act, c => c.is_space() or is_separator(c) or c == ';')
+  if after_act.is_compound { return none }
+  (parting, scene) = cut_parting(after_act.text)
   after_scene = after_number(scene, "scene")
-    else return if is_set_off(after_act) { :act(line.trim()) } else { none }
+    else return if after_act.is_set_off() { :act(line.trim()) } else { none }
 
   // The comma makes a heading of "ACT I, SCENE 2 continued", but not "Act one, scene two was dull".
-  is_sentence = scene.starts_with("scene") and begins_small(skip_spaces(after_scene))
-  if is_sentence or (parting.is_blank() and not is_set_off(after_scene)) { return none }
-  :act_and_scene(line.trim_suffix(after_act), line.trim())
+  is_sentence = scene.starts_with("scene")
+    and (after_scene.is_compound or begins_small(skip_spaces(after_scene.text)))
+  if is_sentence or (parting.is_blank() and not after_scene.is_set_off()) { return none }
+  :act_and_scene(line.trim_suffix(after_act.text), line.trim())
 }
 
 fn read_heading(line: Str) -> Heading? {

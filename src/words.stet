@@ -49,11 +49,22 @@ fn Prose.add_direction(edit self, text: Str) {
   for piece in unicode.words(text) { add_spaced(edit @closing_direction, piece) }
 }
 
+pub fn is_dash_or_hyphen(c: Char) -> Bool {
+  unicode.category(c) is :dash_punctuation or c is '−' | '⁻' | '₋' | '⁃' | '⁓'
+}
+
+pub fn is_dash(c: Char) -> Bool {
+  c is '‒'..='―' | '⸺' | '⸻' | '︱' | '︲' | '﹘' | '〜' | '〰' | '⁓'
+}
+
+pub fn is_hyphen(c: Char) -> Bool { is_dash_or_hyphen(c) and not is_dash(c) }
+
 // A dash or an ellipsis ends a word, but one hyphen or one full stop doesn't.
 fn split_after_breaks(text: Str) -> List<Str> {
   var pieces = List<Str>(), start: Size = 0, before = ' ', was_break = false
   for (at, c) in unicode.char_indices(text) {
-    is_break = c is '‒'..='―' | '⸺' | '⸻' | '…' or (c is '-' | '.' and c == before)
+    is_break =
+      is_dash(c) or c == '…' or (c == '.' and before == '.') or (is_hyphen(before) and is_hyphen(c))
     if was_break and not is_break {
       pieces.push(text[start..at])
       start = at
