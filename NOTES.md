@@ -1,11 +1,8 @@
 # Notes
 
 ## Open questions
-- **What if a slip leaves an answer as near to another of his speeches?** Rule 2 comes first, so it
-  isn't forgiven. With `Bring me the cat` due and `Bring me the hat` elsewhere, `bring me the hat` is
-  still the other speech, and `bring me the bat` gets him asked for more.
-- **Does a slip in too few words get him asked for more, even under six letters?** Here it does, so
-  after `onyl` he can go on to `onyl the miller`. The six letters are counted in what's accepted.
+- **Is `BOB, off (far away) & ANN:` shared?** Here it is, as it was before, so that Ann doesn't lose a
+  line. But `BOB, off & ANN:` is Bob's alone, since a comma's direction otherwise runs to the colon.
 
 ## Rules that must always hold
 1. I don't see a line of mine until I've attempted it or asked for a prompt.
@@ -22,7 +19,8 @@
 9. Each speech belongs to the scene that the script gives it, and to just those whom its line names
    as speakers, however README.md's forms are combined and whatever invisible characters are there.
 10. An entrance that I missed is on the list, from one day to the next, until I've been on cue there
-    twice running or the script no longer has it. No other entrance is on it.
+    twice running or the script no longer has it. No other entrance is on it. A new version of the
+    program keeps those that I've saved, wherever it reads the entrance as it was read before.
 11. In Trouble spots, each listed entrance of my roles comes up with its cue, and every entrance
     played is graded exactly once.
 12. The script is never written to, and nor is a list's file that can't be read or understood.
@@ -50,6 +48,8 @@
 - A slip isn't forgiven if a different speech of his begins with just those letters, or has an opening
   of six letters or more that's one slip from them. Once he says that it's the whole speech, only
   one that begins with just those words, or that's one slip from them as a whole, stands in the way.
+- A slip in too few words gets him asked for more even under six letters, so after `onyl` he can go on
+  to `onyl the miller`. The six letters are counted in what's accepted.
 - If he gives another of his speeches with a slip that would be forgiven there, he's told which it was.
 - An entrance with several faults is graded by the worst (mistaken, prompted, early, late), and its
   note gives them all.
