@@ -384,10 +384,9 @@ fn after_unit(text: Str, kind: Str) -> Str? {
   mark = try text.chars.first()
   is_marked = words.is_dash_or_hyphen(mark)
   (unit, rest) = cut_word(if is_marked { text[mark.utf8_size()..] } else { skip_spaces(text) })
-
-  // A dash may set off a name, as in "Scene twenty—one day on", but not in "ACT TWENTY–ONE SCENE
-  // 2".
   if not units.has(unit) { return none }
+
+  // A dash sets off a name in "Scene twenty—one day on", but not in "ACT TWENTY–ONE SCENE 2".
   is_before_scene = kind == "act" and after_number(cut_parting(rest).1, "scene") is not none
   if words.is_dash(mark) and not is_before_scene { none } else { rest }
 }

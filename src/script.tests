@@ -785,7 +785,11 @@ test "one hyphen between a number in words and a small letter runs straight on, 
   }
 }
 
-expect titles(["Scene twenty—one day on"]) == ["Scene twenty—one day on"]
+test "a name after a dash may begin like the rest of a number" {
+  heading =
+    each("Scene twenty—one day on", "Scene twenty—one-eyed Jack", "Act Twenty—One scene more")
+  expect titles([heading]) == [heading]
+}
 
 test "of the words made of I, V, X and L, just the numerals head an act" {
   // Old editions write IIII for IV, and so on.
