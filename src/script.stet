@@ -229,8 +229,11 @@ fn before_manner(text: Str) -> Str? {
 // Returns a label for each piece, up to the last that names a speaker.
 fn read_labels(pieces: [Piece]) -> List<Label> {
   var labels = List<Label>()
-  for piece in pieces {
-    label = read_label(piece.outside) else break
+  for index, piece in pieces {
+    // A last "and" only joins names if one follows, so "Ann and (he bows) her mother:" has none.
+    is_before_name = pieces.get(index + 1) is some(next) and not begins_small(next.outside.trim())
+    outside = if is_before_name { piece.outside[..] } else { piece.outside.trim_end() }
+    label = read_label(outside) else break
     if labels.last() is some(previous) and not previous.leads_to(label) { break }
     labels.push(label)
   }
@@ -270,7 +273,7 @@ fn read_head(pieces: [Piece], size: Size) -> Opener? {
 // Reads "OTTO:", "OTTO, rising:" or "OTTO (aside) & MABEL:" at the start of `text`.
 fn read_opener(text: Str) -> Opener? {
   written = try before_manner(text)
-  first = try read_label(written)
+  first = try read_label(written.trim())
   if first.names.is_empty() { return none }
   if cut_head(text) is some((pieces, speech)) { return read_head(pieces, text.size - speech.size) }
 

@@ -886,6 +886,13 @@ test "any direction after a shared speech's first name goes with any form of its
   }
 }
 
+test "a direction may come between a name's join and the next name, but a sentence's and isn't one" {
+  cast = "ANN: One.\nBOB: I have come for\n"
+  head = each("ANN & (off) BOB", "ANN and (off) BOB", "ANN (on) and (off) BOB, rising")
+  expect parse("{cast}{head}: Both.").speeches[2].speakers == [0, 1]
+  expect labels("{cast}Ann and (he bows) her mother: both.") == ["ANN", "BOB"]
+}
+
 test "a direction after its first name makes no difference to whether a line begins a speech" {
   (first, rest) = each(
     ("  ANN", " & BOB, rising"),
