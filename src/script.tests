@@ -901,15 +901,18 @@ test "a direction after its first name makes no difference to whether a line beg
     ("Ann", " & Bob (off) shouting"),
     ("ANN", " & DAN, rising"),
     ("ANN", " & DAN (off) to BOB"),
-    ("ANN", " & DAN (off)"),
+    ("DAN", " & BOB, rising"),
+    ("DAN (off) to ANN", " & BOB"),
   )
-  [directed, bare] = [" (aside)", ""].map(aside => {
+  [directed, bare] = [each(" (aside)", " (far\naway)"), ""].map(aside => {
     script = parse("ANN: One.\nBOB: Two.\n{first}{aside}{rest}: Three.")
     (script.roles, script.speeches.map(speech => speech.speakers))
   }) else panic("there are two")
 
   expect directed == bare
 }
+
+expect parse("ANN: One.\nANN (aside) & DAN (off): Two.").speeches[1].speakers == [0, 1]
 
 test "no way of staging a speech brings in a role, or changes which names count" (
   staging: Staging,
