@@ -505,7 +505,9 @@ fn find_starts(visible: Str) -> List<Start> {
       starts.push(Start { ..Start.new(:speech(opener), line, 0), is_in_brackets: true })
     }
 
-    if read_after_lead(lead, visible[line.at + lead.size..]) is some(opener) {
+    // The second line of a wrapped opener, such as "his hat) & ANN:", has only some of its names.
+    if read_after_lead(lead, visible[line.at + lead.size..]) is some(opener)
+        and not (depth > 0 and with_ampersands(opener.label).starts_with("&")) {
       starts.push(Start.new(:speech(opener), line, lead.size))
     }
 
@@ -647,7 +649,7 @@ pub fn parse(text: Str) -> Script {
   cast = find_cast(starts)
   var reader = Reader {}, read_to: Size = 0, unread: Str = plain
   for start in starts {
-    // The second line of a wrapped opener may look like another, as in "his hat) & ANN:".
+    // The second line of a wrapped opener may look like another, as in "his hat) TO ANN:".
     if start.begins is :speech(opener)
         and (start.end == read_to or not cast.admits(opener, start.is_indented)) {
       continue
