@@ -79,7 +79,8 @@ pub Problem is Shown {
 
 // It takes up no room in the script as he sees it.
 fn is_invisible(c: Char) -> Bool {
-  unicode.is_default_ignorable(c) or (c is '\x00'..='\x1f' | '\x7f'..='\u{9f}' and not c.is_space())
+  if c is ' '..='~' { return false }
+  unicode.is_default_ignorable(c) or (unicode.category(c) is :control and not c.is_space())
 }
 
 fn visible_text(text: Str) -> Text { unicode.split_where(text, c => is_invisible(c)).join("") }
@@ -275,6 +276,13 @@ fn read_opener(text: Str) -> Opener? {
   written = try before_manner(text)
   first = try read_label(written.trim())
   if first.names.is_empty() { return none }
+
+  // Most lines have only names before their colon, and needn't be read twice.
+  if text[written.size] == ':' and first.manner.is_empty() {
+    size = written.size + 1
+    return Opener { label: first.written, names: first.names, directions: "", size, is_exact: true }
+  }
+
   if cut_head(text) is some((pieces, speech)) { return read_head(pieces, text.size - speech.size) }
 
   // The line's only colon may be inside a direction, as in "OTTO (to Ann: softly) Hello".

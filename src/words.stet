@@ -50,6 +50,7 @@ fn Prose.add_direction(edit self, text: Str) {
 }
 
 pub fn is_dash_or_hyphen(c: Char) -> Bool {
+  if c < '\u{80}' { return c == '-' }
   unicode.category(c) is :dash_punctuation or c is '−' | '⁻' | '₋' | '⁃' | '⁓'
 }
 
@@ -59,42 +60,39 @@ pub fn is_dash(c: Char) -> Bool {
 
 pub fn is_hyphen(c: Char) -> Bool { is_dash_or_hyphen(c) and not is_dash(c) }
 
-// A dash or an ellipsis ends a word, but one hyphen or one full stop doesn't.
-fn split_after_breaks(text: Str) -> List<Str> {
-  var pieces = List<Str>(), start: Size = 0, before = ' ', was_break = false
+// Cuts `text` after its first dash or ellipsis. One hyphen or one full stop doesn't end a word.
+fn cut_after_break(text: Str) -> (Str, Str) {
+  var before = ' ', was_break = false
   for (at, c) in unicode.char_indices(text) {
-    is_break =
-      is_dash(c) or c == '…' or (c == '.' and before == '.') or (is_hyphen(before) and is_hyphen(c))
-    if was_break and not is_break {
-      pieces.push(text[start..at])
-      start = at
-    }
-
+    is_doubled = (c == '.' and before == '.') or (is_hyphen(c) and is_hyphen(before))
+    is_break = is_dash(c) or c == '…' or is_doubled
+    if was_break and not is_break { return (text[..at], text[at..]) }
     (before, was_break) = (c, is_break)
   }
 
-  pieces.push(text[start..])
-  pieces
+  (text, "")
 }
 
 // `text` has no spaces. Punctuation stays with the word before it, or else with the one after.
 fn Prose.add_unspaced(edit self, text: Str) {
-  var lead = ""
-  for index, piece in split_after_breaks(text) {
+  var rest = text, start: Size = 0
+  while not rest.is_empty() {
+    (piece, after) = cut_after_break(rest)
+    rest = after
+    end = text.size - rest.size
     letters = letters_of(piece)
     if not letters.is_empty() {
-      is_joined = index > 0 and lead.is_empty()
       direction = replace(edit @closing_direction, "")
-      @words.push(Word { text: replace(edit lead, "") + piece, letters, direction, is_joined })
+      @words.push(Word { text: text[start..end], letters, direction, is_joined: start > 0 })
+      start = end
     } else if @closing_direction.is_empty() and edit @words.last() is some(previous) {
-      if index == 0 { previous.text.push(' ') }
+      if start == 0 { previous.text.push(' ') }
       previous.text.add(piece)
-    } else {
-      lead.add(piece)
+      start = end
     }
   }
 
-  @add_direction(lead)
+  if start < text.size { add_spaced(edit @closing_direction, text[start..]) }
 }
 
 fn Prose.add_spoken(edit self, text: Str) {
