@@ -247,9 +247,10 @@ fn read_labels(pieces: [Piece]) -> List<Label> {
 fn read_head(pieces: [Piece], size: Size) -> Opener? {
   labels = read_labels(pieces)
   names = labels.flat_map(label => label.names)
-  has_comma = labels.any(label => not label.manner.is_empty())
+  if names.is_empty() { return none }
 
   // "Otto, listen: no" is a sentence.
+  has_comma = labels.any(label => not label.manner.is_empty())
   if has_comma and not names.all(name => is_mostly_capitals(name)) { return none }
 
   var directions = ""

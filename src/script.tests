@@ -305,15 +305,19 @@ test "a number sign or a word made of I, V, X and L doesn't make a heading" {
   expect script.speeches.map(speech => speech.words.size) == [15, 3]
 }
 
-const pieces = ["\n", "\nA:", "\nB & A: ", "\nACT I\n", "\n## ", "(", ")", " word", "—", "é", ":"]
+const pieces = [
+  "\n", "\nA:", "\nB & A: ", "\nACT I\n", "\n## ", "(", ")", " word", "—", "é", ":", "\n1", " and ",
+  " (x) A",
+]
 
-test "every speech has words and is in one scene" (choices: List<u8>, noise: Text) {
+test "every speech has words and a speaker, and is in one scene" (choices: List<u8>, noise: Text) {
   text = choices.map(choice => pieces[choice % pieces.size]).join("") + noise
   script = parse(text) catch _ { return }
   expect script.scenes.sum(scene => scene.end - scene.first) == script.speeches.size
   for index, speech in script.speeches {
     scene = script.scenes[speech.scene]
     expect scene.first <= index < scene.end and not speech.words.is_empty()
+    expect not speech.speakers.is_empty()
   }
 }
 
@@ -892,6 +896,8 @@ test "a direction may come between a name's join and the next name, but a senten
   expect parse("{cast}{head}: Both.").speeches[2].speakers == [0, 1]
   expect labels("{cast}Ann and (he bows) her mother: both.") == ["ANN", "BOB"]
 }
+
+expect labels("ANN: Count them.\n10 and (he counts) Eleven: no more.") == ["ANN"]
 
 test "a direction after its first name makes no difference to whether a line begins a speech" {
   (first, rest) = each(
