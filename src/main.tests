@@ -105,3 +105,24 @@ test "--role finds a name that was pasted with invisible characters" {
   Stdin.after(1s, "q")
   expect main() == 0 and Stdout.out.contains("playing BOB.")
 }
+
+const mill = "ANN: Who is there?\nBOB: Only the miller.\nCAT: Is it wet?\nBOB: Never.\n"
+
+test "he can name several roles, and one that he names twice counts once" {
+  run_as_written()
+  Fs.files["play.txt"] = copy mill.bytes
+  Env.arguments = ["play.txt", "--role", "bob", "--role", "BOB", "--role", "cat"]
+  Stdin.after(1s, "q")
+  expect main() == 0 and Stdout.out.contains("You're playing BOB and CAT.")
+  expect Stdout.out.contains("3 entrances")
+}
+
+test "Ctrl-C where he's late makes no trouble spot" {
+  run_as_written()
+  Fs.files["play.txt"] = copy mill.bytes
+  Env.arguments = ["play.txt", "--role", "bob"]
+  Stdin.after(1s, "\r")
+  Stdin.after(15s, "\x03")
+  expect main() == 130 and Stdout.out.contains("Everyone is looking at you.")
+  expect Fs.files.keys() == ["play.txt"]
+}
