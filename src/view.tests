@@ -1,80 +1,24 @@
-// A Session runs the view with no terminal.
 import system { FakeDisk }
-import ./part { Part }
+import ./pace
 import ./script
-import ./trouble_list { TroubleList }
+import ./view_tests/seat {
+  Seat, bob_at, bob_missing, down, escape, farm, first_cue, longer_speech, mill, mill_with,
+  second_cue, up,
+}
 
 with Fs, Disk, FileInfo, FileControl = FakeDisk.new()
 
-const up = "\x1b[A"
-const down = "\x1b[B"
-const escape = "\x1b"
-
 const sample_play: [u8] = embed "../plays/goose.txt"
 
-const play = """
-  ACT I
-  [A field.]
-  ANN: Who left the gate open?
-  BOB: (hotly) Blame the goat, madam, as usual.
-  CY: It was not.
-  ACT II
-  ANN: And now the barn gate, open!
-  BOB: Blame the weather this time.
-  ACT III
-  CY: Farewell.
-  """
-
-type Seat { app: App, session: ui.Session }
-
-fn Seat.new(text: Str, roles: List<Size> = [], size: (Int, Int) = (80, 24)) -> Seat {
-  part = Part { script: Frozen.of(script.parse(text)), roles }
-  list = TroubleList.open("mill.txt", part.script.value)
-  Seat { app: App.new(part, list, 120, 0), session: ui.Session.new(size) }
-}
-
-// Types the keys, and returns the text that's then on the screen.
-fn Seat.press(edit self, keys: Str) -> Text {
-  @session.send_keys(keys)
-  frame = @session.render((edit provider) => with ui.View = edit provider { show(edit @app) })
-  frame.text()
-}
-
-// Returns the screen after that much time.
-fn Seat.wait(edit self, time: Duration) -> Text {
-  for _ in 0..time / 50ms {
-    @session.advance(50ms)
-    _ = @press("")
-  }
-
-  @press("")
-}
-
-fn Seat.wait_for(edit self, text: Str) {
-  for _ in 0..2000 {
-    if @wait(50ms).contains(text) { return }
-  }
-
-  panic("it never showed {text}, but {@press("")}")
-}
-
-// Bob, just as the last word of his first cue appears.
-fn bob_on_cue() -> Seat {
-  var seat = Seat.new(play, [1])
-  _ = seat.press("\r")
-  seat.wait_for("gate open?")
-  seat
-}
-
 test "Space takes a role, and drops it again" {
-  var seat = Seat.new(play)
+  var seat = Seat.new(farm)
   screen = seat.press(" {down} {down}  ")
   expect screen.contains("[x] ANN") and screen.contains("[x] BOB") and screen.contains("[ ] CY")
   expect seat.press("\r").contains("You're playing ANN and BOB")
 }
 
 test "Enter takes the highlighted role, and the menu has the scenes that he speaks in" {
-  var seat = Seat.new(play)
+  var seat = Seat.new(farm)
   screen = seat.press("{down}\r")
   expect screen.contains("playing BOB.")
     and screen.contains("ACT II")
@@ -83,7 +27,7 @@ test "Enter takes the highlighted role, and the menu has the scenes that he spea
 }
 
 test "his speech is hidden until he attempts it" {
-  var seat = bob_on_cue()
+  var seat = bob_at("gate open?", farm)
   screen = seat.wait(10s)
   expect screen.contains("[A field.]") and screen.contains("Everyone is looking at you")
   expect not screen.contains("Blame")
@@ -102,7 +46,7 @@ test "the screen doesn't give away that a speech is his cue" {
 }
 
 test "Tab gives him the opening, and no more" {
-  var seat = bob_on_cue()
+  var seat = bob_at("gate open?", farm)
   screen = seat.press("\t")
   expect screen.contains("“Blame the goat,”") and not screen.contains("madam")
 }
@@ -112,21 +56,19 @@ test "a prompt that's longer than a row is shown whole" {
   var seat = Seat.new("BOB: {opening}uphill, sir.\nBOB: {opening}downhill.", [0])
   _ = seat.press("\r")
   seat.wait_for("curtain up.")
-  expect seat.press("\t").words().list().join(" ").contains("“{opening}uphill,”")
+  expect seat.read("\t").contains("“{opening}uphill,”")
   expect seat.press("{opening}uphill,\r").contains("With a prompt.")
 }
 
 test "a long direction after his cue doesn't push its last word off the screen" {
   direction = "She crosses slowly to the window and looks out at the rain. ".repeat(18)
-  var seat = Seat.new("ANN: Who left the gate open?\n[{direction}]\nBOB: The goat.", [1])
-  _ = seat.press("\r")
-  seat.wait_for("looking at you")
+  var seat = bob_at("looking at you", "ANN: Who left the gate open?\n[{direction}]\nBOB: The goat.")
   screen = seat.press("")
   expect screen.contains("Who left the gate open?") and screen.contains("[She crosses")
 }
 
 test "the scene can be seen in a pane of ten rows" {
-  var seat = Seat.new(play, [1], (80, 10))
+  var seat = Seat.new(farm, [1], (80, 10))
   _ = seat.press("\r")
   expect seat.wait(15s).contains("Who left the gate open?")
 }
@@ -169,12 +111,12 @@ test "he's told how an attempt went" {
     ("blame the weather\r", "another of your speeches"),
     ("quite so\r", "isn't how it goes"),
   )
-  var seat = bob_on_cue()
+  var seat = bob_at("gate open?", farm)
   expect seat.press(keys).contains(message)
 }
 
 test "breaking in too soon gets a warning, even after his last entrance" {
-  var seat = Seat.new(play, [1])
+  var seat = Seat.new(farm, [1])
   expect seat.press("\rblame\r").contains("That was too soon.")
   seat.wait_for("gate open?")
   _ = seat.press("blame the goat\r")
@@ -183,7 +125,7 @@ test "breaking in too soon gets a warning, even after his last entrance" {
 }
 
 test "a pause stops the clock" {
-  var seat = bob_on_cue()
+  var seat = bob_at("gate open?", farm)
   _ = seat.press(escape)
   expect seat.wait(5s).contains("Paused")
   _ = seat.press(escape)
@@ -191,14 +133,14 @@ test "a pause stops the clock" {
 }
 
 test "the pace that he sets is kept for the next scene" {
-  var seat = bob_on_cue()
+  var seat = bob_at("gate open?", farm)
   _ = seat.press("{up}{up}{down}{escape}")
   _ = seat.press("\r")
   expect seat.app.pace == 130
 }
 
 test "the notes follow the curtain, and the scene can be run again with his speech hidden" {
-  var seat = bob_on_cue()
+  var seat = bob_at("gate open?", farm)
   _ = seat.press("blame the weather\r")
   seat.wait_for("Curtain.")
   notes = seat.press("qr\r")
@@ -208,29 +150,8 @@ test "the notes follow the curtain, and the scene can be run again with his spee
   expect not seat.wait(20s).contains("Blame")
 }
 
-const miller = """
-  ANN: Who is there?
-  BOB: Only the miller, with your flour.
-  ANN: Come in then.
-  BOB: Thank you kindly.
-  """
-
-// Bob, just as that much of Ann's first speech has appeared.
-fn miller_at(cue: Str) -> Seat {
-  var seat = Seat.new(miller, [1])
-  _ = seat.press("\r")
-  seat.wait_for(cue)
-  seat
-}
-
-// Stops the scene, and returns the notes screen on one line.
-fn Seat.stop(edit self) -> Text {
-  _ = @press(escape)
-  @press("\r").words().list().join(" ")
-}
-
 test "stopping where he's late leaves a note, which doesn't show his speech" {
-  var seat = miller_at("there?")
+  var seat = bob_at("there?", mill_with(2, longer_speech))
   _ = seat.wait(5s)
   notes = seat.stop()
   expect notes.contains("2 entrances: 1 late, 1 not reached.") and notes.count(", line ") == 1
@@ -240,13 +161,13 @@ test "stopping where he's late leaves a note, which doesn't show his speech" {
 }
 
 test "stopping on his cue leaves the entrance not reached" {
-  var seat = miller_at("there?")
+  var seat = bob_at("there?")
   notes = seat.stop()
   expect notes.contains("2 entrances: 2 not reached.") and notes.contains("No notes.")
 }
 
 test "stopping after a prompt leaves a note, which doesn't call him late" {
-  var seat = miller_at("there?")
+  var seat = bob_at("there?", mill_with(2, longer_speech))
   _ = seat.press("\t")
   notes = seat.stop()
   expect notes.contains("2 entrances: 1 prompted, 1 not reached.")
@@ -255,7 +176,7 @@ test "stopping after a prompt leaves a note, which doesn't call him late" {
 }
 
 test "where he stops, a false start counts against him, and what he hasn't sent doesn't" {
-  var seat = miller_at("Who")
+  var seat = bob_at("Who")
   _ = seat.press("hello\r")
   seat.wait_for("there?")
   _ = seat.wait(5s)
@@ -279,7 +200,7 @@ test "any miss is a trouble spot, even where he stops, and a stray or an unreach
     ("", 0s, "", "no trouble spots"),
     ("no\r", 0s, "", "no trouble spots"),
   )
-  var seat = miller_at("Who")
+  var seat = bob_at("Who")
   _ = seat.press(early_keys)
   seat.wait_for("there?")
   _ = seat.wait(wait)
@@ -293,16 +214,15 @@ test "he can scroll to every note, down to a stray after his last entrance" {
   seat.wait_for("curtain up.")
   _ = seat.press("no\r".repeat(13))
   seat.wait_for("Curtain.")
-  var seen = seat.press("\r")
+  var seen = seat.read("\r")
   expect seen.contains("12 entrances: 12 mistaken.") and not seen.contains("STRAY")
-  for _ in 0..80 { seen.add(seat.press(down)) }
-  text = seen.words().list().join(" ")
-  for number in 1..=12 { expect text.contains("MISTAKEN Scene 1, line {number} ") }
-  expect text.contains("STRAY Scene 1, line 12 ")
+  for _ in 0..80 { seen.add(" {seat.read(down)}") }
+  for number in 1..=12 { expect seen.contains("MISTAKEN Scene 1, line {number} ") }
+  expect seen.contains("STRAY Scene 1, line 12 ")
 }
 
 test "a drill plays alike cues from different acts, in a changing order" {
-  var seat = Seat.new(play, [1]), openers = Set<Bool>()
+  var seat = Seat.new(farm, [1]), openers = Set<Bool>()
   expect seat.press("{down}{down}").contains("Drill: cues that end “gate open?”")
   _ = seat.press("\r")
   for _ in 0..6 {
@@ -315,9 +235,9 @@ test "a drill plays alike cues from different acts, in a changing order" {
       while seat.wait(50ms).contains("Blame") and not seat.press("").contains("Curtain.") {}
     }
 
-    notes = seat.press("\r")
+    notes = seat.read("\r")
     expect notes.contains("2 entrances: 1 on cue, 1 mistaken.")
-    expect notes.words().list().join(" ").contains("which is your speech in ACT I, line 4")
+    expect notes.contains("which is your speech in ACT I, line 4")
     _ = seat.press("r")
   }
 
@@ -362,9 +282,7 @@ test "no two scenes look alike on the menu or on the stage" (choices: List<u8>) 
   var seat = Seat.new(scene_with("", "No.") + scenes.join(""), [1])
   var menu_items = Set<Text>(), stages = Set<Text>()
   for _ in 0..=scenes.size {
-    frame =
-      seat.session.render((edit provider) => with ui.View = edit provider { show(edit seat.app) })
-    menu_items.add(ui.highlighted_text(frame))
+    menu_items.add(seat.highlighted())
     stages.add(seat.press("\r"))
     for key in [escape, "\r", escape, down] { _ = seat.press(key) }
   }
@@ -374,7 +292,7 @@ test "no two scenes look alike on the menu or on the stage" (choices: List<u8>) 
 
 test "any keys work on a screen of any size" (choices: List<u8>, columns: u8, rows: u8) {
   keys = ["\r", "\t", " ", "b", "é", "\x7f", escape, up, down, "blame the goat\r"]
-  var seat = Seat.new(play, size: (columns % 100, rows % 30))
+  var seat = Seat.new(farm, size: (columns % 100, rows % 30))
   for choice in choices.first_items(40) {
     _ = seat.press(keys[choice % keys.size])
     if edit seat.app.screen is :stage(run) { run.advance(100ms * Int(choice)) }
@@ -401,7 +319,7 @@ test "a heading with an act and a scene is in the menu, and not in his speech" {
       """,
     [1],
   )
-  menu = seat.press("").words().list().join(" ")
+  menu = seat.read()
   expect menu.contains("ACT 1 SCENE 1 1 entrance") and menu.contains("ACT 1 SCENE 2 1 entrance")
   _ = seat.press("\r")
   seat.wait_for("coming?")
@@ -420,7 +338,7 @@ test "a heading is on the menu if its name is in square brackets, or it has a se
       """,
     [0],
   )
-  menu = seat.press("").words().list().join(" ")
+  menu = seat.read()
   for title in ["SCENE 1 [The yard]", "SCENE 2 [The mill]", "Act 2; Scene 2"] {
     expect menu.contains("{title} 1 entrance")
   }
@@ -492,74 +410,25 @@ test "his speech is his if a direction follows a comma, comes first or runs over
 }
 
 test "a script can't send commands to the terminal" {
-  var seat = Seat.new("# \x1b[2J\nANN: Hush\x1b[2J] now\x07 then.\nBOB: No.", [1])
-  _ = seat.press("\r")
-  seat.wait_for("then.")
+  var seat = bob_at("then.", "# \x1b[2J\nANN: Hush\x1b[2J] now\x07 then.\nBOB: No.")
   expect not seat.press("").contains("\x1b") and not seat.press("").contains("\x07")
 }
 
-const mill = """
+// Bob speaks on lines 3, 5, 7 and 12.
+const two_scenes: Text = """
   SCENE 1
-  ANN: Who is there?
-  BOB: Only the miller, with your flour.
-  ANN: Come in then.
-  BOB: Thank you kindly.
+  {mill_with(2, longer_speech)}
   SCENE 2
   BOB: What a night it is.
-  CY: The river is rising.
+  CAT: The river is rising.
   DEE: The bridge is down.
-  CY: Nobody can cross.
+  CAT: Nobody can cross.
   ANN: You must stay here.
   BOB: I cannot possibly.
   """
 
-// Returns the screen on one line.
-fn Seat.read(edit self, keys: Str = "") -> Text { @press(keys).words().list().join(" ") }
-
-fn Seat.highlighted(edit self) -> Text {
-  frame = @session.render((edit provider) => with ui.View = edit provider { show(edit @app) })
-  ui.highlighted_text(frame).words().list().join(" ")
-}
-
-// Starts the row of the menu that has this title.
-fn Seat.choose(edit self, title: Str) {
-  _ = @press(up.repeat(@app.menu_size()))
-  for _ in 0..@app.menu_size() {
-    if not @highlighted().contains(title) { _ = @press(down) }
-  }
-
-  expect @highlighted().contains(title)
-  _ = @press("\r")
-}
-
-// Presses the keys as each cue ends, and returns the notes that follow the curtain.
-fn Seat.play(edit self, answers: [(Str, Str)]) -> Text {
-  for (cue, keys) in answers {
-    @wait_for(cue)
-    _ = @press(keys)
-  }
-
-  @wait_for("Curtain.")
-  @read("\r")
-}
-
-// Bob, at the menu, having missed the entrances on these lines.
-fn bob_missing(lines: [Int], text: Str = mill) -> Seat {
-  _ = Fs.files.swap_remove("mill.txt.cues")
-  var seat = Seat.new(text, [1])
-  for index, speech in seat.app.part.script.speeches {
-    if lines.has(speech.line_number) { seat.app.list.record(index, :late) }
-  }
-
-  seat.app.confirm_roles()
-  seat
-}
-
-const first_cue = ("there?", "only the miller\r")
-const second_cue = ("then.", "thank you kindly\r")
-
 test "a trouble spot comes off after he's on cue twice running, in any kinds of run" {
-  var seat = bob_missing([3])
+  var seat = bob_missing([3], two_scenes)
   expect seat.highlighted().contains("Trouble spots 1 entrance")
   seat.choose("Trouble spots")
   notes = seat.play([first_cue])
@@ -575,7 +444,7 @@ test "a trouble spot comes off after he's on cue twice running, in any kinds of 
 }
 
 test "after Trouble spots, r runs the list as it now stands, or goes to the menu" {
-  var seat = bob_missing([3, 5])
+  var seat = bob_missing([3, 5], two_scenes)
   seat.app.list.record(1, :on_cue)
   seat.choose("Trouble spots")
   is_in_order = seat.app.screen is :stage(run) and run.passages[0].first == 0
@@ -589,7 +458,7 @@ test "after Trouble spots, r runs the list as it now stands, or goes to the menu
 }
 
 test "after a scene that gave him his first trouble spot, r and the menu keep to that scene" {
-  var seat = Seat.new(mill, [1])
+  var seat = Seat.new(two_scenes, [1])
   seat.choose("SCENE 2")
   answers = [("curtain up.", "no\r"), ("here.", "i cannot possibly\r")]
   expect seat.play(answers).contains("Notes on SCENE 2 2 entrances")
@@ -618,24 +487,24 @@ fn lines_played(edit seat: Seat) -> List<List<Int>> {
 }
 
 test "a passage begins at its cue or up to two speeches sooner, and passages come in any order" {
-  var seat = bob_missing([12])
+  var seat = bob_missing([12], two_scenes)
   expect lines_played(edit seat) == [[0, 9, 10, 11, 12], [0, 10, 11, 12], [0, 11, 12]]
-  seat = bob_missing([7])
+  seat = bob_missing([7], two_scenes)
   expect lines_played(edit seat) == [[0, 7]]
-  seat = bob_missing([5])
+  seat = bob_missing([5], two_scenes)
   expect lines_played(edit seat) == [[0, 4, 5]]
-  seat = bob_missing([5, 7])
+  seat = bob_missing([5, 7], two_scenes)
   expect lines_played(edit seat) == [[0, 4, 5, 0, 7], [0, 7, 0, 4, 5]]
 }
 
 test "passages that overlap are joined, and the entrances on the way are graded too" {
-  var seat = bob_missing([3, 5])
+  var seat = bob_missing([3, 5], two_scenes)
   _ = seat.press(escape)
-  expect seat.read(" \r").contains("playing BOB and ANN")
+  expect seat.read(" {down}{down} \r").contains("playing BOB and ANN and CAT")
   expect seat.highlighted().contains("Trouble spots 2 entrances")
   expect lines_played(edit seat) == [[0, 2, 3, 4, 5]]
   seat.app.start()
-  notes = seat.play([("curtain up.", "no\r"), first_cue, ("flour.", "come in then\r"), second_cue])
+  notes = seat.play([("curtain up.", "oh\r"), first_cue, ("flour.", "is it wet\r"), second_cue])
   expect notes.contains("4 entrances: 3 on cue, 1 mistaken. You have 3 trouble spots.")
 }
 
@@ -648,21 +517,21 @@ test "a shared speech is one trouble spot, whichever of its roles he plays" {
 }
 
 test "the list lasts from one start to the next, whatever roles he plays between" {
-  var seat = Seat.new(mill, [1])
+  var seat = Seat.new(two_scenes, [1])
   expect not seat.read().contains("Trouble spots")
   seat.choose("SCENE 1")
   seat.wait_for("looking at you")
   expect seat.play([first_cue, second_cue]).contains("You have 1 trouble spot.")
   for (role, is_offered) in [(1, true), (0, false), (1, true)] {
-    seat = Seat.new(mill, [Size(role)])
+    seat = Seat.new(two_scenes, [Size(role)])
     expect seat.highlighted().contains("Trouble spots 1 entrance") == is_offered
     expect seat.read().contains("Trouble spots") == is_offered and not seat.read().contains("cues")
   }
 }
 
 test "a trouble spot survives cuts and rewrites, until its cue or its speech changes" {
-  _ = bob_missing([3, 12])
-  moved = mill
+  _ = bob_missing([3, 12], two_scenes)
+  moved = two_scenes
     .replace("ANN: Who", "CY: Listen to that.\nANN: Who")
     .replace("Only the miller, with your flour.", "(wet) Only the MILLER with your flour!")
   var seat = Seat.new(moved, [2])
@@ -677,7 +546,7 @@ test "a trouble spot survives cuts and rewrites, until its cue or its speech cha
 
 test "a file that isn't a list is named and left alone, and he has a list until he quits" {
   Fs.files["mill.txt.cues"] = copy "not a list".bytes
-  var seat = Seat.new(mill, [1])
+  var seat = Seat.new(two_scenes, [1])
   expect seat.read().contains("Can't use mill.txt.cues") and not seat.read().contains("Trouble")
   seat.choose("SCENE 1")
   seat.wait_for("there?")
@@ -689,7 +558,7 @@ test "a file that isn't a list is named and left alone, and he has a list until 
 
 test "if the file can't be written, the notes and the menu say so" {
   Fs.free_bytes = 0
-  var seat = Seat.new(mill, [1])
+  var seat = Seat.new(two_scenes, [1])
   seat.choose("SCENE 1")
   notes = seat.play([("there?", "no\r"), second_cue])
   expect notes.contains("You have 1 trouble spot. Can't use mill.txt.cues")
@@ -722,52 +591,37 @@ test "he's early or on cue there as he would be in the scene" {
   expect seat.press("only the miller\r").contains(message)
 }
 
-const wet_night = """
-  ANN: Who is there?
-  BOB: Only the miller, with your flour.
-  ANN: Is it wet out?
-  BOB: Indeed.
-  ANN: Will you leave me?
-  BOB: Never.
-  """
-
-// Bob, just as the cue for this line ends, having been on cue so far.
-fn bob_at_line(line: Int) -> Seat {
-  var seat = Seat.new(wet_night, [1])
-  _ = seat.press("\r")
-  for (keys, cue) in [("", "there?"), ("only the miller\r", "out?"), ("indeed\r", "me?")][..line
-      / 2] {
-    _ = seat.press(keys)
-    seat.wait_for(cue)
-  }
-
-  seat
-}
+// His speeches have six words, five letters and six letters.
+const three_entrances: Text = mill_with(2, longer_speech) + "\nANN: Will you stay?\nBOB: Indeed."
 
 test "one slip is forgiven at the first Enter, and the stage says so" {
-  (line, said) = each(
-    (2, "only teh miller"),
-    (2, "only the miler"),
-    (2, "only the milller"),
-    (2, "inly the miller"),
-    (2, "only the mille"),
-    (2, "only the miller with yuor flour"),
-    (4, "inded"),
+  (cue, said) = each(
+    ("there?", "only teh miller"),
+    ("there?", "only the miler"),
+    ("there?", "only the milller"),
+    ("there?", "inly the miller"),
+    ("there?", "only the mille"),
+    ("there?", "only the miller with yuor flour"),
+    ("stay?", "inded"),
   )
-  var seat = bob_at_line(line)
+  var seat = bob_at(cue, three_entrances)
   expect seat.read("{said}\r").contains("On cue. One slip forgiven.")
 }
 
 test "case and punctuation aren't a slip" {
-  var seat = bob_at_line(2)
+  var seat = bob_at("there?", three_entrances)
   screen = seat.read("ONLY the miller!\r")
   expect screen.contains("On cue.") and not screen.contains("slip")
 }
 
 test "two slips are mistaken, and so is one in fewer than six letters" {
-  (line, said) =
-    each((2, "only teh miler"), (2, "only the miller wiht yuor flour"), (6, "nevre"), (6, "neverr"))
-  var seat = bob_at_line(line)
+  (cue, line, said) = each(
+    ("there?", 2, "only teh miler"),
+    ("there?", 2, "only the miller wiht yuor flour"),
+    ("wet?", 4, "nevre"),
+    ("wet?", 4, "neverr"),
+  )
+  var seat = bob_at(cue, three_entrances)
   screen = seat.read("{said}\r")
   expect screen.contains("That isn't how it goes.") and not screen.contains("slip")
   expect seat.stop().contains("MISTAKEN Scene 1, line {line}")
@@ -779,7 +633,7 @@ test "too few words with a slip get him asked for more, and that's still his one
     (" miler", "That isn't how it goes."),
     ("", "That isn't how it goes."),
   )
-  var seat = bob_at_line(2)
+  var seat = bob_at("there?", three_entrances)
   expect seat.read("only teh\r").contains("Go on")
   expect seat.read("{more}\r").contains(verdict)
 }
@@ -791,8 +645,8 @@ test "with a slip he can still be late, prompted or early, and gets the notes th
     (true, 0s, "", "The right speech, after a false start.", "1 early"),
   )
   var notes = Set<Text>()
-  for (said, pardon) in [("only teh miller", " One slip forgiven."), ("only the miller", " >")] {
-    var seat = bob_missing([], wet_night)
+  for (said, pardon) in [("only teh miller", " One slip forgiven."), ("only the miller", "")] {
+    var seat = bob_missing([], three_entrances)
     _ = seat.press("\r")
     seat.wait_for("Who")
     if is_early {
@@ -801,7 +655,8 @@ test "with a slip he can still be late, prompted or early, and gets the notes th
 
     seat.wait_for("there?")
     _ = seat.wait(wait)
-    expect seat.read("{keys}{said}\r").contains("{verdict}{pardon}")
+    _ = seat.press("{keys}{said}\r")
+    expect seat.status() == "{verdict}{pardon}"
     notes.add(seat.stop())
   }
 
@@ -812,15 +667,15 @@ test "with a slip he can still be late, prompted or early, and gets the notes th
 const slipped_cue = ("there?", "only teh miller\r")
 
 test "a slip leaves no note, no trouble spot and no file" {
-  var seat = Seat.new(wet_night, [1])
+  var seat = Seat.new(three_entrances, [1])
   _ = seat.press("\r")
-  notes = seat.play([slipped_cue, ("out?", "inded\r"), ("me?", "never\r")])
+  notes = seat.play([slipped_cue, second_cue, ("stay?", "inded\r")])
   expect notes.contains("3 entrances: 3 on cue. You have no trouble spots. No notes.")
   expect not Fs.files.has("mill.txt.cues")
 }
 
 test "forgiven answers work off a trouble spot" {
-  var seat = bob_missing([2], wet_night)
+  var seat = bob_missing([2], three_entrances)
   seat.choose("Trouble spots")
   expect seat.play([slipped_cue]).contains("You have 1 trouble spot.")
   _ = seat.press("r")
@@ -828,36 +683,20 @@ test "forgiven answers work off a trouble spot" {
 }
 
 test "a slip is forgiven in a drill" {
-  var seat = Seat.new(play, [1])
+  var seat = Seat.new(farm, [1])
   seat.choose("Drill")
   said = if seat.read().contains("ACT II") { "blame teh weather" } else { "blame teh goat" }
   seat.wait_for("open")
   expect seat.read("{said}\r").contains("On cue. One slip forgiven.")
 }
 
-// A play of four speeches, whose last line is this.
-fn short_mill(last_line: Str) -> Text {
-  "ANN: Who is there?\nBOB: Only the miller.\nCAT: Is it wet?\n{last_line}\n"
-}
-
-// Bob, a second after the cue for that last line.
-fn bob_at_last_line(text: Str) -> Seat {
-  var seat = Seat.new(text, [1])
-  _ = seat.press("\r")
-  seat.wait_for("there?")
-  _ = seat.press("only the miller\r")
-  seat.wait_for("wet?")
-  _ = seat.wait(1s)
-  seat
-}
-
 test "an invisible character in his name or beside it doesn't lose him the line" {
   name =
     each("\u{200e}BOB", "BOB\u{200f}", "\u{200b}BOB", "\u{feff}BOB", "B\u{ad}OB", "BO\u{2060}B")
-  text = short_mill("{name}: Never.")
+  text = mill_with(4, "{name}: Never.")
   expect script.parse(text).roles == ["ANN", "BOB", "CAT"]
-  var menu = Seat.new(text, [1]), seat = bob_at_last_line(text)
-  expect menu.read().contains("2 entrances") and not seat.read().contains("Never")
+  var menu = Seat.new(text, [1]), seat = bob_at("wet?", text)
+  expect menu.read().contains("2 entrances") and not seat.wait(1s).contains("Never")
   screen = seat.read("never\r")
   expect screen.contains("BOB Never.") and screen.contains("On cue.")
 }
@@ -865,10 +704,11 @@ test "an invisible character in his name or beside it doesn't lose him the line"
 const greeting = "ANN: Hello.\nBOB: Good day."
 
 fn expect_second_scene(heading: Str) {
-  text = short_mill("BOB: Never.\n{heading}\n{greeting}")
+  text = mill_with(4, "BOB: Never.\n{heading}\n{greeting}")
   expect Seat.new(text, [1]).app.exercises.map(scene => scene.detail)
     == ["2 entrances", "1 entrance"]
-  var seat = bob_at_last_line(text)
+  var seat = bob_at("wet?", text)
+  _ = seat.wait(1s)
   expect seat.read("never\r").contains("On cue.")
 }
 
@@ -890,11 +730,12 @@ test "a heading with any dash or hyphen isn't part of his speech" {
 }
 
 test "a hyphen after a number doesn't make a heading of his words" {
-  text = short_mill("BOB: They told me to\nAct two-faced or go home.\n{greeting}")
+  text = mill_with(4, "BOB: They told me to\nAct two-faced or go home.\n{greeting}")
   var menu = Seat.new(text, [1])
   expect menu.app.exercises.map(scene => scene.detail) == ["3 entrances"]
   expect not menu.read().contains("faced")
-  var seat = bob_at_last_line(text)
+  var seat = bob_at("wet?", text)
+  _ = seat.wait(1s)
   expect seat.read("they told me to act two faced\r").contains("On cue.")
 }
 
@@ -904,27 +745,27 @@ test "a shared speech is his and Cat's, whatever directions follow their names" 
     "CAT (aside) & BOB (off) to ANN",
     "CAT (aside) & BOB (off) shouting",
   )
-  text = short_mill("{head}: Never.")
+  text = mill_with(4, "{head}: Never.")
   expect script.parse(text).roles == ["ANN", "BOB", "CAT"]
   for (role, detail) in [(0, "1 entrance"), (1, "2 entrances"), (2, "2 entrances")] {
     expect Seat.new(text, [Size(role)]).app.exercises[0].detail == detail
   }
 
-  var bob = bob_at_last_line(text), cat = Seat.new(text, [2])
-  expect not bob.read().contains("Never") and bob.read("never\r").contains("On cue.")
+  var bob = bob_at("wet?", text), cat = Seat.new(text, [2])
+  expect not bob.wait(1s).contains("Never") and bob.read("never\r").contains("On cue.")
   _ = cat.press("\r")
   expect cat.play([("miller.", "is it wet\rnever\r")]).contains("2 entrances: 2 on cue.")
 }
 
 test "he isn't given a speech for being spoken to in it" {
-  text = short_mill("ANN, turning to CAT (softly) and BOB: Come in, both.")
+  text = mill_with(4, "ANN, turning to CAT (softly) and BOB: Come in, both.")
   expect Seat.new(text, [0]).app.exercises[0].detail == "2 entrances"
   expect Seat.new(text, [1]).app.exercises[0].detail == "1 entrance"
 }
 
 test "mending his first letter doesn't make him late, in a scene, a drill or Trouble spots" {
   text = "ANN: Who is there?\nBOB: Only the miller.\nACT II\nANN: Who is there?\nBOB: Never."
-  (title, missed) = each(("Scene 1", [0]), ("Drill", [0]), ("Trouble spots", [2]))
+  (title, missed) = each<(Str, List<Int>)>(("Scene 1", []), ("Drill", []), ("Trouble spots", [2]))
   var seat = bob_missing(missed, text)
   seat.choose(title)
   answer = if seat.read().contains("ACT II") { "never" } else { "only the miller" }
@@ -936,7 +777,7 @@ test "mending his first letter doesn't make him late, in a scene, a drill or Tro
 }
 
 test "if he stops just after erasing it, the entrance isn't reached" {
-  var seat = miller_at("there?")
+  var seat = bob_at("there?")
   _ = seat.press("pnl")
   _ = seat.wait(3s)
   expect not seat.read("\x7f\x7f\x7f").contains("looking at you")
@@ -945,10 +786,7 @@ test "if he stops just after erasing it, the entrance isn't reached" {
 
 test "erasing gives him no fresh pause, and doesn't undo being late" {
   (before, typing, after) = each((1s, 3s, 1s), (1500ms, 0s, 0s))
-  var seat = Seat.new(miller, [1])
-  seat.app.pace = 170
-  _ = seat.press("\r")
-  seat.wait_for("there?")
+  var seat = bob_at("there?", pace: pace.usual)
   for (time, keys) in [(before, "p"), (typing, "\x7f"), (after, "only the miller\r")] {
     _ = seat.wait(time)
     _ = seat.press(keys)
@@ -964,14 +802,6 @@ const hesitation = """
   BOB: 3.5 miles to go.
   """
 
-// Bob, just as his first cue ends.
-fn bob_hesitating(ellipsis: Str) -> Seat {
-  var seat = Seat.new(hesitation.replace("...", ellipsis), [1])
-  _ = seat.press("\r")
-  seat.wait_for("now?")
-  seat
-}
-
 test "an ellipsis ends a word in what he has to type, and in a prompt" {
   ellipsis = each("...", "…")
   (keys, message) = each(
@@ -979,7 +809,7 @@ test "an ellipsis ends a word in what he has to type, and in a prompt" {
     ("well yes\r", "Go on"),
     ("\t", "“Well...yes...perhaps”"),
   )
-  var seat = bob_hesitating(ellipsis)
+  var seat = bob_at("now?", hesitation.replace("...", ellipsis))
   expect seat.read(keys).contains(message.replace("...", ellipsis))
 }
 
@@ -990,7 +820,7 @@ test "an ellipsis ends a word in a drill's cue" {
 
 test "the stage adds no space after an ellipsis or a dash, and one full stop doesn't end a word" {
   ellipsis = each("...", "…")
-  var seat = bob_hesitating(ellipsis)
+  var seat = bob_at("now?", hesitation.replace("...", ellipsis))
   _ = seat.press("well yes perhaps it is me\r")
   seat.wait_for("What now?")
   for line in ["But...what now?", "Well...yes...perhaps it is me.", "Stop—my lord. What now?"] {
@@ -1003,9 +833,7 @@ test "the stage adds no space after an ellipsis or a dash, and one full stop doe
 test "the stage and the notes space a speech as the script does" {
   (mark, left, right) = (each("...", "…", "—", "--", "---", "-"), each("", " "), each("", " "))
   line = "{mark}{right}Well{left}{mark}{right}no{left}{mark}"
-  var seat = Seat.new("ANN: {line}\nBOB: Yes.", [1])
-  _ = seat.press("\r")
-  seat.wait_for("looking at you")
+  var seat = bob_at("looking at you", "ANN: {line}\nBOB: Yes.")
   expect seat.read().contains("ANN {line} ")
   expect seat.stop().contains("Well{left}{mark}{right}no{left}{mark}”")
 }
