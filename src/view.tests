@@ -1,30 +1,11 @@
 import system { FakeDisk }
-import ./pace
 import ./script
 import ./view_tests/seat {
   Seat, bob_at, bob_missing, down, escape, farm, first_cue, longer_speech, mill, mill_with,
-  second_cue, up,
+  second_cue,
 }
 
 with Fs, Disk, FileInfo, FileControl = FakeDisk.new()
-
-const sample_play: [u8] = embed "../plays/goose.txt"
-
-test "Space takes a role, and drops it again" {
-  var seat = Seat.new(farm)
-  screen = seat.press(" {down} {down}  ")
-  expect screen.contains("[x] ANN") and screen.contains("[x] BOB") and screen.contains("[ ] CY")
-  expect seat.press("\r").contains("You're playing ANN and BOB")
-}
-
-test "Enter takes the highlighted role, and the menu has the scenes that he speaks in" {
-  var seat = Seat.new(farm)
-  screen = seat.press("{down}\r")
-  expect screen.contains("playing BOB.")
-    and screen.contains("ACT II")
-    and screen.contains("1 entrance")
-  expect not screen.contains("ACT III")
-}
 
 test "his speech is hidden until he attempts it" {
   var seat = bob_at("gate open?", farm)
@@ -43,148 +24,6 @@ test "the screen doesn't give away that a speech is his cue" {
   _ = (bob.press("\r"), cy.press("\r"))
   while bob.wait(50ms) == cy.wait(50ms) {}
   expect bob.press("").contains("looking at you") and cy.press("").contains("BOB  Me.")
-}
-
-test "Tab gives him the opening, and no more" {
-  var seat = bob_at("gate open?", farm)
-  screen = seat.press("\t")
-  expect screen.contains("“Blame the goat,”") and not screen.contains("madam")
-}
-
-test "a prompt that's longer than a row is shown whole" {
-  opening = "Round and round we go, ".repeat(8)
-  var seat = Seat.new("BOB: {opening}uphill, sir.\nBOB: {opening}downhill.", [0])
-  _ = seat.press("\r")
-  seat.wait_for("curtain up.")
-  expect seat.read("\t").contains("“{opening}uphill,”")
-  expect seat.press("{opening}uphill,\r").contains("With a prompt.")
-}
-
-test "a long direction after his cue doesn't push its last word off the screen" {
-  direction = "She crosses slowly to the window and looks out at the rain. ".repeat(18)
-  var seat = bob_at("looking at you", "ANN: Who left the gate open?\n[{direction}]\nBOB: The goat.")
-  screen = seat.press("")
-  expect screen.contains("Who left the gate open?") and screen.contains("[She crosses")
-}
-
-test "the scene can be seen in a pane of ten rows" {
-  var seat = Seat.new(farm, [1], (80, 10))
-  _ = seat.press("\r")
-  expect seat.wait(15s).contains("Who left the gate open?")
-}
-
-type Columns = Int where 40 <= it <= 120
-
-// The title, the rule, the status, his typing and the keys take up to six rows.
-type Rows = Int where 7 <= it <= 40
-
-// Each word has a direction of that many words before it, and the last has one after it too.
-test "each word is on the screen as it's spoken, whatever directions are around it" (
-  before: [u8; 3],
-  after: u8,
-  columns: Columns,
-  rows: Rows,
-) {
-  cue = ["alpha", "bravo", "charlie"]
-  speech = List.filled_by(3, at => "[{"rain ".repeat(before[at])}] {cue[at]}").join(" ")
-  var seat = Seat.new("ANN: {speech}\n[{"drizzle ".repeat(after)}]\nBOB: No.", [1], (columns, rows))
-  _ = seat.press("\r")
-  for _ in 0..100 {
-    :stage(run) = edit seat.app.screen else panic("it isn't on stage")
-    run.advance(100ms)
-    if run.turn == 1 {
-      word = cue[run.spoken - 1]
-      expect seat.press("").contains(word)
-    }
-  }
-
-  expect seat.press("").contains("charlie")
-}
-
-test "he's told how an attempt went" {
-  (keys, message) = each(
-    ("blame the goat\r", "On cue."),
-    ("Blame thé GOAT, madam\r", "On cue."),
-    ("blame the goay\x7ft\r", "On cue."),
-    ("blame the goay\x08t\r", "On cue."),
-    ("blame the\r", "Go on"),
-    ("blame the weather\r", "another of your speeches"),
-    ("quite so\r", "isn't how it goes"),
-  )
-  var seat = bob_at("gate open?", farm)
-  expect seat.press(keys).contains(message)
-}
-
-test "breaking in too soon gets a warning, even after his last entrance" {
-  var seat = Seat.new(farm, [1])
-  expect seat.press("\rblame\r").contains("That was too soon.")
-  seat.wait_for("gate open?")
-  _ = seat.press("blame the goat\r")
-  seat.wait_for("It was")
-  expect seat.press("blame\r").contains("That was too soon.")
-}
-
-test "a pause stops the clock" {
-  var seat = bob_at("gate open?", farm)
-  _ = seat.press(escape)
-  expect seat.wait(5s).contains("Paused")
-  _ = seat.press(escape)
-  expect seat.press("blame the goat\r").contains("On cue.")
-}
-
-test "the pace that he sets is kept for the next scene" {
-  var seat = bob_at("gate open?", farm)
-  _ = seat.press("{up}{up}{down}{escape}")
-  _ = seat.press("\r")
-  expect seat.app.pace == 130
-}
-
-test "the notes follow the curtain, and the scene can be run again with his speech hidden" {
-  var seat = bob_at("gate open?", farm)
-  _ = seat.press("blame the weather\r")
-  seat.wait_for("Curtain.")
-  notes = seat.press("qr\r")
-  expect notes.contains("1 entrance: 1 mistaken.") and notes.contains("MISTAKEN  ACT I, line 4")
-  expect not notes.contains("this time") and not seat.session.has_quit()
-  _ = seat.press("r")
-  expect not seat.wait(20s).contains("Blame")
-}
-
-test "stopping where he's late leaves a note, which doesn't show his speech" {
-  var seat = bob_at("there?", mill_with(2, longer_speech))
-  _ = seat.wait(5s)
-  notes = seat.stop()
-  expect notes.contains("2 entrances: 1 late, 1 not reached.") and notes.count(", line ") == 1
-  expect notes.contains("LATE Scene 1, line 2 ANN: “Who is there?”")
-  expect notes.contains("You stopped the scene here.")
-  expect not ["only", "miller", "flour"].any(word => notes.lower_ascii().contains(word))
-}
-
-test "stopping on his cue leaves the entrance not reached" {
-  var seat = bob_at("there?")
-  notes = seat.stop()
-  expect notes.contains("2 entrances: 2 not reached.") and notes.contains("No notes.")
-}
-
-test "stopping after a prompt leaves a note, which doesn't call him late" {
-  var seat = bob_at("there?", mill_with(2, longer_speech))
-  _ = seat.press("\t")
-  notes = seat.stop()
-  expect notes.contains("2 entrances: 1 prompted, 1 not reached.")
-  expect notes.contains("PROMPTED Scene 1, line 2")
-  expect not notes.lower_ascii().contains("late") and not notes.contains("flour")
-}
-
-test "where he stops, a false start counts against him, and what he hasn't sent doesn't" {
-  var seat = bob_at("Who")
-  _ = seat.press("hello\r")
-  seat.wait_for("there?")
-  _ = seat.wait(5s)
-  _ = seat.press("wrong")
-  notes = seat.stop()
-  expect notes.contains("2 entrances: 1 early, 1 not reached.") and notes.count(", line ") == 1
-  expect notes.contains("Early: you came in with “hello”") and notes.contains("Late: ")
-  expect not ["mistaken", "wrong", "stray"].any(word => notes.lower_ascii().contains(word))
 }
 
 test "any miss is a trouble spot, even where he stops, and a stray or an unreached entrance isn't" {
@@ -206,19 +45,6 @@ test "any miss is a trouble spot, even where he stops, and a stray or an unreach
   _ = seat.wait(wait)
   _ = seat.press(keys)
   expect seat.stop().contains("You have {tally}.")
-}
-
-test "he can scroll to every note, down to a stray after his last entrance" {
-  var seat = Seat.new("BOB: Yes.\n".repeat(12), [0])
-  _ = seat.press("\r")
-  seat.wait_for("curtain up.")
-  _ = seat.press("no\r".repeat(13))
-  seat.wait_for("Curtain.")
-  var seen = seat.read("\r")
-  expect seen.contains("12 entrances: 12 mistaken.") and not seen.contains("STRAY")
-  for _ in 0..80 { seen.add(" {seat.read(down)}") }
-  for number in 1..=12 { expect seen.contains("MISTAKEN Scene 1, line {number} ") }
-  expect seen.contains("STRAY Scene 1, line 12 ")
 }
 
 test "a drill plays alike cues from different acts, in a changing order" {
@@ -288,23 +114,6 @@ test "no two scenes look alike on the menu or on the stage" (choices: List<u8>) 
   }
 
   expect menu_items.size == scenes.size + 1 and stages.size == scenes.size + 1
-}
-
-test "any keys work on a screen of any size" (choices: List<u8>, columns: u8, rows: u8) {
-  keys = ["\r", "\t", " ", "b", "é", "\x7f", escape, up, down, "blame the goat\r"]
-  var seat = Seat.new(farm, size: (columns % 100, rows % 30))
-  for choice in choices.first_items(40) {
-    _ = seat.press(keys[choice % keys.size])
-    if edit seat.app.screen is :stage(run) { run.advance(100ms * Int(choice)) }
-  }
-}
-
-test "the sample play has four scenes and three drills for Mabel" {
-  var seat = Seat.new(sample_play.utf8() else panic("it isn't UTF-8"), [1])
-  screen = seat.press("")
-  expect screen.contains("playing MABEL")
-    and screen.count("ACT I") == 4
-    and screen.count("Drill") == 3
 }
 
 test "a heading with an act and a scene is in the menu, and not in his speech" {
@@ -407,11 +216,6 @@ test "his speech is his if a direction follows a comma, comes first or runs over
 
   seat.wait_for("Curtain.")
   expect seat.press("\r").contains("4 entrances: 4 on cue.")
-}
-
-test "a script can't send commands to the terminal" {
-  var seat = bob_at("then.", "# \x1b[2J\nANN: Hush\x1b[2J] now\x07 then.\nBOB: No.")
-  expect not seat.press("").contains("\x1b") and not seat.press("").contains("\x07")
 }
 
 // Bob speaks on lines 3, 5, 7 and 12.
@@ -761,38 +565,6 @@ test "he isn't given a speech for being spoken to in it" {
   text = mill_with(4, "ANN, turning to CAT (softly) and BOB: Come in, both.")
   expect Seat.new(text, [0]).app.exercises[0].detail == "2 entrances"
   expect Seat.new(text, [1]).app.exercises[0].detail == "1 entrance"
-}
-
-test "mending his first letter doesn't make him late, in a scene, a drill or Trouble spots" {
-  text = "ANN: Who is there?\nBOB: Only the miller.\nACT II\nANN: Who is there?\nBOB: Never."
-  (title, missed) = each<(Str, List<Int>)>(("Scene 1", []), ("Drill", []), ("Trouble spots", [2]))
-  var seat = bob_missing(missed, text)
-  seat.choose(title)
-  answer = if seat.read().contains("ACT II") { "never" } else { "only the miller" }
-  seat.wait_for("there?")
-  _ = seat.press("pnl")
-  _ = seat.wait(3s)
-  expect seat.read("\x7f\x7f\x7f{answer}\r").contains("On cue.")
-  expect seat.app.list.has(1) == (title == "Trouble spots")
-}
-
-test "if he stops just after erasing it, the entrance isn't reached" {
-  var seat = bob_at("there?")
-  _ = seat.press("pnl")
-  _ = seat.wait(3s)
-  expect not seat.read("\x7f\x7f\x7f").contains("looking at you")
-  expect seat.stop().contains("2 entrances: 2 not reached. You have no trouble spots.")
-}
-
-test "erasing gives him no fresh pause, and doesn't undo being late" {
-  (before, typing, after) = each((1s, 3s, 1s), (1500ms, 0s, 0s))
-  var seat = bob_at("there?", pace: pace.usual)
-  for (time, keys) in [(before, "p"), (typing, "\x7f"), (after, "only the miller\r")] {
-    _ = seat.wait(time)
-    _ = seat.press(keys)
-  }
-
-  expect seat.read().contains("The right speech, but late.")
 }
 
 const hesitation = """

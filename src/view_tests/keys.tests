@@ -1,9 +1,38 @@
-// The keys on stage: prompts, pausing and the pace.
+// The keys on stage: answering, prompts, pausing and the pace.
 import system { FakeDisk }
 import ../pace
-import ./seat { Seat, bob_at, down, escape, mill, second_cue, up }
+import ./seat { Seat, bob_at, down, escape, farm, second_cue, up }
 
 with Fs, Disk, FileInfo, FileControl = FakeDisk.new()
+
+test "he's told how an attempt went" {
+  (keys, message) = each(
+    ("blame the goat\r", "On cue."),
+    ("Blame thé GOAT, madam\r", "On cue."),
+    ("blame the goay\x7ft\r", "On cue."),
+    ("blame the goay\x08t\r", "On cue."),
+    ("blame the\r", "Go on"),
+    ("blame the weather\r", "another of your speeches"),
+    ("quite so\r", "isn't how it goes"),
+  )
+  var seat = bob_at("gate open?", farm)
+  expect seat.press(keys).contains(message)
+}
+
+test "any keys work on a screen of any size" (choices: List<u8>, columns: u8, rows: u8) {
+  keys = ["\r", "\t", " ", "b", "é", "\x7f", escape, up, down, "blame the goat\r"]
+  var seat = Seat.new(farm, size: (columns % 100, rows % 30))
+  for choice in choices.first_items(40) {
+    _ = seat.press(keys[choice % keys.size])
+    if edit seat.app.screen is :stage(run) { run.advance(100ms * Int(choice)) }
+  }
+}
+
+test "Tab gives him the opening, and no more" {
+  var seat = bob_at("gate open?", farm)
+  screen = seat.press("\t")
+  expect screen.contains("“Blame the goat,”") and not screen.contains("madam")
+}
 
 test "a second Tab gives up on the speech, and its note only says that he was prompted" {
   var seat = bob_at("there?", pace: pace.usual)
@@ -27,6 +56,14 @@ test "Tab clears what he has typed, and the time that he took over it doesn't ma
   expect not notes.lower_ascii().contains("late")
 }
 
+test "a pause stops the clock" {
+  var seat = bob_at("gate open?", farm)
+  _ = seat.press(escape)
+  expect seat.wait(5s).contains("Paused")
+  _ = seat.press(escape)
+  expect seat.press("blame the goat\r").contains("On cue.")
+}
+
 test "while it's paused, letters, Tab and Up change nothing" {
   var seat = bob_at("there?", pace: pace.usual)
   paused = seat.press("only the{escape}")
@@ -43,4 +80,11 @@ test "Up and Down stop at the ends of the range" {
   }
 
   expect seat.read(down.repeat(40)).contains(" 60 words a minute")
+}
+
+test "the pace that he sets is kept for the next scene" {
+  var seat = bob_at("gate open?", farm)
+  _ = seat.press("{up}{up}{down}{escape}")
+  _ = seat.press("\r")
+  expect seat.app.pace == 130
 }

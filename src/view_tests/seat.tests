@@ -136,13 +136,13 @@ pub const farm = """
   CY: Farewell.
   """
 
-// Bob in his first scene, just as these words appear. He has answered any of the mill's cues that
-// come before them.
+// Bob in his first scene, just as these words appear. If the script has them after one of the
+// mill's cues, he has answered that on the way.
 pub fn bob_at(words: Str, text: Str = mill, pace: Pace = test_pace) -> Seat {
   var seat = Seat.new(text, [1], pace: pace)
   _ = seat.press("\r")
   for (cue, keys) in [first_cue, second_cue] {
-    if not text.cut_text(words).0.contains(cue) { break }
+    if not (text.cut_text(cue).1 is some(later) and later.contains(words)) { break }
     seat.wait_for(cue)
     _ = seat.press(keys)
   }
