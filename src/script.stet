@@ -1,5 +1,8 @@
 // A play, and how it's read from plain text.
 import unicode
+import ./brackets
+import ./cleaning
+import ./reading/headings { Heading }
 import ./wording { Wording }
 import ./words { Prose, Word }
 
@@ -77,19 +80,12 @@ pub Problem is Shown {
   }
 }
 
-// It takes up no room in the script as he sees it.
-fn is_invisible(c: Char) -> Bool {
-  if c is ' '..='~' { return false }
-  unicode.is_default_ignorable(c) or (unicode.category(c) is :control and not c.is_space())
-}
-
-fn visible_text(text: Str) -> Text { unicode.split_where(text, c => is_invisible(c)).join("") }
-
 // Turkish pairs I with ı and İ with i, so for a name's case not to matter, all four are the same.
 // So are the characters that are typed for an apostrophe, and all dashes and hyphens.
 fn role_key(name: Str) -> Text {
+  visible = cleaning.visible_text(name)
   var key = ""
-  for c in unicode.name_key(visible_text(name)).replace("ı", "i").replace("i\u{307}", "i").chars {
+  for c in unicode.name_key(visible).replace("ı", "i").replace("i\u{307}", "i").chars {
     key.push_char(match c {
       '’' | '‘' | 'ʼ' | 'ʻ' => '\''
       _ if words.is_dash_or_hyphen(c) => '-'
@@ -132,7 +128,7 @@ fn is_name(text: Str) -> Bool {
   first = text.chars.first() else return false
   not unicode.is_lower(first)
     and text.chars.any(c => unicode.is_letter(c))
-    and not text.chars.any(c => c is '!' | '?' | ';' | '"' | '(' | '[')
+    and not text.chars.any(c => c is '!' | '?' | ';' | '"' or brackets.is_opening(c))
 }
 
 // Whether this could be a name in any script.
@@ -175,7 +171,7 @@ fn read_label(text: Str) -> Label? {
     }
 
     manner = parts[index..].join(",").trim()
-    if not begins_small(manner) { return none }
+    if not words.begins_small(manner) { return none }
     return Label { written: parts[..index].join(","), names, manner }
   }
 
@@ -190,11 +186,6 @@ fn Label.leads_to(self, next: Label) -> Bool {
   is_joined and not @manner.chars.any(c => unicode.is_upper(c))
 }
 
-// How many brackets are open after `c`, if `depth` were before it.
-fn depth_after(c: Char, depth: Size) -> Size {
-  if c is '(' | '[' { depth + 1 } else if c is ')' | ']' and depth > 0 { depth - 1 } else { depth }
-}
-
 // Some text that's outside brackets, and the directions in brackets that follow it.
 data Piece { outside: Text = "", directions: Text = "" }
 
@@ -203,9 +194,9 @@ data Piece { outside: Text = "", directions: Text = "" }
 fn cut_head(text: Str) -> (List<Piece>, Str)? {
   var pieces = List<Piece>(), piece = Piece {}, depth: Size = 0
   for (at, c) in unicode.char_indices(text) {
-    if depth > 0 or c is '(' | '[' {
+    if depth > 0 or brackets.is_opening(c) {
       piece.directions.push_char(c)
-      depth = depth_after(c, depth)
+      depth = brackets.depth_after(c, depth)
       continue
     }
 
@@ -232,7 +223,8 @@ fn read_labels(pieces: [Piece]) -> List<Label> {
   var labels = List<Label>()
   for index, piece in pieces {
     // A last "and" only joins names if one follows, so "Ann and (he bows) her mother:" has none.
-    is_before_name = pieces.get(index + 1) is some(next) and not begins_small(next.outside.trim())
+    is_before_name =
+      pieces.get(index + 1) is some(next) and not words.begins_small(next.outside.trim())
     outside = if is_before_name { piece.outside[..] } else { piece.outside.trim_end() }
     label = read_label(outside) else break
     if labels.last() is some(previous) and not previous.leads_to(label) { break }
@@ -354,109 +346,6 @@ fn find_cast(starts: [Start]) -> Cast {
   Cast { keys: Set.of(speakers.map(name => role_key(name))), is_indented: is_cast_indented }
 }
 
-// In `act_and_scene`, `act` is just the act and its number, such as "ACT II".
-type Heading = act(Text) | scene(Text) | act_and_scene(act: Text, title: Text)
-
-const units = ["one", "two", "three", "four", "five", "six", "seven", "eight", "nine"]
-
-const teens = [
-  "ten", "eleven", "twelve", "thirteen", "fourteen", "fifteen", "sixteen", "seventeen", "eighteen",
-  "nineteen",
-]
-
-const tens = ["twenty", "thirty", "forty", "fifty", "sixty", "seventy", "eighty", "ninety"]
-
-const roman_tens = ["", "x", "xx", "xxx", "xxxx", "xl", "l", "lx", "lxx", "lxxx"]
-const roman_units = ["", "i", "ii", "iii", "iiii", "iv", "v", "vi", "vii", "viii", "viiii", "ix"]
-
-// `word` is in small letters. "ill" isn't a numeral, though it has only a numeral's letters.
-fn is_numeral(word: Str) -> Bool {
-  not word.is_empty()
-    and (word.bytes.all(b => b.is_digit())
-      or roman_tens.any(start => word.strip_prefix(start) is some(rest) and roman_units.has(rest)))
-}
-
-fn is_separator(c: Char) -> Bool { c is ',' | '.' | ':' or words.is_dash_or_hyphen(c) }
-
-fn skip_spaces(text: Str) -> Str { unicode.split_prefix_where(text, c => c.is_space()).1 }
-
-// Returns the word at the very start of `text`, in small letters, and what follows it.
-fn cut_word(text: Str) -> (Text, Str) {
-  (word, rest) = unicode.split_prefix_where(text, c => unicode.is_letter(c) or c.is_digit())
-  (word.lower_ascii(), rest)
-}
-
-// Returns the spaces and marks that may part an act from its scene, and what follows them.
-fn cut_parting(text: Str) -> (Str, Str) {
-  unicode.split_prefix_where(text, c => c.is_space() or is_separator(c) or c == ';')
-}
-
-// If `text` goes on with a number such as "twenty", as "-one" does, returns what follows.
-fn after_unit(text: Str, kind: Str) -> Str? {
-  mark = try text.chars.first()
-  is_marked = words.is_dash_or_hyphen(mark)
-  (unit, rest) = cut_word(if is_marked { text[mark.utf8_size()..] } else { skip_spaces(text) })
-  if not units.has(unit) { return none }
-
-  // A dash sets off a name in "Scene twenty—one day on", but not in "ACT TWENTY–ONE SCENE 2".
-  is_before_scene = kind == "act" and after_number(cut_parting(rest).1, "scene") is not none
-  if words.is_dash(mark) and not is_before_scene { none } else { rest }
-}
-
-// What follows a heading's number. `is_compound` says that the number only begins a longer word,
-// as in "Act two-faced".
-data Tail { text: Str, is_compound: Bool = false }
-
-// If `text` begins with `kind` and a number, as in "Scene twenty-one", returns what follows.
-fn after_number(text: Str, kind: Str) -> Tail? {
-  (word, after_word) = cut_word(text)
-  if word != kind { return none }
-  (number, after) = cut_word(skip_spaces(after_word))
-  if is_numeral(number) { return Tail { text: after } }
-  if not (units.has(number) or teens.has(number) or tens.has(number)) { return none }
-
-  rest = if tens.has(number) { after_unit(after, kind) else after } else { after }
-  is_compound = rest.chars.first() is some(mark)
-    and words.is_hyphen(mark)
-    and begins_small(rest[mark.utf8_size()..])
-  Tail { text: rest, is_compound }
-}
-
-// A heading ends at its number, or has a mark before its name. A sentence runs straight on.
-fn Tail.is_set_off(self) -> Bool {
-  next = skip_spaces(@text).chars.first() else return true
-  not @is_compound and (is_separator(next) or next is '(' | '[')
-}
-
-fn begins_small(text: Str) -> Bool { text.chars.first() is some(c) and unicode.is_lower(c) }
-
-// Accepts "ACT II", "Scene 3. A heath" and "ACT 1 SCENE 2", but not "Act one more time".
-fn read_numbered(line: Str) -> Heading? {
-  if line.starts_with("act") or line.starts_with("scene") { return none }
-  if after_number(line, "scene") is some(tail) and tail.is_set_off() { return :scene(line.trim()) }
-  after_act = try after_number(line, "act")
-  if after_act.is_compound { return none }
-  (parting, scene) = cut_parting(after_act.text)
-  after_scene = after_number(scene, "scene")
-    else return if after_act.is_set_off() { :act(line.trim()) } else { none }
-
-  // The comma makes a heading of "ACT I, SCENE 2 continued", but not "Act one, scene two was dull".
-  is_sentence = scene.starts_with("scene")
-    and (after_scene.is_compound or begins_small(skip_spaces(after_scene.text)))
-  if is_sentence or (parting.is_blank() and not after_scene.is_set_off()) { return none }
-  :act_and_scene(line.trim_suffix(after_act.text), line.trim())
-}
-
-fn read_heading(line: Str) -> Heading? {
-  after_sign = line.strip_prefix("#") else return read_numbered(line)
-
-  // "#1 FAN: Hooray" and "#blessed" aren't headings.
-  if after_sign.chars.first() is some(c) and (c.is_digit() or unicode.is_lower(c)) { return none }
-  title = line.trim_chars("#").trim()
-  if read_numbered(title) is some(heading) and heading is :act_and_scene(_, _) { return heading }
-  if line.starts_with("##") { :scene(title) } else { :act(title) }
-}
-
 type Beginning = scene(Heading) | speech(Opener)
 
 // `at` is where it begins in the script's visible text.
@@ -484,8 +373,8 @@ fn Start.new(take begins: Beginning, line: Line, column: Size) -> Start {
 fn lead_of(line: Str, open: Size) -> Str {
   var depth = open
   for (at, c) in unicode.char_indices(line) {
-    if depth == 0 and c is not ' ' | '\t' | '(' | '[' { return line[..at] }
-    depth = depth_after(c, depth)
+    if depth == 0 and not (c is ' ' | '\t' or brackets.is_opening(c)) { return line[..at] }
+    depth = brackets.depth_after(c, depth)
   }
 
   line
@@ -497,13 +386,13 @@ fn read_after_lead(lead: Str, rest: Str) -> Opener? {
   if lead.is_blank() { opener } else { Opener { ..opener, is_exact: false } }
 }
 
-// `visible` has been through `plain_text` and `visible_text`.
+// `visible` has been through `normalize` and `visible_text`.
 fn find_starts(visible: Str) -> List<Start> {
   var starts = List<Start>(), at: Size = 0, depth: Size = 0
   for index, text in visible.lines() {
     line = Line { text, at, number: index + 1 }
     at += text.size + 1
-    if read_heading(text) is some(heading) {
+    if headings.read(text) is some(heading) {
       starts.push(Start.new(:scene(heading), line, 0))
       continue
     }
@@ -520,7 +409,7 @@ fn find_starts(visible: Str) -> List<Start> {
       starts.push(Start.new(:speech(opener), line, lead.size))
     }
 
-    for c in text.chars { depth = depth_after(c, depth) }
+    for c in text.chars { depth = brackets.depth_after(c, depth) }
   }
 
   starts
@@ -615,48 +504,12 @@ fn Reader.start_scene(edit self, heading: Heading, line_number: Int) {
   }
 }
 
-// Ends every line with LF and makes every space a plain one or a tab, so that the rest of the
-// reader needs to know no others. A page break or a byte order mark takes up no room. Other
-// invisible characters are kept where they may shape a speech's letters, as in Persian or an emoji.
-fn plain_text(text: Str) -> Text {
-  var plain = ""
-  for line in text.lines() {
-    for c in line.trim_end().chars {
-      match c {
-        '\r' | '\u{b}' | '\u{85}' | '\u{2028}' | '\u{2029}' => plain.push('\n')
-        '\u{c}' => if not (plain.is_empty() or plain.ends_with("\n")) { plain.push(' ') }
-        '\u{feff}' => {}
-        _ if is_invisible(c) => if plain.bytes.last() is some(last) and not last.is_space() {
-          plain.push_char(c)
-        }
-        else => plain.push_char(if c.is_space() and c != '\t' { ' ' } else { c })
-      }
-    }
-
-    plain.push('\n')
-  }
-
-  plain
-}
-
-// Cuts `text` after that many bytes of visible characters, and any invisible ones that follow them.
-fn cut_visible(text: Str, size: Int) -> (Str, Str) {
-  var left = size
-  for (at, c) in unicode.char_indices(text) {
-    if is_invisible(c) { continue }
-    if left == 0 { return (text[..at], text[at..]) }
-    left -= c.utf8_size()
-  }
-
-  (text, "")
-}
-
 // Names and headings are found in the visible text, and what lies between them is read as it is.
 pub fn parse(text: Str) -> Script {
-  plain = plain_text(text)
-  starts = find_starts(visible_text(plain))
+  normal = cleaning.normalize(text)
+  starts = find_starts(cleaning.visible_text(normal))
   cast = find_cast(starts)
-  var reader = Reader {}, read_to: Size = 0, unread: Str = plain
+  var reader = Reader {}, read_to: Size = 0, unread: Str = normal
   for start in starts {
     // The second line of a wrapped opener may look like another, as in "his hat) TO ANN:".
     if start.begins is :speech(opener)
@@ -667,9 +520,9 @@ pub fn parse(text: Str) -> Script {
     // Anything else that starts inside a wrapped opener is inside its brackets.
     if start.at < read_to { fail Problem.unclosed_bracket(reader.body_line) }
 
-    (body, rest) = cut_visible(unread, start.at - read_to)
+    (body, rest) = cleaning.cut_visible(unread, start.at - read_to)
     reader.body.add(body)
-    (read_to, unread) = (start.end, cut_visible(rest, start.end - start.at).1)
+    (read_to, unread) = (start.end, cleaning.cut_visible(rest, start.end - start.at).1)
     match start.begins {
       :scene(heading) => reader.start_scene(heading, start.line_number)
       :speech(opener) => reader.start_speech(opener, start.line_number)

@@ -1,6 +1,7 @@
 // Splits the text of a speech into spoken words and stage directions.
 import text_search
 import unicode
+import ./brackets
 
 pub data Word {
   // The word as it's written, with its punctuation.
@@ -38,6 +39,8 @@ pub fn letters_of(text: Str) -> Text {
   // This takes off the accents that Unicode doesn't split from their letters, as in ø and ł.
   text_search.fold(letters)
 }
+
+pub fn begins_small(text: Str) -> Bool { text.chars.first() is some(c) and unicode.is_lower(c) }
 
 pub fn add_spaced(edit text: Text, more: Str) {
   if not text.is_empty() { text.push(' ') }
@@ -99,23 +102,17 @@ fn Prose.add_spoken(edit self, text: Str) {
   for unspaced in unicode.words(text) { @add_unspaced(unspaced) }
 }
 
-// Whatever is in round or square brackets is a stage direction.
 pub fn split(text: Str) -> Prose {
-  var prose = Prose {}, start = 0, depth = 0
+  var prose = Prose {}, start = 0, depth: Size = 0
   for at, byte in text.bytes {
-    if byte is '(' | '[' {
-      if depth == 0 {
-        prose.add_spoken(text[start..at])
-        start = at
-      }
-
-      depth += 1
-    } else if byte is ')' | ']' and depth > 0 {
-      depth -= 1
-      if depth == 0 {
-        prose.add_direction(text[start..at + 1])
-        start = at + 1
-      }
+    was_inside = depth > 0
+    depth = brackets.depth_after(Char(byte), depth)
+    if depth > 0 and not was_inside {
+      prose.add_spoken(text[start..at])
+      start = at
+    } else if depth == 0 and was_inside {
+      prose.add_direction(text[start..at + 1])
+      start = at + 1
     }
   }
 
