@@ -1,8 +1,9 @@
-// A play, and how it's read from plain text.
+// A play, and how it's read from likely text.
 import unicode
 import ./brackets
 import ./cleaning
 import ./reading/headings { Heading }
+import ./reading/openers { Opener }
 import ./wording { Wording }
 import ./words { Prose, Word }
 
@@ -101,203 +102,17 @@ pub fn Script.find_role(self, name: Str) -> Role? {
   @roles.find_where(role => role_key(role) == key)
 }
 
-// The names and directions that may begin a speech, up to its colon.
-data Opener {
-  label: Text,
-  names: List<Text>,
-  directions: Text,
-  // How many bytes of the script it takes up.
-  size: Size,
-  // It's a line's start, with only names and bracketed directions before a colon on that line.
-  is_exact: Bool,
-  // A comma sets off its direction, as in "OTTO, rising:".
-  has_comma: Bool = false,
-}
+fn is_among(names: [Text], keys: Set<Text>) -> Bool { names.all(name => keys.has(role_key(name))) }
 
-// Otherwise it may be a sentence, such as "I (she sighs) tell you this: no" or "I tell you once
-// more: no", and only begins a speech if its names count from other lines.
-fn Opener.brings_in_names(self) -> Bool {
-  @is_exact and @names.all(name => is_plain(name) or is_mostly_capitals(name))
-}
-
-fn Opener.is_among(self, keys: Set<Text>) -> Bool { @names.all(name => keys.has(role_key(name))) }
-
-const max_name_words = 4
-
-fn is_name(text: Str) -> Bool {
-  first = text.chars.first() else return false
-  not unicode.is_lower(first)
-    and text.chars.any(c => unicode.is_letter(c))
-    and not text.chars.any(c => c is '!' | '?' | ';' | '"' or brackets.is_opening(c))
-}
-
-// Whether this could be a name in any script.
-fn is_plain(text: Str) -> Bool {
-  is_in_capitals(text) or text.words().count() <= max_name_words
-}
-
-fn is_in_capitals(text: Str) -> Bool { not text.chars.any(c => unicode.is_lower(c)) }
-
-fn is_mostly_capitals(text: Str) -> Bool {
-  if is_in_capitals(text) { return true }
-  chars = text.char_list()
-  chars.count(c => unicode.is_upper(c)) > chars.count(c => unicode.is_lower(c))
-}
-
-// Puts `&` for each of the other ways of joining two names.
-fn with_ampersands(text: Str) -> Text {
-  spaced = text.replace("\t", " ")
-  spaced.replace(" and ", "&").replace(" AND ", "&").replace("/", "&").replace(",", "&")
-}
-
-fn read_names(text: Str) -> List<Text>? {
-  names = with_ampersands(text)
-    .split('&')
-    .map(name => name.words().list().join(" "))
-    .filter(name => not name.is_empty())
-  if names.all(name => is_name(name)) { names } else { none }
-}
-
-// In "OTTO & ANN, rising", the names are written as "OTTO & ANN", and `manner` is "rising".
-data Label { written: Text, names: List<Text>, manner: Text }
-
-fn read_label(text: Str) -> Label? {
-  var names = List<Text>()
-  parts = text.split(',').list()
-  for index, part in parts {
-    if read_names(part) is some(more) {
-      names.append(more)
-      continue
-    }
-
-    manner = parts[index..].join(",").trim()
-    if not words.begins_small(manner) { return none }
-    return Label { written: parts[..index].join(","), names, manner }
-  }
-
-  Label { written: text, names, manner: "" }
-}
-
-// Whether `next`, which follows this label's brackets, goes on with its list of speakers. In
-// "OTTO, turning to ANN (softly) and BOB", it goes on with the list of those he turns to.
-fn Label.leads_to(self, next: Label) -> Bool {
-  is_joined = with_ampersands(@written).trim().ends_with("&")
-    or with_ampersands(next.written).trim().starts_with("&")
-  is_joined and not @manner.chars.any(c => unicode.is_upper(c))
-}
-
-// Some text that's outside brackets, and the directions in brackets that follow it.
-data Piece { outside: Text = "", directions: Text = "" }
-
-// Returns the pieces up to the first colon that's outside brackets, and what follows that. They may
-// only run over a line's end inside brackets.
-fn cut_head(text: Str) -> (List<Piece>, Str)? {
-  var pieces = List<Piece>(), piece = Piece {}, depth: Size = 0
-  for (at, c) in unicode.char_indices(text) {
-    if depth > 0 or brackets.is_opening(c) {
-      piece.directions.push_char(c)
-      depth = brackets.depth_after(c, depth)
-      continue
-    }
-
-    if c == ':' { return (pieces + [piece], text[at + 1..]) }
-    if c == '\n' { return none }
-    if not (c.is_space() or piece.directions.is_empty()) {
-      pieces.push(replace(edit piece, Piece { outside: " " }))
-    }
-
-    piece.outside.push_char(c)
-  }
-
-  none
-}
-
-// Returns what comes before the first colon or bracket, if the first line of `text` has one.
-fn before_manner(text: Str) -> Str? {
-  at = try text.find_in(ascii_set(":([\n"))
-  if text[at] == '\n' { none } else { text[..at] }
-}
-
-// Returns a label for each piece, up to the last that names a speaker.
-fn read_labels(pieces: [Piece]) -> List<Label> {
-  var labels = List<Label>()
-  for index, piece in pieces {
-    // A last "and" only joins names if one follows, so "Ann and (he bows) her mother:" has none.
-    is_before_name =
-      pieces.get(index + 1) is some(next) and not words.begins_small(next.outside.trim())
-    outside = if is_before_name { piece.outside[..] } else { piece.outside.trim_end() }
-    label = read_label(outside) else break
-    if labels.last() is some(previous) and not previous.leads_to(label) { break }
-    labels.push(label)
-  }
-
-  while labels.last() is some(last) and last.names.is_empty() { _ = labels.pop() }
-  labels
-}
-
-// Reads the speakers and directions of an opener that takes up `size` bytes.
-fn read_head(pieces: [Piece], size: Size) -> Opener? {
-  labels = read_labels(pieces)
-  names = labels.flat_map(label => label.names)
-  if names.is_empty() { return none }
-
-  // "Otto, listen: no" is a sentence.
-  has_comma = labels.any(label => not label.manner.is_empty())
-  if has_comma and not names.all(name => is_mostly_capitals(name)) { return none }
-
-  var directions = ""
-  for index, piece in pieces {
-    if labels.get(index) is some(label) and not label.manner.is_empty() {
-      directions.add("({label.manner})")
-    }
-
-    directions.add(piece.directions)
-  }
-
-  // In "OTTO (aside) to MABEL: Hello", nothing before the colon is spoken.
-  more = pieces[labels.size..].map(piece => piece.outside).join("").trim()
-  has_more = not words.letters_of(more).is_empty()
-  if has_more { directions.add("({more})") }
-
-  label = labels.map(label => label.written.trim()).join(" ")
-  is_exact = not (has_comma or has_more or directions.contains("\n"))
-  Opener { label, names, directions, size, is_exact, has_comma }
-}
-
-// Reads "OTTO:", "OTTO, rising:" or "OTTO (aside) & MABEL:" at the start of `text`.
-fn read_opener(text: Str) -> Opener? {
-  written = try before_manner(text)
-  first = try read_label(written.trim())
-  if first.names.is_empty() { return none }
-
-  // Most lines have only names before their colon, and needn't be read twice.
-  if text[written.size] == ':' and first.manner.is_empty() {
-    size = written.size + 1
-    return Opener { label: first.written, names: first.names, directions: "", size, is_exact: true }
-  }
-
-  if cut_head(text) is some((pieces, speech)) { return read_head(pieces, text.size - speech.size) }
-
-  // The line's only colon may be inside a direction, as in "OTTO (to Ann: softly) Hello".
-  if not (first.manner.is_empty() and text.cut('\n').0.contains(":")) { return none }
-  Opener {
-    label: written.trim(),
-    names: first.names,
-    directions: "",
-    size: written.size,
-    is_exact: false,
-  }
-}
-
-// The names on the lines that may begin a speech, and on those of them that have only plain names.
-data Names { all: List<Text> = [], plain: List<Text> = [] }
+// The names on the lines that may begin a speech, and on those of them that have only likely names.
+data Names { all: List<Text> = [], likely: List<Text> = [] }
 
 fn names_in(starts: [Start], is_counted: fn(Start) -> Bool) -> Names {
   var names = Names {}
   for start in starts {
     :speech(opener) = start.begins else continue
-    if not (is_counted(start) and opener.brings_in_names()) { continue }
-    if opener.names.all(name => is_plain(name)) { names.plain.extend(opener.names) }
+    if not (is_counted(start) and opener.form.brings_in_names) { continue }
+    if opener.names.all(name => openers.is_likely_name(name)) { names.likely.extend(opener.names) }
     names.all.extend(opener.names)
   }
 
@@ -310,7 +125,10 @@ fn is_mostly_indented(starts: [Start], names: [Text]) -> Bool {
   var excess = 0
   for start in starts {
     :speech(opener) = start.begins else continue
-    if start.is_in_brackets or not (opener.brings_in_names() or opener.is_among(keys)) { continue }
+    if start.is_in_brackets or not (opener.form.brings_in_names or is_among(opener.names, keys)) {
+      continue
+    }
+
     excess += if start.is_indented { 1 } else { -1 }
   }
 
@@ -321,7 +139,7 @@ fn is_mostly_indented(starts: [Start], names: [Text]) -> Bool {
 data Cast { keys: Set<Text>, is_indented: Bool }
 
 fn Cast.admits(self, opener: Opener, is_indented: Bool) -> Bool {
-  opener.is_among(@keys) and (@is_indented or not (is_indented and opener.has_comma))
+  is_among(opener.names, @keys) and (@is_indented or not is_indented or opener.form.may_be_indented)
 }
 
 // In a script that writes its names in capitals, a line such as "Listen: I won't" is the middle of
@@ -330,17 +148,17 @@ fn Cast.admits(self, opener: Opener, is_indented: Bool) -> Bool {
 fn find_cast(starts: [Start]) -> Cast {
   unindented = names_in(starts, start => not start.is_indented)
   everywhere = names_in(starts, _ => true)
-  is_cast_indented = unindented.plain.is_empty() or is_mostly_indented(starts, everywhere.all)
+  is_cast_indented = unindented.likely.is_empty() or is_mostly_indented(starts, everywhere.all)
   names = if is_cast_indented { everywhere } else { unindented }
-  capitals = names.all.filter(name => is_mostly_capitals(name))
+  capitals = names.all.filter(name => openers.is_mostly_capitals(name))
 
   // Only names with no small letters can rule out the others, or "Mr. T" would cost "Bob" his part.
-  speakers = if names.plain.count(name => is_in_capitals(name)) * 2 >= names.plain.size {
+  speakers = if names.likely.count(name => openers.is_in_capitals(name)) * 2 >= names.likely.size {
     capitals
   } else if capitals.size * 2 >= names.all.size {
     names.all
   } else {
-    names.plain
+    names.likely
   }
 
   Cast { keys: Set.of(speakers.map(name => role_key(name))), is_indented: is_cast_indented }
@@ -380,12 +198,6 @@ fn lead_of(line: Str, open: Size) -> Str {
   line
 }
 
-// Reads the opener that follows a line's lead. `rest` is all of the script from there on.
-fn read_after_lead(lead: Str, rest: Str) -> Opener? {
-  opener = try read_opener(rest)
-  if lead.is_blank() { opener } else { Opener { ..opener, is_exact: false } }
-}
-
 // `visible` has been through `normalize` and `visible_text`.
 fn find_starts(visible: Str) -> List<Start> {
   var starts = List<Start>(), at: Size = 0, depth: Size = 0
@@ -399,13 +211,15 @@ fn find_starts(visible: Str) -> List<Start> {
 
     // If a line inside a direction begins a speech, the script is refused for an unclosed bracket.
     lead = lead_of(text, depth)
-    if depth > 0 and read_opener(lead) is some(opener) and not opener.has_comma {
+    if depth > 0
+        and openers.read(lead, follows_direction: false) is some(opener)
+        and opener.form.may_be_in_brackets {
       starts.push(Start { ..Start.new(:speech(opener), line, 0), is_in_brackets: true })
     }
 
     // The second line of a wrapped opener, such as "his hat) & ANN:", has only some of its names.
-    if read_after_lead(lead, visible[line.at + lead.size..]) is some(opener)
-        and not (depth > 0 and with_ampersands(opener.label).starts_with("&")) {
+    if openers.read(visible[line.at + lead.size..], not lead.is_blank()) is some(opener)
+        and not (depth > 0 and opener.begins_with_join()) {
       starts.push(Start.new(:speech(opener), line, lead.size))
     }
 
