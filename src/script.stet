@@ -1,9 +1,10 @@
 // A play, and how it's read from likely text.
 import unicode
-import ./brackets
 import ./cleaning
+import ./reading/cast { Cast }
 import ./reading/headings { Heading }
 import ./reading/openers { Opener }
+import ./reading/starts
 import ./wording { Wording }
 import ./words { Prose, Word }
 
@@ -83,7 +84,7 @@ pub Problem is Shown {
 
 // Turkish pairs I with ı and İ with i, so for a name's case not to matter, all four are the same.
 // So are the characters that are typed for an apostrophe, and all dashes and hyphens.
-fn role_key(name: Str) -> Text {
+pub fn role_key(name: Str) -> Text {
   visible = cleaning.visible_text(name)
   var key = ""
   for c in unicode.name_key(visible).replace("ı", "i").replace("i\u{307}", "i").chars {
@@ -100,133 +101,6 @@ fn role_key(name: Str) -> Text {
 pub fn Script.find_role(self, name: Str) -> Role? {
   key = role_key(name)
   @roles.find_where(role => role_key(role) == key)
-}
-
-fn is_among(names: [Text], keys: Set<Text>) -> Bool { names.all(name => keys.has(role_key(name))) }
-
-// The names on the lines that may begin a speech, and on those of them that have only likely names.
-data Names { all: List<Text> = [], likely: List<Text> = [] }
-
-fn names_in(starts: [Start], is_counted: fn(Start) -> Bool) -> Names {
-  var names = Names {}
-  for start in starts {
-    :speech(opener) = start.begins else continue
-    if not (is_counted(start) and opener.form.brings_in_names) { continue }
-    if opener.names.all(name => openers.is_likely_name(name)) { names.likely.extend(opener.names) }
-    names.all.extend(opener.names)
-  }
-
-  names
-}
-
-// Whether more of the lines that could begin a speech, if all these names counted, are indented.
-fn is_mostly_indented(starts: [Start], names: [Text]) -> Bool {
-  keys = Set.of(Set.of(names).map(name => role_key(name)))
-  var excess = 0
-  for start in starts {
-    :speech(opener) = start.begins else continue
-    if start.is_in_brackets or not (opener.form.brings_in_names or is_among(opener.names, keys)) {
-      continue
-    }
-
-    excess += if start.is_indented { 1 } else { -1 }
-  }
-
-  excess > 0
-}
-
-// The names that count, and whether an indented line can bring one in.
-data Cast { keys: Set<Text>, is_indented: Bool }
-
-fn Cast.admits(self, opener: Opener, is_indented: Bool) -> Bool {
-  is_among(opener.names, @keys) and (@is_indented or not is_indented or opener.form.may_be_indented)
-}
-
-// In a script that writes its names in capitals, a line such as "Listen: I won't" is the middle of
-// a speech. So there a name only counts if it's written mostly in capitals somewhere. An indented
-// line can't bring in a new name either, unless most speeches are indented.
-fn find_cast(starts: [Start]) -> Cast {
-  unindented = names_in(starts, start => not start.is_indented)
-  everywhere = names_in(starts, _ => true)
-  is_cast_indented = unindented.likely.is_empty() or is_mostly_indented(starts, everywhere.all)
-  names = if is_cast_indented { everywhere } else { unindented }
-  capitals = names.all.filter(name => openers.is_mostly_capitals(name))
-
-  // Only names with no small letters can rule out the others, or "Mr. T" would cost "Bob" his part.
-  speakers = if names.likely.count(name => openers.is_in_capitals(name)) * 2 >= names.likely.size {
-    capitals
-  } else if capitals.size * 2 >= names.all.size {
-    names.all
-  } else {
-    names.likely
-  }
-
-  Cast { keys: Set.of(speakers.map(name => role_key(name))), is_indented: is_cast_indented }
-}
-
-type Beginning = scene(Heading) | speech(Opener)
-
-// `at` is where it begins in the script's visible text.
-data Line { text: Str, at: Size, number: Int }
-
-// A heading, or an opener whose names may or may not count. It's the text from `at` up to `end`.
-data Start {
-  begins: Beginning,
-  at: Size,
-  end: Size,
-  line_number: Int,
-  is_indented: Bool,
-  is_in_brackets: Bool = false,
-}
-
-fn Line.is_indented(self) -> Bool { @text.trim_start().size < @text.size }
-
-fn Start.new(take begins: Beginning, line: Line, column: Size) -> Start {
-  at = line.at + column
-  size = if begins is :speech(opener) { opener.size } else { line.text.size }
-  Start { begins, at, end: at + size, line_number: line.number, is_indented: line.is_indented() }
-}
-
-// Returns the spaces and directions that begin a line, before which `open` brackets were open.
-fn lead_of(line: Str, open: Size) -> Str {
-  var depth = open
-  for (at, c) in unicode.char_indices(line) {
-    if depth == 0 and not (c is ' ' | '\t' or brackets.is_opening(c)) { return line[..at] }
-    depth = brackets.depth_after(c, depth)
-  }
-
-  line
-}
-
-// `visible` has been through `normalize` and `visible_text`.
-fn find_starts(visible: Str) -> List<Start> {
-  var starts = List<Start>(), at: Size = 0, depth: Size = 0
-  for index, text in visible.lines() {
-    line = Line { text, at, number: index + 1 }
-    at += text.size + 1
-    if headings.read(text) is some(heading) {
-      starts.push(Start.new(:scene(heading), line, 0))
-      continue
-    }
-
-    // If a line inside a direction begins a speech, the script is refused for an unclosed bracket.
-    lead = lead_of(text, depth)
-    if depth > 0
-        and openers.read(lead, follows_direction: false) is some(opener)
-        and opener.form.may_be_in_brackets {
-      starts.push(Start { ..Start.new(:speech(opener), line, 0), is_in_brackets: true })
-    }
-
-    // The second line of a wrapped opener, such as "his hat) & ANN:", has only some of its names.
-    if openers.read(visible[line.at + lead.size..], not lead.is_blank()) is some(opener)
-        and not (depth > 0 and opener.begins_with_join()) {
-      starts.push(Start.new(:speech(opener), line, lead.size))
-    }
-
-    for c in text.chars { depth = brackets.depth_after(c, depth) }
-  }
-
-  starts
 }
 
 // What has been read so far. The lines since the last name or heading are in `body`.
@@ -321,17 +195,11 @@ fn Reader.start_scene(edit self, heading: Heading, line_number: Int) {
 // Names and headings are found in the visible text, and what lies between them is read as it is.
 pub fn parse(text: Str) -> Script {
   normal = cleaning.normalize(text)
-  starts = find_starts(cleaning.visible_text(normal))
-  cast = find_cast(starts)
+  found = starts.find(cleaning.visible_text(normal))
+  cast = Cast.of(found)
   var reader = Reader {}, read_to: Size = 0, unread: Str = normal
-  for start in starts {
-    // The second line of a wrapped opener may look like another, as in "his hat) TO ANN:".
-    if start.begins is :speech(opener)
-        and (start.end == read_to or not cast.admits(opener, start.is_indented)) {
-      continue
-    }
-
-    // Anything else that starts inside a wrapped opener is inside its brackets.
+  for start in starts.choose(found, start => cast.admits(start)) {
+    // Anything that starts inside a wrapped opener is inside its brackets.
     if start.at < read_to { fail Problem.unclosed_bracket(reader.body_line) }
 
     (body, rest) = cleaning.cut_visible(unread, start.at - read_to)
