@@ -1,8 +1,8 @@
-import ./script
+import ./reading/reader
 
 // The actor plays ME.
 fn part_in(text: Str) -> Part {
-  parsed = script.parse(text)
+  parsed = reader.parse(text)
   role = parsed.find_role("ME") else panic("he isn't in it")
   Part { script: Frozen.of(parsed), roles: [role] }
 }

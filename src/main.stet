@@ -9,6 +9,7 @@ import extra/term_ui as ui
 import ./app { App }
 import ./pace { Pace }
 import ./part { Part }
+import ./reading/reader
 import ./script { Role }
 import ./trouble_list { TroubleList }
 import ./view
@@ -47,7 +48,7 @@ fn run_on_screen(edit app: App) -> ui.Ending {
 fn main() -> u8 {
   options = cli.read<Options>("cue") catch e { return cli.report(e) }
   text = io.read_text(options.script.path()) catch e { return io.report(1, "cue: {e}") }
-  play = script.parse(text) catch e { return io.report(1, "cue: can't read the script: {e}") }
+  play = reader.parse(text) catch e { return io.report(1, "cue: can't read the script: {e}") }
   var roles = List<Role>()
   for name in options.roles {
     role = play.find_role(name)

@@ -77,7 +77,7 @@ test "a miss is kept beside the script, even if the terminal is closed in mid-sc
   _ = main()
   expect Fs.files.keys().sorted() == ["play.txt", "play.txt.cues"]
   expect Fs.files["play.txt"] == text.bytes
-  list = TroubleList.open("play.txt", script.parse(text))
+  list = TroubleList.open("play.txt", reader.parse(text))
   expect list.has(1) and not list.has(3)
 }
 
@@ -91,7 +91,7 @@ test "a role that isn't in the script, or a pace that's out of range, is refused
 test "a name is one role with either apostrophe, and --role finds it by both" {
   run_as_written()
   text = "O’NEIL: Who is there?\nBOB: Only the miller.\nO'NEIL: Come in then."
-  expect script.parse(text).roles == ["O’NEIL", "BOB"]
+  expect reader.parse(text).roles == ["O’NEIL", "BOB"]
   Fs.files["play.txt"] = copy text.bytes
   name = each("o'neil", "o’neil")
   Env.arguments = ["play.txt", "--role", "{name}"]

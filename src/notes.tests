@@ -1,6 +1,6 @@
 import ./lineup { Passage }
 import ./part { Part }
-import ./script
+import ./reading/reader
 
 const play = """
   ANN: One two three four five six seven eight nine.
@@ -15,7 +15,7 @@ const play = """
   """
 
 fn bob() -> Rehearsal {
-  parsed = script.parse(play)
+  parsed = reader.parse(play)
   passage = lineup.whole_scene(parsed, 0)
   Rehearsal.new(Part { script: Frozen.of(parsed), roles: [1] }, [passage], 120)
 }
@@ -154,7 +154,7 @@ test "where he stops in a drill, the note names that passage's scene and line" {
 
 test "a note quotes as much of his speech as he had to type" {
   opening = "One two three four five six seven eight nine"
-  parsed = script.parse("BOB: {opening} ten, I say.\nBOB: {opening} twenty.")
+  parsed = reader.parse("BOB: {opening} ten, I say.\nBOB: {opening} twenty.")
   passage = lineup.whole_scene(parsed, 0)
   var run = Rehearsal.new(Part { script: Frozen.of(parsed), roles: [0] }, [passage], 120)
   say(edit run, 0, 6, "no")

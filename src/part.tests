@@ -1,9 +1,9 @@
-import ./script
+import ./reading/reader
 import ./words
 
 // The actor plays A and B.
 fn part_in(text: Str) -> Part {
-  Part { script: Frozen.of(script.parse(text)), roles: [0, 1] }
+  Part { script: Frozen.of(reader.parse(text)), roles: [0, 1] }
 }
 
 fn typed(text: Str, is_whole: Bool = false) -> Answer {

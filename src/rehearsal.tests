@@ -1,4 +1,4 @@
-import ./script
+import ./reading/reader
 
 // At this pace, a word of four letters takes half a second, and the pause after a speech is 2s.
 const test_pace: Pace = 120
@@ -16,7 +16,7 @@ const play = """
 
 // Starts the first scene.
 fn rehearse(text: Str, names: [Str], is_abridged: Bool = false) -> Rehearsal {
-  parsed = script.parse(text)
+  parsed = reader.parse(text)
   roles = names.filter_map(name => parsed.find_role(name))
   passage = lineup.whole_scene(parsed, 0)
   Rehearsal.new(Part { script: Frozen.of(parsed), roles }, [passage], test_pace, is_abridged)
@@ -282,7 +282,7 @@ test "a puppeteer can open the scene, and cue himself" {
 }
 
 test "a false start at the end of a passage doesn't count against the next passage" {
-  parsed = script.parse(play)
+  parsed = reader.parse(play)
   passages: List<Passage> = [Passage { first: 0, end: 2 }, Passage { first: 3, end: 5 }]
   var run = Rehearsal.new(Part { script: Frozen.of(parsed), roles: [1] }, passages, test_pace)
   run.play_to(1, 5)
@@ -462,7 +462,7 @@ test "the edges of the cue are exact, whoever gives it and however short it is" 
 // The proofs begin from letters, so this checks that the words as they're written give those.
 fn expect_prompts_accepted(speeches: [Text]) {
   text = speeches.map(speech => "\nME: {speech}").join("")
-  _ = script.parse(text) catch _ { return }
+  _ = reader.parse(text) catch _ { return }
   var run = rehearse(text, ["ME"])
   for _ in 0..run.entrance_count() {
     run.advance(1h)

@@ -1,3 +1,5 @@
+import ./reading/reader
+
 test "an entrance is listed until he has been on cue there twice since his last miss" (
   grades: List<(Bool, Grade)>,
 ) {
@@ -14,7 +16,7 @@ test "an entrance is listed until he has been on cue there twice since his last 
 }
 
 fn last_key(text: Str) -> Text {
-  keys_of(script.parse(text)).last() else panic("it has no speech")
+  keys_of(reader.parse(text)).last() else panic("it has no speech")
 }
 
 const exchange = "ANN: Who is there?\nBOB & RENÉ: Only the miller."
@@ -47,14 +49,14 @@ test "the scene before is no part of a first speech's cue" {
 }
 
 test "entrances that are the same in all three go by their order" {
-  keys = keys_of(script.parse("{exchange}\n{exchange}"))
-  moved = keys_of(script.parse("CY: Hm.\n{exchange}\nACT II\nCY: Well.\n{exchange}"))
+  keys = keys_of(reader.parse("{exchange}\n{exchange}"))
+  moved = keys_of(reader.parse("CY: Hm.\n{exchange}\nACT II\nCY: Well.\n{exchange}"))
   expect keys[1] != keys[3] and (keys[1], keys[3]) == (moved[2], moved[5])
 }
 
 test "no two entrances of a script have one key" (choices: List<u8>) {
   lines = ["A: No.\n", "B: No.\n", "A & B: No!\n", "B & A: No.\n", "Á: No no.\n", "# Next\n"]
   text = "A: No.\n" + choices.map(choice => lines[choice % lines.size]).join("")
-  keys = keys_of(script.parse(text))
+  keys = keys_of(reader.parse(text))
   expect Set.of(keys).size == keys.size
 }

@@ -1,12 +1,13 @@
 import system { FakeDisk }
 import tasks
+import ./reading/reader
 
 with Fs, Disk, FileInfo, FileControl = FakeDisk.new()
 
 const file = "mill.txt.cues"
 const mill = "ANN: Who is there?\nBOB: Only the miller.\nANN: Come in then.\nBOB: Thank you kindly."
 
-fn start(text: Str = mill) -> TroubleList { TroubleList.open("mill.txt", script.parse(text)) }
+fn start(text: Str = mill) -> TroubleList { TroubleList.open("mill.txt", reader.parse(text)) }
 
 fn TroubleList.listed(self) -> List<Size> {
   List.filled_by(@keys.size, index => Size(index)).filter(index => @has(index))

@@ -33,7 +33,7 @@ fn is_mostly_indented(found: [Start], names: [Text]) -> Bool {
   var excess = 0
   for start in found {
     :speech(opener) = start.begins else continue
-    if start.position is :in_direction { continue }
+    if start.position is :in_wrapped_direction { continue }
     if opener.form.brings_in_names or are_among(opener.names, keys) {
       excess += if start.is_indented { 1 } else { -1 }
     }

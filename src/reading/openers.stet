@@ -4,16 +4,23 @@ import ../brackets
 import ../words
 
 // How an opener is written. Any form but the usual one may be part of a sentence, so it brings in
-// no names, and only begins a speech if they count from other lines. The other columns say whether
-// it can do so where the cast isn't indented and it is, and inside a bracket that's still open.
+// no names, and only begins a speech if they count from other lines. The second column is about an
+// indented line where the cast isn't indented, and the third about a line inside a direction.
 pub table Form       | brings_in_names: Bool | may_be_indented: Bool | may_be_in_brackets: Bool {
-  comma              | false                 | false                 | false  // OTTO, rising:
-  colon_in_direction | false                 | true                  | true  // OTTO (to Ann: softly) Hello
-  after_direction    | false                 | true                  | true  // [Enter OTTO.] OTTO:
-  more_words         | false                 | true                  | true  // OTTO (aside) to ANN:
-  wrapped            | false                 | true                  | true  // A line ends inside its direction.
-  long_name          | false                 | true                  | true  // The Old Man of the Sea:
-  usual              | true                  | true                  | true  // OTTO: or OTTO (aside) & ANN:
+  // OTTO, rising:
+  comma              | false                 | false                 | false
+  // OTTO (to Ann: softly) Hello
+  colon_in_direction | false                 | true                  | true
+  // [Enter OTTO.] OTTO:
+  after_direction    | false                 | true                  | true
+  // OTTO (aside) to ANN:
+  more_words         | false                 | true                  | true
+  // "OTTO (shaking the snow", and on the next line "from his hat):"
+  wrapped            | false                 | true                  | true
+  // The Old Man of the Sea:
+  long_name          | false                 | true                  | true
+  // OTTO: or OTTO (aside) & ANN:
+  usual              | true                  | true                  | true
 }
 
 pub data Opener {

@@ -7,7 +7,7 @@ import ./openers { Opener }
 pub type Beginning = scene(Heading) | speech(Opener)
 
 // Where an opener stands to a direction that was still open when its line began.
-pub type Position = clear | in_direction | after_direction
+pub type Position = clear | in_wrapped_direction | after_wrapped_direction
 
 // A heading, or an opener whose names may or may not count. It's the text from `at` up to `end`.
 pub data Start {
@@ -35,7 +35,8 @@ fn Line.start(self, take begins: Beginning, column: Size, position: Position) ->
 // so by ending at the same colon as the start before it, once that has been chosen.
 fn Start.is_second_line(self, chosen_before: [Start]) -> Bool {
   :speech(opener) = @begins else return false
-  (@position is :after_direction and opener.begins_with_join()) or chosen_before.last()?.end == @end
+  (@position is :after_wrapped_direction and opener.begins_with_join())
+    or chosen_before.last()?.end == @end
 }
 
 // Returns the spaces and directions that begin a line, before which `open` brackets were open.
@@ -65,12 +66,12 @@ pub fn find(visible: Str) -> List<Start> {
     if depth > 0
         and openers.read(lead, follows_direction: false) is some(opener)
         and opener.form.may_be_in_brackets {
-      starts.push(line.start(:speech(opener), 0, :in_direction))
+      starts.push(line.start(:speech(opener), 0, :in_wrapped_direction))
     }
 
     rest = visible[line.at + lead.size..]
     if openers.read(rest, follows_direction: not lead.is_blank()) is some(opener) {
-      position: Position = if depth > 0 { :after_direction } else { :clear }
+      position: Position = if depth > 0 { :after_wrapped_direction } else { :clear }
       start = line.start(:speech(opener), lead.size, position)
       if not start.is_second_line(chosen_before: []) { starts.push(start) }
     }

@@ -1,6 +1,6 @@
 // Names, as they decide which speeches are his.
 import system { FakeDisk }
-import ../script
+import ../reading/reader
 import ./seat { Seat, bob_at, mill_with }
 
 with Fs, Disk, FileInfo, FileControl = FakeDisk.new()
@@ -26,7 +26,7 @@ test "the next speaker's name and words aren't part of his speech" {
 }
 
 test "a role with small letters in its name can be rehearsed" {
-  role = script.parse(visitors).find_role("dr. rank") else panic("he isn't in the cast")
+  role = reader.parse(visitors).find_role("dr. rank") else panic("he isn't in the cast")
   var seat = Seat.new(visitors, [role])
   expect seat.press("").contains("1 entrance")
   _ = seat.press("\r")
@@ -72,7 +72,7 @@ test "an invisible character in his name or beside it doesn't lose him the line"
   name =
     each("\u{200e}BOB", "BOB\u{200f}", "\u{200b}BOB", "\u{feff}BOB", "B\u{ad}OB", "BO\u{2060}B")
   text = mill_with(4, "{name}: Never.")
-  expect script.parse(text).roles == ["ANN", "BOB", "CAT"]
+  expect reader.parse(text).roles == ["ANN", "BOB", "CAT"]
   var menu = Seat.new(text, [1]), seat = bob_at("wet?", text)
   expect menu.read().contains("2 entrances") and not seat.wait(1s).contains("Never")
   screen = seat.read("never\r")
@@ -86,7 +86,7 @@ test "a shared speech is his and Cat's, whatever directions follow their names" 
     "CAT (aside) & BOB (off) shouting",
   )
   text = mill_with(4, "{head}: Never.")
-  expect script.parse(text).roles == ["ANN", "BOB", "CAT"]
+  expect reader.parse(text).roles == ["ANN", "BOB", "CAT"]
   for (role, detail) in [(0, "1 entrance"), (1, "2 entrances"), (2, "2 entrances")] {
     expect Seat.new(text, [Size(role)]).app.exercises[0].detail == detail
   }

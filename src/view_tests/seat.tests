@@ -5,7 +5,7 @@ import extra/tui { Frame }
 import ../app { App }
 import ../pace { Pace }
 import ../part { Part }
-import ../script
+import ../reading/reader
 import ../trouble_list { TroubleList }
 import ../view
 
@@ -25,7 +25,7 @@ pub fn Seat.new(
   size: (Int, Int) = (80, 24),
   pace: Pace = test_pace,
 ) -> Seat {
-  part = Part { script: Frozen.of(script.parse(text)), roles }
+  part = Part { script: Frozen.of(reader.parse(text)), roles }
   list = TroubleList.open("mill.txt", part.script.value)
   Seat { app: App.new(part, list, pace, 0), session: ui.Session.new(size) }
 }

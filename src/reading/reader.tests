@@ -1,3 +1,5 @@
+import ../wording { Wording }
+
 fn labels(text: Str) -> List<Text> { parse(text).speeches.map(speech => speech.label) }
 
 test "a name and a colon begin a speech" {
