@@ -1,4 +1,8 @@
 import ../wording { Wording }
+import ./playwright {
+  Count, Entry, Lettering, Name, Notation, Number, Playwright, Sharer, Staging, directions, endings,
+  false_names, joins, leads, partings, pick, place_names, rank, spell, unwrapped,
+}
 
 fn labels(text: Str) -> List<Text> { parse(text).speeches.map(speech => speech.label) }
 
@@ -323,243 +327,14 @@ test "every speech has words and a speaker, and is in one scene" (choices: List<
   }
 }
 
-// The tests below write a play as README.md describes, and expect to read the same play back.
-
-type Number = Int where 1 <= it <= 99
-type Notation = digits | roman | hyphenated | spaced
-
-fn spell(number: Number, notation: Notation) -> Text {
-  small = """
-    Zero One Two Three Four Five Six Seven Eight Nine
-    Ten Eleven Twelve Thirteen Fourteen Fifteen Sixteen Seventeen Eighteen Nineteen
-    """.words()
-    .list()
-  round = "Twenty Thirty Forty Fifty Sixty Seventy Eighty Ninety".words().list()
-  (high, low) = (number / 10, number % 10)
-  match notation {
-    :digits => "{number}"
-    :roman if number >= 90 => "{number}"  // A heading's numeral has no C.
-    :roman => ["", "X", "XX", "XXX", "XL", "L", "LX", "LXX", "LXXX"][high]
-      + ["", "I", "II", "III", "IV", "V", "VI", "VII", "VIII", "IX"][low]
-    _ if number < 20 => small[number]
-    _ if low == 0 => round[high - 2]
-    :hyphenated => "{round[high - 2]}-{small[low]}"
-    :spaced => "{round[high - 2]} {small[low]}"
-  }
-}
-
-type Lettering = capitals | title | sentence
-data Count { number: Number, notation: Notation, lettering: Lettering }
-
-// Returns a text such as "Act Twenty-One".
-fn Count.after(self, word: Str) -> Text {
-  number = spell(@number, @notation)
-  match @lettering {
-    :capitals => "{word} {number}".upper_ascii()
-    :title => "{word} {number}"
-    :sentence => "{word} {number.lower_ascii()}"
-  }
-}
-
-fn pick(options: [Str], choice: u8) -> Text { options[choice % options.size] }
-
-const partings = [
-  " ", "   ", "\t", ", ", ",", ". ", ": ", "-", " - ", " -- ", "—", " – ", ".—", "; ", ";", " ; ",
-]
-
-const place_names = [
-  "", ".", ". The mill", ": A heath", ", the yard", " - One day on", " (Night)", " [The mill]",
-  "[night]",
-]
-
-// Each of these names has more capital letters than small ones.
-data Name { prefix: u8, surname: u8 }
-
-fn Name.spell(self) -> Text {
-  pick(["", "Dr. ", "Mrs. ", "1st ", "Mc", "Mac", "The "], @prefix)
-    + pick(["RANK", "O'NEIL", "ÉLÈVE", "ИВАН", "OLD MAN OF THE SEA"], @surname)
-}
-
-// In a script that writes its names in capitals, none of these is a name.
-const not_names = ["Listen", "Mrs. X", "Éééé OK", "de WINTER", "Well, RANK", "I tell you once more"]
-
-const directions = [" (aside)", " [off]", "(to Ann: softly)", " (one (two): three) [four]"]
-
-// A direction may run over a line's end at any ~.
-const leads = ["", "[Enter~RANK.] ", "(A knock.)", "[Night.] (It~says:~no~(twice)) "]
-
-const manners = [
-  "",
-  ", rising",
-  ",turning to RANK",
-  ", wet, and cold",
-  ", off (to~RANK)",
-  " (shaking~off~the~snow)",
-  " [to~RANK]",
-  " (he says:~well,~no)",
-  " (one~(two):~three) [four~Five]",
-  " (in~turn) to RANK",
-]
-
-data Staging { lead: u8, manner: u8, wraps: [Bool; 5] }
-
-// Returns what comes before the colon.
-fn Staging.around(self, name: Str) -> Text {
-  var head = ""
-  for at, piece in "{pick(leads, @lead)}{name}{pick(manners, @manner)}".split('~').list() {
-    if at > 0 {
-      head.add(if @wraps[at % @wraps.size] { "\n" } else { " " })
-    }
-
-    head.add(piece)
-  }
-
-  head
-}
-
-type Entry =
-  | act(Count, name: u8)
-  | scene(Count, name: u8)
-  | act_and_scene(act: Count, parting: u8, scene: Count, name: u8)
-  | speech(Name)
-  | shared_speech(Name, Name)
-  // A speech whose second line begins like a heading.
-  | remark(Name, Count, form: u8)
-  // A speech whose second line begins like another speech.
-  | aside(Name, form: u8)
-  // A speech with a direction after any of its names.
-  | directed(Name, u8?, List<(Name, u8?)>)
-  // A speech whose second line has a capital, a direction and then a colon.
-  | musing(Name, direction: u8)
-  // Two speeches, for the second of which the name has no capital but its first.
-  | twice(Name)
-  // Two speeches, the second of which has directions around its name.
-  | staged(Name, Staging)
-
-// What a speech should be read as.
-data Said { scene: Size, title: Text, speakers: List<Text>, text: Text }
-
-type Playwright {
-  text: Text = "",
-  said: List<Said> = [],
-  act: Text = "",
-  title: Text = "Scene 1",
-  // The titles of the scenes that have speeches, as they're written.
-  titles: List<Text> = [],
-  scene: Size = 0,
-}
-
-fn Playwright.head(edit self, line: Str, title: Str) {
-  @text.add("{line}\n")
-  @title = title
-  if @said.last() is some(last) { @scene = last.scene + 1 }
-}
-
-fn Playwright.speak(edit self, names: [Name], more: Str = "") {
-  speakers = names.map(name => name.spell())
-  @speak_as(speakers.join(" & "), speakers, more)
-}
-
-fn Playwright.speak_as(edit self, label: Str, speakers: List<Text>, more: Str = "") {
-  lines = "Speech {@said.size}.\n{more}".trim()
-  @text.add("{label}: {lines}\n")
-  var text = lines.replace("\n", " ")
-  for direction in directions { text = text.replace(direction, "") }
-  if @scene == @titles.size { @titles.push(@title) }
-  count = @titles.count(title => title == @title)
-  title = if count == 1 { @title } else { "{@title} ({count})" }
-  @said.push(Said { scene: @scene, title, speakers, text })
-}
-
-fn Playwright.write(edit self, entry: Entry) {
-  match entry {
-    :act(count, name) => {
-      line = count.after("Act") + pick(place_names, name)
-      @act = line
-      @head(line, line)
-    }
-    :scene(count, name) => {
-      line = count.after("Scene") + pick(place_names, name)
-      @head(line, if @act.is_empty() { line } else { "{@act}, {line}" })
-    }
-    :act_and_scene(act, parting, scene, name) => {
-      @act = act.after("Act")
-      line = @act + pick(partings, parting) + scene.after("Scene") + pick(place_names, name)
-      @head(line, line)
-    }
-    :speech(name) => @speak([name])
-    :shared_speech(one, other) => @speak([one, other])
-    :aside(name, form) => @speak([name], "{pick(not_names, form)}: no.")
-    :directed(first, direction, others) => {
-      cast = [(first, direction)][..] + others.first_items(2)
-      written = cast.map(((name, choice)) => {
-        name.spell() + (choice.map(some_choice => pick(directions, some_choice)) else "")
-      })
-
-      @speak_as(written.join(" and "), cast.map(((name, _)) => name.spell()))
-    }
-    :musing(name, direction) => @speak([name], "I{pick(directions, direction)} tell you: no.")
-    :twice(name) => {
-      @speak([name])
-      first = unicode.first_graphemes(name.spell(), 1)
-      @speak_as(first + unicode.lower(name.spell().trim_prefix(first)), [name.spell()])
-    }
-    :staged(name, staging) => {
-      @speak([name])
-      @speak_as(staging.around(name.spell()), [name.spell()])
-    }
-    :remark(name, count, form) => {
-      (act, scene) = (count.after("Act"), count.after("Scene"))
-      sentences: List<Text> = [
-        "{scene} was bad enough.",
-        "{act} scene at a time, dear.",
-        "{act} {scene} was dull.",
-        "{act}, {count.after("scene").lower_ascii()} was dull.",
-        "{act}; {count.after("scene").lower_ascii()} was dull.",
-        "{act}; we can rest later.",
-        "{scene}; that was the worst.",
-        "{act}, {scene}.".lower_ascii(),
-        "Act your age.",
-        "Act civil.",
-        "Scenery, at last.",
-        "#{count.number} bus, please.",
-        "#blessed, she calls it.",
-      ]
-      @speak([name], sentences[form % sentences.size])
-    }
-  }
-}
-
-const rank = Name { prefix: 0, surname: 0 }
-
-fn expect_read_back(entries: [Entry]) {
-  var playwright = Playwright {}
-  for entry in entries { playwright.write(entry) }
-
-  // An aside only stays in its speech if at least half of the names are all capitals.
-  closing_count = if entries.any(entry => entry is :aside(_, _)) { entries.size * 3 } else { 1 }
-  for _ in 0..closing_count { playwright.write(:speech(rank)) }
-  playwright.expect_read_back()
-}
-
-fn Playwright.expect_read_back(self) {
-  script = parse(@text)
-  expect @said == script.speeches.map(speech => Said {
-    scene: speech.scene,
-    title: script.scenes[speech.scene].title,
-    speakers: speech.speakers.map(role => script.roles[role]),
-    text: words.spoken_text(speech.words),
-  })
-}
-
 test "each speech has its own words, speakers and scene" (entries: List<Entry>) {
-  expect_read_back(entries)
+  Playwright.of(entries).expect_read_back()
 }
 
 type HeadingEntry = Entry where it is :act(_, _) | :scene(_, _) | :act_and_scene(_, _, _, _)
 
 test "headings make no difference to who says what" (names: [u8; 4], heading: HeadingEntry) {
-  var playwright = Playwright {}
+  var playwright = Playwright()
   playwright.write(heading)
   lines = names.map(name => pick(["ANN", "Dr. RANK", "Listen", "Bob", "  CY"], name) + ": No.\n")
   for count in 1..=lines.size {
@@ -588,7 +363,7 @@ test "a play reads the same with any kinds of space and line ending" (
   entries: List<Entry>,
   choices: [u8; 7],
 ) {
-  var playwright = Playwright {}
+  var playwright = Playwright()
   playwright.speak([rank], "  NB: this is indented.")
   for entry in entries { playwright.write(entry) }
 
@@ -631,7 +406,7 @@ test "a play reads the same with invisible characters anywhere in it" (
   entries: List<Entry>,
   choices: [u8?; 7],
 ) {
-  var playwright = Playwright {}
+  var playwright = Playwright()
   playwright.speak([rank], "  NB: this is indented.\n\u{c}NB, on a new page.")
   for entry in entries { playwright.write(entry) }
 
@@ -715,27 +490,27 @@ test "every number can head an act or a scene, or be part of a sentence" {
   for number in 1..=99 {
     count = Count { number, notation, lettering }
     choice = u8(number)
-    expect_read_back([
+    Playwright.of([
       :remark(rank, count, 0),
       :act(count, choice),
       :remark(rank, count, choice),
       :act_and_scene(count, choice, count, choice),
       :speech(rank),
       :scene(count, choice),
-    ])
+    ]).expect_read_back()
   }
 }
 
 test "any mark that parts an act from its scene goes with any way of naming them" {
   count = Count { number: 2, notation: :digits, lettering: :title }
   (parting, name) = (u8(each(0..partings.size)), u8(each(0..place_names.size)))
-  expect_read_back([
+  Playwright.of([
     :act(count, name),
     :speech(rank),
     :act_and_scene(count, parting, count, name),
     :speech(rank),
     :scene(count, name),
-  ])
+  ]).expect_read_back()
 }
 
 test "every dash and hyphen in Unicode does for a heading or a name what the usual one does" {
@@ -815,61 +590,27 @@ test "of the words made of I, V, X and L, just the numerals head an act" {
 
 test "every kind of name can speak, whether such names are many or few" {
   name = Name { prefix: u8(each(0..7)), surname: u8(each(0..5)) }
-  expect_read_back([:speech(name), :speech(name), :shared_speech(rank, name), :speech(name)])
-  expect_read_back([:twice(name)])
-  for form in 0..not_names.size { expect_read_back([:speech(rank), :aside(name, u8(form))]) }
+  Playwright.of([:speech(name), :speech(name), :shared_speech(rank, name), :speech(name)])
+    .expect_read_back()
+  Playwright.of([:twice(name)]).expect_read_back()
+  for form in 0..false_names.size {
+    Playwright.of([:speech(rank), :false_name(name, u8(form))]).expect_read_back()
+  }
 }
 
 test "every way of staging a speech gives it to its speaker, on the line that has his name" {
   staging = Staging {
     lead: u8(each(0..leads.size)),
-    manner: u8(each(0..manners.size)),
+    ending: u8(each(0..endings.size)),
     wraps: [each(false, true); 5],
   }
 
-  expect_read_back([:staged(Name { prefix: 1, surname: 1 }, staging)])
+  Playwright.of([:staged(Name { prefix: 1, surname: 1 }, staging)]).expect_read_back()
 
   head = staging.around("OTTO")
   script = parse("OTTO: One.\n{head}: Two.\nOTTO: Three.")
   expect script.speeches.map(speech => speech.line_number)
     == [1, 2 + head.cut_text("OTTO").0.count("\n"), 3 + head.count("\n")]
-}
-
-const joins = [" & ", "&", " and ", " AND ", "\tand\t", "/", ", ", ", and "]
-
-// What may follow any of a speech's names, and what may only follow the last.
-const asides = ["", " (aside)", "[to~RANK & ANN, softly]", " (one~(two):~three) [four]"]
-
-const addresses = [
-  " (off) shouting",
-  " (off), shouting",
-  " (off) and then shouting",
-  " (off) to ANN & RANK",
-  " (off) to ANN (softly) and RANK, rising",
-  ", rising, and ANN",
-  ", turning to ANN (softly) and RANK",
-  ", to ANN [softly] & RANK (loudly), ANN",
-  ", to ANN (softly) and DAN",
-]
-
-data Sharer { name: Name, aside: u8, join: u8 }
-
-// `manner` follows the last name.
-fn expect_shared(sharers: [Sharer], lead: Str, manner: Str, is_wrapped: Bool) {
-  var playwright = Playwright {}, head = "{lead}"
-  playwright.speak_as("ANN", ["ANN"])
-  playwright.speak([rank])
-  for at, sharer in sharers {
-    playwright.speak([sharer.name])
-    head.add(sharer.name.spell())
-    if at + 1 < sharers.size {
-      head.add(pick(asides, sharer.aside) + pick(joins, sharer.join))
-    }
-  }
-
-  head = (head + manner).replace("~", if is_wrapped { "\n" } else { " " })
-  playwright.speak_as(head, sharers.map(sharer => sharer.name.spell()))
-  playwright.expect_read_back()
 }
 
 test "a speech goes to just its speakers, however the forms for names are combined" (
@@ -878,17 +619,21 @@ test "a speech goes to just its speakers, however the forms for names are combin
   staging: Staging,
 ) {
   sharers = [first][..] + others.first_items(3)
-  for manner in manners[..] + addresses[..] {
-    expect_shared(sharers, pick(leads, staging.lead), manner, staging.wraps[0])
+  for ending in endings {
+    Playwright.sharing(sharers, pick(leads, staging.lead), ending, staging.wraps[0])
+      .expect_read_back()
   }
 }
 
 test "any direction after a shared speech's first name goes with any form of its last" {
-  (aside, join) = (u8(each(0..asides.size)), u8(each(0..joins.size)))
+  (choice, join) = (each(0..=directions.size), u8(each(0..joins.size)))
+  direction: u8? = if choice < directions.size { u8(choice) } else { none }
   sharers =
-    List.filled_by(2, at => Sharer { name: Name { prefix: 1, surname: u8(at) }, aside, join })
-  for manner in manners[..] + addresses[..] {
-    for is_wrapped in [false, true] { expect_shared(sharers, "", manner, is_wrapped) }
+    List.filled_by(2, at => Sharer { name: Name { prefix: 1, surname: u8(at) }, direction, join })
+  for ending in endings {
+    for is_wrapped in [false, true] {
+      Playwright.sharing(sharers, "", ending, is_wrapped).expect_read_back()
+    }
   }
 }
 
@@ -928,8 +673,7 @@ test "no way of staging a speech brings in a role, or changes which names count"
   head = staging.around("OTTO")
 
   // This is the usual form, which does bring in a name.
-  is_bracketed = head.starts_with("OTTO ") and not head.ends_with("RANK")
-  if head == "OTTO" or (is_bracketed and not head.contains("\n")) { return }
+  if head == "OTTO" or directions.any(direction => head == "OTTO{unwrapped(direction)}") { return }
 
   expect labels("ANN: One.\nListen: two.\n{head}: Three.") == ["ANN"]
   expect labels("Ann: One.\nBob: Two.\nALL: Three.\n{head}: Four.") == ["Ann", "Bob", "ALL"]
