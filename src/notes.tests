@@ -1,6 +1,5 @@
 import ./lineup { Passage }
-import ./part { Part }
-import ./reading/reader
+import ./rehearsal { play_to, press, rehearse }
 
 const play = """
   ANN: One two three four five six seven eight nine.
@@ -14,30 +13,20 @@ const play = """
   BOB: Secrets are kept under the mat.
   """
 
-fn bob() -> Rehearsal {
-  parsed = reader.parse(play)
-  passage = lineup.whole_scene(parsed, 0)
-  Rehearsal.new(Part { script: Frozen.of(parsed), roles: [1] }, [passage], 120)
-}
-
-// Says this once the word appears, and `delay` has passed.
-fn say(edit run: Rehearsal, turn: Size, word: Size, text: Str, delay: Duration = 0s) {
-  for _ in 0..10_000 {
-    if (run.turn, run.spoken) != (turn, word) { run.advance(12500us) }
-  }
-
-  run.advance(delay)
-  for char in text.chars { run.type_char(char) }
-  run.submit()
-}
-
 test "late, early and mistaken entrances are listed with their cues" {
-  var run = bob()
-  say(edit run, 1, 9, "first of all", 3200ms)
-  say(edit run, 3, 2, "second")
-  say(edit run, 3, 5, "second thoughts are")
-  say(edit run, 5, 3, "secrets are kept", 2s)
-  say(edit run, 7, 1, "no")
+  var run = rehearse(play, ["BOB"])
+  play_to(edit run, 1, 9)
+  run.advance(3200ms)
+  press(edit run, "first of all\r")
+  play_to(edit run, 3, 2)
+  press(edit run, "second\r")
+  play_to(edit run, 3, 5)
+  press(edit run, "second thoughts are\r")
+  play_to(edit run, 5, 3)
+  run.advance(2s)
+  press(edit run, "secrets are kept\r")
+  play_to(edit run, 7, 1)
+  press(edit run, "no\r")
   run.advance(1m)
   notes = of(run)
   expect notes.tally == "3 entrances: 1 late, 1 early, 1 mistaken."
@@ -79,9 +68,10 @@ test "late, early and mistaken entrances are listed with their cues" {
 }
 
 test "stopping partway keeps a false start, and quotes nothing that wasn't reached" {
-  var run = bob()
-  say(edit run, 1, 9, "first of all")
-  say(edit run, 3, 1, "")
+  var run = rehearse(play, ["BOB"])
+  play_to(edit run, 1, 9)
+  press(edit run, "first of all\r")
+  play_to(edit run, 3, 1)
   run.ask_for_prompt()
   notes = of(run)
   expect notes.tally == "3 entrances: 1 on cue, 2 not reached."
@@ -90,12 +80,15 @@ test "stopping partway keeps a false start, and quotes nothing that wasn't reach
 }
 
 test "an entrance with every fault has one note, which gives them all" {
-  var run = bob()
-  say(edit run, 1, 2, "first")
-  say(edit run, 1, 8, "first of")
+  var run = rehearse(play, ["BOB"])
+  play_to(edit run, 1, 2)
+  press(edit run, "first\r")
+  play_to(edit run, 1, 8)
+  press(edit run, "first of\r")
   run.advance(3s)
   run.ask_for_prompt()
-  say(edit run, 1, 9, "last of all", 1m)
+  run.advance(1m)
+  press(edit run, "last of all\r")
   [note] = of(run).items else panic("expected one note")
   expect note.grade == some(:mistaken)
   expect note.lines[2..] == [
@@ -108,12 +101,16 @@ test "an entrance with every fault has one note, which gives them all" {
 }
 
 test "the note where he stopped gives the place, the cue and each fault, but not his speech" {
-  var run = bob()
-  say(edit run, 1, 9, "first of all")
-  say(edit run, 3, 2, "second")
-  say(edit run, 3, 5, "", 3s)
+  var run = rehearse(play, ["BOB"])
+  play_to(edit run, 1, 9)
+  press(edit run, "first of all\r")
+  play_to(edit run, 3, 2)
+  press(edit run, "second\r")
+  play_to(edit run, 3, 5)
+  run.advance(3s)
   run.ask_for_prompt()
-  say(edit run, 3, 5, "second thoughts", 1m)
+  run.advance(1m)
+  press(edit run, "second thoughts\r")
   notes = of(run)
   expect notes.tally == "3 entrances: 1 on cue, 1 prompted, 1 not reached."
   expect notes.items == [
@@ -132,9 +129,11 @@ test "the note where he stopped gives the place, the cue and each fault, but not
 }
 
 test "if he began on his cue, typing slowly and then stopping doesn't make him late" {
-  var run = bob()
-  say(edit run, 1, 2, "first")
-  say(edit run, 1, 9, "first of")
+  var run = rehearse(play, ["BOB"])
+  play_to(edit run, 1, 2)
+  press(edit run, "first\r")
+  play_to(edit run, 1, 9)
+  press(edit run, "first of\r")
   run.advance(1m)
   notes = of(run)
   expect notes.tally == "3 entrances: 3 not reached."
@@ -143,10 +142,11 @@ test "if he began on his cue, typing slowly and then stopping doesn't make him l
 
 test "where he stops in a drill, the note names that passage's scene and line" {
   passages: List<Passage> = [Passage { first: 7, end: 8 }, Passage { first: 0, end: 2 }]
-  var run = Rehearsal.new(bob().part, passages, 120)
+  var run = Rehearsal.new(rehearse(play, ["BOB"]).part, passages, 120)
   run.advance(1m)
   expect of(run).items.map(note => note.place) == ["ACT II, line 9"]
-  say(edit run, 0, 6, "secrets are kept")
+  play_to(edit run, 0, 6)
+  press(edit run, "secrets are kept\r")
   run.advance(1m)
   expect of(run).items.map(note => note.place) == ["ACT II, line 9", "Scene 1, line 2"]
   expect of(run).tally == "2 entrances: 2 late."
@@ -154,9 +154,8 @@ test "where he stops in a drill, the note names that passage's scene and line" {
 
 test "a note quotes as much of his speech as he had to type" {
   opening = "One two three four five six seven eight nine"
-  parsed = reader.parse("BOB: {opening} ten, I say.\nBOB: {opening} twenty.")
-  passage = lineup.whole_scene(parsed, 0)
-  var run = Rehearsal.new(Part { script: Frozen.of(parsed), roles: [0] }, [passage], 120)
-  say(edit run, 0, 6, "no")
+  var run = rehearse("BOB: {opening} ten, I say.\nBOB: {opening} twenty.", ["BOB"])
+  play_to(edit run, 0, 6)
+  press(edit run, "no\r")
   expect of(run).items[0].lines[1] == "BOB: “{opening} ten,…”"
 }

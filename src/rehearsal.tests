@@ -15,7 +15,7 @@ const play = """
   """
 
 // Starts the first scene.
-fn rehearse(text: Str, names: [Str], is_abridged: Bool = false) -> Rehearsal {
+pub fn rehearse(text: Str, names: [Str], is_abridged: Bool = false) -> Rehearsal {
   parsed = reader.parse(text)
   roles = names.filter_map(name => parsed.find_role(name))
   passage = lineup.whole_scene(parsed, 0)
@@ -23,18 +23,29 @@ fn rehearse(text: Str, names: [Str], is_abridged: Bool = false) -> Rehearsal {
 }
 
 // Plays up to the instant that this word of this turn appears.
-fn Rehearsal.play_to(edit self, turn: Size, word: Size) {
+pub fn play_to(edit run: Rehearsal, turn: Size, word: Size) {
   for _ in 0..200_000 {
-    if (@turn, @spoken) == (turn, word) { return }
-    @advance(500us)
+    if (run.turn, run.spoken) == (turn, word) { return }
+    run.advance(500us)
   }
 
-  panic("it stopped at word {@spoken} of turn {@turn}")
+  panic("it stopped at word {run.spoken} of turn {run.turn}")
+}
+
+pub fn press(edit run: Rehearsal, keys: Str) {
+  for key in keys.chars {
+    match key {
+      '\r' => run.submit()
+      '\t' => run.ask_for_prompt()
+      '\x7f' => run.erase_char()
+      else => run.type_char(key)
+    }
+  }
 }
 
 test "words appear at speaking pace, with a pause between speeches" {
   var run = rehearse(play, [])
-  run.play_to(3, 1)
+  play_to(edit run, 3, 1)
   run.advance(499ms)
   expect run.spoken == 1
   run.advance(1001ms)
@@ -47,7 +58,7 @@ test "words appear at speaking pace, with a pause between speeches" {
 
 test "the word after an ellipsis comes in its own time, with a space or without" {
   var run = rehearse("ANN: Well{each("...", "..", "…")}{each("", " ")}then go", [])
-  run.play_to(1, 1)
+  play_to(edit run, 1, 1)
   run.advance(999ms)
   expect run.spoken == 1
   run.advance(1ms)
@@ -56,7 +67,7 @@ test "the word after an ellipsis comes in its own time, with a space or without"
 
 test "any dash takes the same breath" {
   var run = rehearse("ANN: Well{each("—", "--", "–", "―", " - ", " \u{2010} ")}then go", [])
-  run.play_to(1, 1)
+  play_to(edit run, 1, 1)
   run.advance(749ms)
   expect run.spoken == 1
   run.advance(1ms)
@@ -75,37 +86,26 @@ test "the scene waits for him, and keeps his speech hidden" {
   expect run.heard().map(speech => speech.label) == ["Stage manager", "ANN"] and not run.is_over
 }
 
-fn Rehearsal.press(edit self, keys: Str) {
-  for key in keys.chars {
-    match key {
-      '\r' => @submit()
-      '\t' => @ask_for_prompt()
-      '\x7f' => @erase_char()
-      else => @type_char(key)
-    }
-  }
-}
-
 // Bob's first cue has five words.
 fn bob_at(word: Size) -> Rehearsal {
   var run = rehearse(play, ["BOB"])
-  run.play_to(1, word)
+  play_to(edit run, 1, word)
   run
 }
 
 test "he's on cue from the last word until the pause is over" {
   var run = bob_at(5)
   run.advance(each(0ms, 1999ms))
-  run.press("i")
+  press(edit run, "i")
   run.advance(1m)
-  run.press("t is open\r")
+  press(edit run, "t is open\r")
   expect run.marks == [Mark { turn: 2 }] and (run.turn, run.spoken) == (2, 3)
 }
 
 test "he's early until the last word appears" {
   var run = bob_at(4)
   run.advance(each(0ms, 499ms))
-  run.press("it is open\r")
+  press(edit run, "it is open\r")
   expect run.marks.is_empty()
   expect run.false_starts == [FalseStart { turn: 1, spoken: 4, said: "it is open" }]
 }
@@ -113,9 +113,9 @@ test "he's early until the last word appears" {
 test "after the pause he's late, and only a letter holds his place" {
   (keys, late_by) = each(("", some(2s)), (" .", some(2s)), ("x", none))
   var run = bob_at(5)
-  run.press(keys)
+  press(edit run, keys)
   run.advance(2s)
-  run.press("\x7fit is open\r")
+  press(edit run, "\x7fit is open\r")
   expect run.marks == [Mark { turn: 2, late_by }]
   expect run.marks[0].grade() == if late_by is none { :on_cue } else { :late }
 }
@@ -127,7 +127,7 @@ test "slowing down gives him longer, but not once he's late" {
   run.set_pace(100)
   run.set_pace(60)
   run.advance(1s)
-  run.press("it is open\r")
+  press(edit run, "it is open\r")
   expect run.marks.map(mark => mark.grade()) == [grade]
 }
 
@@ -135,21 +135,21 @@ test "being late once doesn't make him late again" {
   var run = bob_at(5)
   run.advance(2s)
   run.set_pace(test_pace)
-  run.press("it is open\r")
-  run.play_to(4, 3)
-  run.press("i have lost\r")
+  press(edit run, "it is open\r")
+  play_to(edit run, 4, 3)
+  press(edit run, "i have lost\r")
   expect run.marks == [Mark { turn: 2, late_by: 2s }, Mark { turn: 5 }]
 }
 
 test "a false start stops the scene, shows nothing, and counts against the next entrance" {
   var run = bob_at(3)
-  run.press("it is open")
+  press(edit run, "it is open")
   run.advance(1m)
-  run.press("\r")
+  press(edit run, "\r")
   expect run.marks.is_empty() and (run.turn, run.spoken) == (1, 3)
 
-  run.play_to(1, 5)
-  run.press("it is open\r")
+  play_to(edit run, 1, 5)
+  press(edit run, "it is open\r")
   false_start = FalseStart { turn: 1, spoken: 3, said: "it is open" }
   expect run.marks == [Mark { turn: 2, false_starts: [false_start] }]
   expect run.marks[0].grade() is :early and run.false_starts.is_empty()
@@ -157,10 +157,10 @@ test "a false start stops the scene, shows nothing, and counts against the next 
 
 test "a false start after his last entrance changes no grade" {
   var run = rehearse(play, ["CY"])
-  run.play_to(2, 5)
-  run.press("then shut that\r")
-  run.play_to(4, 3)
-  run.press("and\r")
+  play_to(edit run, 2, 5)
+  press(edit run, "then shut that\r")
+  play_to(edit run, 4, 3)
+  press(edit run, "and\r")
   run.advance(1h)
   expect run.is_over and run.marks == [Mark { turn: 3 }]
   expect run.strays == [FalseStart { turn: 4, spoken: 3, said: "and" }]
@@ -169,7 +169,7 @@ test "a false start after his last entrance changes no grade" {
 test "the wrong words are a mistake, and another speech of his is recognized" {
   (said, instead) = each(("it is shut", some(6)), ("it is ajar", none), ("it is open now", none))
   var run = bob_at(5)
-  run.press("{said}\r")
+  press(edit run, "{said}\r")
   expect run.marks == [Mark { turn: 2, delivery: :wrong(said, instead) }]
   expect run.marks[0].grade() is :mistaken
 }
@@ -178,7 +178,7 @@ test "a slip is forgiven, and his speech goes on from the words that he meant" {
   (said, spoken) =
     each(("it si open", 3), ("it is ope", 3), ("it is openn", 3), ("it is open alredy", 4))
   var run = bob_at(5)
-  run.press("{said}\r")
+  press(edit run, "{said}\r")
   expect run.marks == [Mark { turn: 2, delivery: :forgiven }]
     and (run.turn, run.spoken) == (2, spoken)
   expect run.marks[0].grade() is :on_cue
@@ -187,8 +187,8 @@ test "a slip is forgiven, and his speech goes on from the words that he meant" {
 test "another speech of his is recognized with a slip, and isn't taken for a slip in this one" {
   said = each("bring me the hat", "brnig me the hat")
   var run = rehearse("ME: Bring me the cat.\nME: Bring me the hat.", ["ME"])
-  run.play_to(0, 6)
-  run.press("{said}\r")
+  play_to(edit run, 0, 6)
+  press(edit run, "{said}\r")
   expect run.marks == [Mark { turn: 1, delivery: :wrong(said, 1) }]
 }
 
@@ -199,41 +199,41 @@ test "a slip that could be in either of two speeches is forgiven once he has tol
     ("\r", Delivery.wrong("bring me the bat", none)),
   )
   var run = rehearse("ME: Bring me the cat from home.\nME: Bring me the hat at once.", ["ME"])
-  run.play_to(0, 6)
-  run.press("bring me the bat\r")
+  play_to(edit run, 0, 6)
+  press(edit run, "bring me the bat\r")
   expect run.marks.is_empty() and run.attempt?.was_asked_for_more == true
-  run.press(more)
+  press(edit run, more)
   expect run.marks == [Mark { turn: 1, delivery }]
 }
 
 test "too few words aren't graded until he goes on or insists" {
   (more, grade) = each((" open\r", marks.Grade.on_cue), ("\r", marks.Grade.mistaken))
   var run = bob_at(5)
-  run.press("it is\r")
+  press(edit run, "it is\r")
   expect run.marks.is_empty() and run.attempt?.was_asked_for_more == true
-  run.press(more)
+  press(edit run, more)
   expect run.marks.map(mark => mark.grade()) == [grade]
 }
 
 test "he's asked for more again, so long as he has typed or erased since" {
   var run = bob_at(5)
-  run.press(each("i\r", "it\r is\r", "it is\r\x7f\r"))
+  press(edit run, each("i\r", "it\r is\r", "it is\r\x7f\r"))
   expect run.marks.is_empty() and run.attempt?.was_asked_for_more == true
 }
 
 test "a short opening isn't a mistake because the same speech is divided otherwise elsewhere" {
   var run = rehearse("ME: Good-bye now, Otto.\nME: Good bye now, Otto.", ["ME"])
-  run.play_to(0, 6)
-  run.press("good-bye now\r")
+  play_to(edit run, 0, 6)
+  press(edit run, "good-bye now\r")
   expect run.marks.is_empty() and run.attempt?.was_asked_for_more == true
-  run.press(" otto\r")
+  press(edit run, " otto\r")
   expect run.marks == [Mark { turn: 1 }]
 }
 
 test "nor is it taken for another speech, if he insists that it's whole" {
   var run = rehearse("ME: Good-bye now, Otto.\nME: Good bye now, Otto.", ["ME"])
-  run.play_to(0, 6)
-  run.press("good-bye now\r\r")
+  play_to(edit run, 0, 6)
+  press(edit run, "good-bye now\r\r")
   expect run.marks == [Mark { turn: 1, delivery: :wrong("good-bye now", none) }]
 }
 
@@ -250,33 +250,33 @@ test "case and accents don't matter in any alphabet, and he needn't type what ca
     ("Stop‼\u{fe0f} Go back.", "stop go back"),
   )
   var run = rehearse("ME: {speech}", ["ME"])
-  run.play_to(0, 6)
-  run.press("{typed}\r")
+  play_to(edit run, 0, 6)
+  press(edit run, "{typed}\r")
   expect run.marks == [Mark { turn: 1 }]
 }
 
 test "a prompt gives only the words that he needs" {
   var run = bob_at(5)
   expect run.prompted_words().is_empty()
-  run.press("\t")
+  press(edit run, "\t")
   expect words.spoken_text(run.prompted_words()) == "It is open" and run.turn == 1
   run.advance(1m)
   (keys, delivery) = each(("it is open\r", Delivery.right), ("\t", Delivery.gave_up))
-  run.press(keys)
+  press(edit run, keys)
   expect run.marks == [Mark { turn: 2, was_prompted: true, delivery }]
   expect run.marks[0].grade() is :prompted and run.prompted_words().is_empty()
 }
 
 test "asking for a prompt before his cue is a false start" {
   var run = bob_at(3)
-  run.press("\t\t")
+  press(edit run, "\t\t")
   expect run.prompted_words().is_empty() and run.marks.is_empty() and run.false_starts.size == 2
 }
 
 test "a puppeteer can open the scene, and cue himself" {
   var run = rehearse("A: Yes.\nB: Yes, my lord.\nA & C: Go.", ["A", "B"])
-  run.play_to(0, 6)
-  run.press("yes\r\ryes my lord\rgo\r")
+  play_to(edit run, 0, 6)
+  press(edit run, "yes\r\ryes my lord\rgo\r")
   run.advance(2s)
   expect run.is_over and run.marks == [Mark { turn: 1 }, Mark { turn: 2 }, Mark { turn: 3 }]
 }
@@ -285,10 +285,10 @@ test "a false start at the end of a passage doesn't count against the next passa
   parsed = reader.parse(play)
   passages: List<Passage> = [Passage { first: 0, end: 2 }, Passage { first: 3, end: 5 }]
   var run = Rehearsal.new(Part { script: Frozen.of(parsed), roles: [1] }, passages, test_pace)
-  run.play_to(1, 5)
-  run.press("it is open\ralready\r")
-  run.play_to(4, 3)
-  run.press("i have lost\r")
+  play_to(edit run, 1, 5)
+  press(edit run, "it is open\ralready\r")
+  play_to(edit run, 4, 3)
+  press(edit run, "i have lost\r")
   expect run.marks == [Mark { turn: 2 }, Mark { turn: 5 }] and run.strays.size == 1
 }
 
@@ -300,7 +300,7 @@ fn numbered_words(count: Size) -> Text {
 test "abridged, all but the last 15 words of a speech appear at once, and the rest in time" {
   (count, at_once) = each((1, 1), (15, 1), (16, 1), (17, 2), (40, 25))
   var run = rehearse("ANN: {numbered_words(count)}\nBOB: No.", ["BOB"], is_abridged: true)
-  run.play_to(0, 6)
+  play_to(edit run, 0, 6)
   run.advance(2s)
   for word in at_once..=count {
     expect (run.turn, run.spoken) == (1, word)
@@ -319,7 +319,7 @@ test "his own speech is abridged too, once he has attempted it, and never goes b
   var run = rehearse("BOB: {numbered_words(40)}", ["BOB"], is_abridged: true)
   run.advance(1m)
   expect run.heard().size == 1
-  run.press(keys)
+  press(edit run, keys)
   expect (run.turn, run.spoken) == (1, spoken)
 }
 
@@ -330,17 +330,17 @@ test "whatever he does, each entrance is graded once" (steps: List<Step>, plays_
   for step in steps {
     match step {
       :wait(tenths) => run.advance(100ms * Int(tenths))
-      :right => run.press("it is open\r")
-      :other => run.press("i have lost\r")
-      :letter => run.press("i")
-      :erase => run.press("\x7f")
-      :enter => run.press("\r")
-      :prompt => run.press("\t")
+      :right => press(edit run, "it is open\r")
+      :other => press(edit run, "i have lost\r")
+      :letter => press(edit run, "i")
+      :erase => press(edit run, "\x7f")
+      :enter => press(edit run, "\r")
+      :prompt => press(edit run, "\t")
     }
   }
 
   for _ in 0..7 {
-    run.press("\t\t")
+    press(edit run, "\t\t")
     run.advance(1m)
   }
 
@@ -360,12 +360,12 @@ test "he's late exactly if the pause runs out while he has nothing typed" (fumbl
         if typed == 0 { silence += 100ms * tenths }
       }
       :letter | :space => {
-        run.press(if fumble is :letter { "x" } else { " " })
+        press(edit run, if fumble is :letter { "x" } else { " " })
         if fumble is :letter or typed > 0 { typed += 1 }
       }
       :erase | :erase_all => {
         count = if fumble is :erase { 1 } else { typed }
-        run.press("\x7f".repeat(count))
+        press(edit run, "\x7f".repeat(count))
         typed = max(typed - count, 0)
       }
       :slower | :faster => {
@@ -378,7 +378,7 @@ test "he's late exactly if the pause runs out while he has nothing typed" (fumbl
     expect (run.mark_if_stopped() is not none) == is_late
   }
 
-  run.press("it is open\r")
+  press(edit run, "it is open\r")
   expect run.marks == [Mark { turn: 2, late_by: if is_late { silence } else { none } }]
 }
 
@@ -386,9 +386,9 @@ test "changing the pace and back while he types neither makes him late nor undoe
   (wait, grade) = each((1999ms, marks.Grade.on_cue), (2s, marks.Grade.late))
   var run = bob_at(5)
   run.advance(wait)
-  run.press("x")
+  press(edit run, "x")
   for pace in [Pace(400), 400, 60, test_pace, 100] { run.set_pace(pace) }
-  run.press("\x7fit is open\r")
+  press(edit run, "\x7fit is open\r")
   expect run.marks.map(mark => mark.grade()) == [grade]
 }
 
@@ -412,7 +412,7 @@ fn expect_timed_by_the_clock(lines: [Line], pace: Pace) {
   })
 
   var run = rehearse(text.join("") + "A: Done.", ["ME"])
-  run.play_to(0, 6)
+  play_to(edit run, 0, 6)
   run.set_pace(pace)
 
   beat = 1m / pace
@@ -427,12 +427,12 @@ fn expect_timed_by_the_clock(lines: [Line], pace: Pace) {
     typed_count = min(line.word_count, 3)
     opening = words_of(index, typed_count)
     run.advance(until_cue + offset)
-    run.press(opening[..1])
+    press(edit run, opening[..1])
     run.advance(1s * Int(line.typing_seconds))
-    run.press("{opening[1..]}\r")
+    press(edit run, "{opening[1..]}\r")
     if offset < 0s {
       run.advance(0s - offset)
-      run.press("{opening}\r")
+      press(edit run, "{opening}\r")
     }
 
     mark = run.marks.last() else panic("he wasn't graded")
@@ -466,7 +466,7 @@ fn expect_prompts_accepted(speeches: [Text]) {
   var run = rehearse(text, ["ME"])
   for _ in 0..run.entrance_count() {
     run.advance(1h)
-    run.press("\t")
+    press(edit run, "\t")
     for char in words.spoken_text(run.prompted_words()).chars { run.type_char(char) }
     expect run.insist()
   }
