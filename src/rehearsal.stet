@@ -3,6 +3,11 @@
 //
 // The screen and the notes take their speeches from `heard` and `prompted_words`, and never from
 // the script, so that his lines stay hidden.
+//
+// **Being late.** Once his cue is out, `waited` is how much of the pause he has used. It only runs
+// while he's silent, with nothing typed and no prompt, and he's late if it reaches the pause's
+// length. Whatever ends his silence or changes that length first saves the answer in `was_late`.
+// `late_by` is the one way to ask.
 import ./lineup { Passage }
 import ./marks { Delivery, FalseStart, Grade, Mark }
 import ./pace { Pace }
@@ -14,14 +19,14 @@ import ./words { Word }
 // How many of a speech's last words are spoken one at a time, if the rehearsal is abridged.
 const abridged_words = 15
 
-// What he's typing. He came in at its first letter, so typing slowly doesn't make him late.
-pub data Attempt { typed: Text, late_by: Duration?, was_asked_for_more: Bool = false }
+// What he's typing. He came in at its first letter.
+pub data Attempt { typed: Text, was_asked_for_more: Bool = false }
 
 fn Attempt.answer(self) -> Answer {
   Answer { letters: words.letters_of(@typed), is_whole: @was_asked_for_more }
 }
 
-data Prompt { late_by: Duration?, word_count: Size }
+data Prompt { word_count: Size }
 
 pub type Rehearsal {
   pub readonly part: Part,
@@ -33,9 +38,9 @@ pub type Rehearsal {
   // The turn that's being spoken, and how many of its words are out.
   pub readonly turn: Size = 0,
   pub readonly spoken: Size = 1,
-  // This leaves out any time for which he had something typed.
-  since_last_word: Duration = 0s,
-  // He was already late when the pace last changed.
+  // How long he has been silent since the last word appeared.
+  waited: Duration = 0s,
+  // He was already late when he last began to type, took a prompt or changed the pace.
   was_late: Bool = false,
   pub readonly is_over: Bool = false,
   pub readonly attempt: Attempt? = none,
@@ -79,22 +84,21 @@ pub type Rehearsal {
   // **Timed by the first letter.** However long he goes on typing, the scene stays where he broke
   // in, and he gets no later.
   claim every method {
-    if old @attempt is some(before) and @attempt is some(after) {
-      (@turn, @spoken) == (old @turn, old @spoken) and after.late_by == before.late_by
+    if old @attempt is not none and @attempt is not none {
+      (@turn, @spoken) == (old @turn, old @spoken) and @delay() == (old self).delay()
     }
   }
 
   // **The pause** stands still while anything is typed, and is never given back.
   claim every method {
     if (old self).is_cue_out() and @turn == old @turn {
-      @since_last_word >= old @since_last_word
-        and if old @attempt is not none { @since_last_word == old @since_last_word }
+      @waited >= old @waited and if old @attempt is not none { @waited == old @waited }
     }
   }
 
-  // While he types he's as late as when he began, so erasing finds the pause as he left it.
-  claim if @attempt is some(attempt) {
-    if attempt.late_by is none { not @was_late } else { @is_overdue() }
+  // Once he has had a prompt, he gets no later for that entrance.
+  claim every method {
+    if old @prompt is not none and @prompt is not none { @delay() == (old self).delay() }
   }
 
   // Once he's late for an entrance, nothing undoes it.
@@ -107,20 +111,20 @@ pub type Rehearsal {
     (old @marks).size <= @marks.size and @marks[..(old @marks).size] == old @marks
   }
 
-// The next speech is his, and every word of the one before it has appeared.
+// The spec of `is_due`. The next speech is his, and every word of the one before it has appeared.
 spec fn Rehearsal.is_cue_out(self) -> Bool {
   @turn + 1 < @turns.size and @part.plays(@turns[@turn + 1]) and @spoken >= @turns[@turn].words.size
 }
 
+// He's late if he already was, or if the pause is over while he has nothing typed and no prompt.
 spec fn Rehearsal.is_overdue(self) -> Bool {
-  @is_cue_out() and (@was_late or @since_last_word >= pace.pause(@pace))
+  @is_cue_out()
+    and (@was_late or (@attempt is none and @prompt is none and @waited >= pace.pause(@pace)))
 }
 
-// How late he is for this entrance. That's settled when he asks for a prompt or begins to type.
+// The spec of `late_by`. The claims use this and `is_overdue`, and not the code that they check.
 spec fn Rehearsal.delay(self) -> Duration? {
-  if @prompt is some(prompt) { return prompt.late_by }
-  if @attempt is some(attempt) { return attempt.late_by }
-  if @is_overdue() { @since_last_word } else { none }
+  if @is_overdue() { @waited } else { none }
 }
 
 // The worst of his faults so far at the entrance that's due, if he's late or has had a prompt.
@@ -144,7 +148,7 @@ spec fn Rehearsal.has_entered(self, before: Rehearsal) -> Bool {
     and @attempt is none
     and @prompt is none
     and not @was_late
-    and @since_last_word == 0s
+    and @waited == 0s
 }
 
 // Nothing has changed but that what he was typing has become a false start.
@@ -194,16 +198,6 @@ pub fn Rehearsal.new(
   Rehearsal { part, passages, turns: Frozen.of(turns), pace, is_abridged }
 }
 
-// A slower pace makes the pause longer, but can't bring back one that he has missed.
-pub fn Rehearsal.set_pace(edit self, pace: Pace) {
-  claim identical(self, Rehearsal { ..old self, pace, was_late: @was_late })
-  claim if @attempt is none { @was_late == (old self).is_overdue() }
-
-  // The pause can't run out while he's typing.
-  late_by = if @attempt is some(attempt) { attempt.late_by } else { @lateness() }
-  (@was_late, @pace) = (late_by is not none, pace)
-}
-
 // The turns that have begun. The last is still being spoken.
 pub fn Rehearsal.heard(self) -> [Speech] {
   // **Hidden.** A speech of his is only here once it has been graded.
@@ -236,18 +230,24 @@ fn Rehearsal.is_due(self) -> Bool {
   @is_next_mine() and @words_left() <= 0
 }
 
-// How long the stage has waited for him, if that's longer than anyone else would have taken.
-pub fn Rehearsal.lateness(self) -> Duration? {
-  claim result == if @is_overdue() { some(@since_last_word) } else { none }
+fn Rehearsal.is_silent(self) -> Bool { @attempt is none and @prompt is none }
 
-  is_late = @is_due() and (@was_late or @since_last_word >= pace.pause(@pace))
-  if is_late { @since_last_word } else { none }
+// If he's late for the entrance that's due, how long he has been silent since his cue.
+pub fn Rehearsal.late_by(self) -> Duration? {
+  claim result == @delay()
+
+  has_run_out = @is_silent() and @waited >= pace.pause(@pace)
+  if @is_due() and (@was_late or has_run_out) { @waited } else { none }
 }
 
-// How late he is for the entrance that's due, going by when he asked for a prompt or began to type.
-fn Rehearsal.late_by(self) -> Duration? {
-  if @prompt is some(prompt) { return prompt.late_by }
-  if @attempt is some(attempt) { attempt.late_by } else { @lateness() }
+fn Rehearsal.save_lateness(edit self) { @was_late = @late_by() is not none }
+
+// A slower pace makes the pause longer, but can't bring back one that he has missed.
+pub fn Rehearsal.set_pace(edit self, pace: Pace) {
+  claim identical(self, Rehearsal { ..old self, pace, was_late: (old self).is_overdue() })
+
+  @save_lateness()
+  @pace = pace
 }
 
 // No entrance follows the pending false starts, so they can't count against one.
@@ -275,36 +275,36 @@ fn Rehearsal.play_word(edit self) -> Bool {
 
   if @words_left() > 0 {
     wait = pace.word_time(@pace, @turns[@turn].words[@spoken - 1])
-    if @since_last_word < wait { return false }
-    @since_last_word -= wait
+    if @waited < wait { return false }
+    @waited -= wait
     @spoken += 1
     return true
   }
 
-  if @is_next_mine() or @since_last_word < pace.pause(@pace) { return false }
+  if @is_next_mine() or @waited < pace.pause(@pace) { return false }
   if @turn + 1 == @turns.size {
     @is_over = true
     @end_passage()
     return false
   }
 
-  @since_last_word -= pace.pause(@pace)
+  @waited -= pace.pause(@pace)
   (@turn, @spoken) = (@turn + 1, @words_at_once())
   if lineup.is_call(@turns[@turn]) { @end_passage() }
   true
 }
 
 // Lets time pass. The scene stops short of his next speech, however long he takes, and it stands
-// still while he has anything typed.
+// still while he has anything typed or has a prompt.
 pub fn Rehearsal.advance(edit self, time: Duration) {
   require time >= 0s
   claim @marks == old @marks and @prompt == old @prompt and @attempt == old @attempt
 
-  // Once his cue is out, all of the time that he has nothing typed counts toward his being late.
-  claim if old @attempt is not none {
+  // Once his cue is out, all of the time that he's silent counts toward his being late.
+  claim if old @attempt is not none or old @prompt is not none {
     identical(self, old self)
   } else if (old self).is_cue_out() {
-    identical(self, Rehearsal { ..old self, since_last_word: old @since_last_word + time })
+    identical(self, Rehearsal { ..old self, waited: old @waited + time })
   }
 
   // Waiting neither makes a false start nor loses one.
@@ -315,8 +315,8 @@ pub fn Rehearsal.advance(edit self, time: Duration) {
     or @is_over
     or any index in old @turn + 1..=@turn { lineup.is_call(@turns[index]) }
 
-  if @is_over or @attempt is not none { return }
-  @since_last_word += time
+  if @is_over or not @is_silent() { return }
+  @waited += time
   while @play_word() {
     invariant @turn >= old @turn
     invariant @strays == old @strays
@@ -327,7 +327,8 @@ pub fn Rehearsal.advance(edit self, time: Duration) {
 
 // A letter or a digit breaks in. Other characters only count after one.
 pub fn Rehearsal.type_char(edit self, char: Char) {
-  claim identical(self, Rehearsal { ..old self, attempt: @attempt })
+  claim identical(self, Rehearsal { ..old self, attempt: @attempt, was_late: @was_late })
+  claim if @attempt is none { @was_late == old @was_late }
 
   // His first letter is late exactly if the pause after his cue is over.
   claim @delay() == (old self).delay()
@@ -344,7 +345,8 @@ pub fn Rehearsal.type_char(edit self, char: Char) {
     attempt.typed.push_char(char)
     attempt.was_asked_for_more = false
   } else if not @is_over and not words.letters_of("{char}").is_empty() {
-    @attempt = Attempt { typed: "{char}", late_by: @lateness() }
+    @save_lateness()
+    @attempt = Attempt { typed: "{char}" }
   }
 }
 
@@ -352,6 +354,9 @@ pub fn Rehearsal.type_char(edit self, char: Char) {
 pub fn Rehearsal.erase_char(edit self) {
   claim identical(self, Rehearsal { ..old self, attempt: @attempt })
   claim if old @attempt is none { @attempt is none }
+
+  // It finds the pause as he left it, so it only makes him late if he has sped up meanwhile.
+  claim if @waited < pace.pause(@pace) { @delay() == (old self).delay() }
 
   // What's left is shorter, and the next Enter doesn't say that it's the whole speech.
   claim if old @attempt is some(before) and @attempt is some(after) {
@@ -390,7 +395,7 @@ fn Rehearsal.enter(edit self, take delivery: Delivery, word_count: Size) {
   spoken = max(word_count, @words_at_once())
   @marks.push(@mark_for(delivery))
   @false_starts.clear()
-  (@turn, @spoken, @since_last_word) = (@turn + 1, spoken, 0s)
+  (@turn, @spoken, @waited) = (@turn + 1, spoken, 0s)
   (@attempt, @prompt, @was_late) = (none, none, false)
 }
 
@@ -479,9 +484,12 @@ pub fn Rehearsal.ask_for_prompt(edit self) {
   } else if not (old self).is_cue_out() {
     @has_started_falsely(old self)
   } else if old @prompt is none {
-    @prompt is not none
-      and @delay() == (old self).delay()
-      and identical(self, Rehearsal { ..old self, prompt: @prompt, attempt: none })
+    @prompt is not none and @delay() == (old self).delay() and identical(self, Rehearsal {
+      ..old self,
+      prompt: @prompt,
+      attempt: none,
+      was_late: @was_late,
+    })
   } else {
     @has_entered(old self) and @marks.last()?.delivery == some(:gave_up)
   }
@@ -490,7 +498,8 @@ pub fn Rehearsal.ask_for_prompt(edit self) {
   if not @is_due() { return @note_false_start(@attempt?.typed) }
   if @prompt is some(prompt) { return @enter(:gave_up, prompt.word_count) }
 
-  @prompt = Prompt { late_by: @late_by(), word_count: @part.required_words(@turns[@turn + 1]) }
+  @save_lateness()
+  @prompt = Prompt { word_count: @part.required_words(@turns[@turn + 1]) }
   @attempt = none
 }
 
@@ -552,15 +561,7 @@ pub proof fn stop_shows_nothing_hidden(a: Rehearsal, b: Rehearsal) {
   )
 }
 
-// Nothing calls the functions below. Each is proved to return true for every rehearsal.
-
-// Presses Enter, and again if he's asked for more. Returns whether he was then marked right.
-fn Rehearsal.insist(edit self) -> Bool {
-  count = @marks.size
-  @submit()
-  if @marks.size == count { @submit() }
-  @marks.size == count + 1 and @marks[count].delivery is :right
-}
+// The two functions below are only here to be proved. Each returns true for every rehearsal.
 
 // **A prompt can be trusted.** If he has typed the words that it shows, they're accepted.
 pub fn prompt_is_accepted(edit run: Rehearsal) -> Bool {
@@ -589,4 +590,13 @@ pub fn whole_speech_is_accepted(edit run: Rehearsal) -> Bool {
   claim result
 
   run.insist()
+}
+
+// Presses Enter, and again if he's asked for more. Returns whether he was then marked right.
+// It's for the two proofs above and for tests, and the program never calls it.
+fn Rehearsal.insist(edit self) -> Bool {
+  count = @marks.size
+  @submit()
+  if @marks.size == count { @submit() }
+  @marks.size == count + 1 and @marks[count].delivery is :right
 }

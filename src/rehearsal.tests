@@ -267,6 +267,17 @@ test "a prompt gives only the words that he needs" {
   expect run.marks[0].grade() is :prompted and run.prompted_words().is_empty()
 }
 
+test "once he has had a prompt, waiting, erasing and speeding up make him no later" {
+  (wait, late_by) = each<(Duration, Duration?)>((1999ms, none), (2s, 2s))
+  var run = bob_at(5)
+  run.advance(wait)
+  press(edit run, "{each("", "x")}\tx\x7f")
+  run.set_pace(400)
+  run.advance(1m)
+  press(edit run, "it is open\r")
+  expect run.marks == [Mark { turn: 2, late_by, was_prompted: true }]
+}
+
 test "asking for a prompt before his cue is a false start" {
   var run = bob_at(3)
   press(edit run, "\t\t")
@@ -308,9 +319,9 @@ test "abridged, all but the last 15 words of a speech appear at once, and the re
   }
 
   run.advance(1499ms)
-  expect run.lateness() is none
+  expect run.late_by() is none
   run.advance(1ms)
-  expect run.lateness() == 2s
+  expect run.late_by() == 2s
 }
 
 test "his own speech is abridged too, once he has attempted it, and never goes back" {

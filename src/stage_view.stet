@@ -141,7 +141,7 @@ fn status(run: Rehearsal, is_paused: Bool) -> Run {
     }
   }
 
-  if run.attempt is none and run.lateness() is not none {
+  if run.attempt is none and run.late_by() is not none {
     return Run { text: "Everyone is looking at you.", style: warning }
   }
 
