@@ -83,6 +83,18 @@ const mill = """
   A: Room 101, please.
   """
 
+test "an answer is exact, forgiven, in need of more or mistaken" {
+  (text, is_whole, verdict) = each(
+    ("only the miller with", false, Verdict.exact(4)),
+    ("only teh miller", false, Verdict.forgiven(3)),
+    ("only teh", false, Verdict.needs_more),
+    ("only the", true, Verdict.mistaken(none)),
+    ("indeed", false, Verdict.mistaken(1)),
+  )
+  part = part_in(mill)
+  expect part.judge(typed(text, is_whole), part.script.speeches[0]) == verdict
+}
+
 test "one slip is forgiven in an opening of six letters, in any alphabet" {
   (text, index) = each(
     ("only teh miller", 0),

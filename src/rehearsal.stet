@@ -461,19 +461,12 @@ pub fn Rehearsal.submit(edit self) {
   attempt = @attempt else return
   if not @is_due() { return @note_false_start(attempt.typed) }
 
-  answer = attempt.answer()
   speech = @turns[@turn + 1]
-  if @part.accepts_exactly(answer, speech) {
-    @enter(:right, speech.wording.word_count(answer.letters.size))
-  } else if speech.wording.meant_by(answer.letters) is some(meant)
-      and @part.forgives(answer, speech) {
-    @enter(:forgiven, speech.wording.word_count(meant.size))
-  } else if not answer.is_whole
-      and (speech.wording.begins_with(answer.letters) or @part.needs_more(answer.letters)) {
-    @attempt = Attempt { ..attempt, was_asked_for_more: true }
-  } else {
-    instead = @part.given_instead(answer, speech)
-    @enter(:wrong(attempt.typed, instead), @part.required_words(speech))
+  match @part.judge(attempt.answer(), speech) {
+    :exact(word_count) => @enter(:right, word_count)
+    :forgiven(word_count) => @enter(:forgiven, word_count)
+    :needs_more => @attempt = Attempt { ..attempt, was_asked_for_more: true }
+    :mistaken(instead) => @enter(:wrong(attempt.typed, instead), @part.required_words(speech))
   }
 }
 
