@@ -5,6 +5,7 @@ import ./lineup { Passage }
 import ./notes { Notes }
 import ./pace { Pace }
 import ./part { Part }
+import ./passages { brings_up, leads_to, trouble_passages }
 import ./rehearsal { Rehearsal }
 import ./script { Role, Script }
 import ./trouble_list { TroubleList }
@@ -114,7 +115,7 @@ pub fn App.confirm_roles(edit self) {
     every other in 0..@part.script.speeches.size {
       if drills.are_confusable(@part, one, other) {
         any exercise in @exercises.value {
-          drills.leads_to(exercise.passages, one) and drills.leads_to(exercise.passages, other)
+          leads_to(exercise.passages, one) and leads_to(exercise.passages, other)
         }
       }
     }
@@ -181,7 +182,7 @@ pub fn App.start(edit self) {
   // **Trouble spots.** Each listed entrance of his roles comes up with its cue.
   claim every index, speech in @part.script.speeches {
     if @choice is :trouble_spots and @part.plays(speech) and @list.has(index) {
-      @screen is :stage(run) and drills.brings_up(@part.script.value, run.passages, index)
+      @screen is :stage(run) and brings_up(@part.script.value, run.passages, index)
     }
   }
 
@@ -203,7 +204,7 @@ pub fn App.start(edit self) {
     return
   }
 
-  passages = drills.trouble_passages(@part, entrances, edit @rng)
+  passages = trouble_passages(@part, entrances, edit @rng)
   @take_stage(passages, is_abridged: true)
 }
 

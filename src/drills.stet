@@ -1,13 +1,10 @@
 // Finds cues that end alike but call for different speeches, which can send a scene into the wrong
-// act, and chooses the passages that lead to those entrances or to his trouble spots.
-import random
+// act.
 import ./lineup { Passage }
-import ./part { Part }
+import ./part { Part, is_rising }
+import ./passages { landmarks, leads_to, passages_to }
 import ./script { Script, Speech }
 import ./words { Word }
-
-// How many speeches may come before a trouble spot's passage.
-const max_lead_in = 2
 
 pub data Drill {
   // Positions in the script of his speeches that follow these cues.
@@ -17,13 +14,6 @@ pub data Drill {
   // Those words, or none if he speaks all of the cues himself, since then they're hidden.
   ending: Text?,
   passages: List<Passage>,
-}
-
-// The speech is his, and the one before it is in the same scene.
-pub spec fn is_cued(part: Part, index: Int) -> Bool {
-  0 < index < part.script.speeches.size
-    and part.plays(part.script.speeches[index])
-    and part.script.speeches[index - 1].scene == part.script.speeches[index].scene
 }
 
 // Their last two words are the same, or one is a single word and the other ends with it.
@@ -39,23 +29,10 @@ pub spec fn ends_alike(one: [Word], other: [Word]) -> Bool {
 // These two entrances have cues that end alike, and call for different speeches.
 pub spec fn are_confusable(part: Part, one: Int, other: Int) -> Bool {
   speeches = part.script.speeches
-  is_cued(part, one)
-    and is_cued(part, other)
+  part.is_cued(one)
+    and part.is_cued(other)
     and ends_alike(speeches[one - 1].words, speeches[other - 1].words)
     and speeches[one].wording.letters != speeches[other].wording.letters
-}
-
-// One of the passages has both the entrance and its cue.
-pub spec fn leads_to(passages: [Passage], entrance: Int) -> Bool {
-  any passage in passages { passage.first < entrance < passage.end }
-}
-
-// One of the passages has the entrance. Its cue is there too, or is the call that opens its scene.
-pub spec fn brings_up(script: Script, passages: [Passage], entrance: Int) -> Bool {
-  any passage in passages {
-    passage.has(entrance)
-      and (passage.first < entrance or script.scenes.any(scene => scene.first == entrance))
-  }
 }
 
 pub spec fn are_drilled_together(drills: [Drill], one: Int, other: Int) -> Bool {
@@ -64,28 +41,15 @@ pub spec fn are_drilled_together(drills: [Drill], one: Int, other: Int) -> Bool 
   }
 }
 
-spec fn is_rising(entrances: [Size]) -> Bool {
-  every later in 0..entrances.size {
-    every earlier in 0..later { entrances[earlier] < entrances[later] }
-  }
-}
-
-// These are speeches of his, in the script's order.
-pub spec fn are_his(part: Part, entrances: [Size]) -> Bool {
-  is_rising(entrances) and every entrance in entrances {
-    entrance < part.script.speeches.size and part.plays(part.script.speeches[entrance])
-  }
-}
-
 spec fn are_cued(part: Part, entrances: [Size]) -> Bool {
-  is_rising(entrances) and every entrance in entrances { is_cued(part, entrance) }
+  is_rising(entrances) and every entrance in entrances { part.is_cued(entrance) }
 }
 
 // The first speech of a scene has no cue in the script.
 fn cued_entrances(part: Part) -> List<Size> {
   claim are_cued(part, result)
   claim every index in 0..part.script.speeches.size {
-    if is_cued(part, index) { result.has(index) }
+    if part.is_cued(index) { result.has(index) }
   }
 
   var entrances = List<Size>()
@@ -166,87 +130,6 @@ fn shared_ending(one: [Word], other: [Word]) -> Size {
   }
 
   most
-}
-
-// For each speech, whether a passage can start there. It can't be his, since that's hidden, and it
-// has to tell him where he is, so nothing else in its scene can have the same words.
-fn landmarks(part: Part) -> List<Bool> {
-  var counts = Map<(Size, Text), Int>()
-  for speech in part.script.speeches { counts.increment((speech.scene, speech.wording.letters)) }
-  part.script.speeches.map(speech => {
-    not part.plays(speech) and counts.get((speech.scene, speech.wording.letters)) == 1
-  })
-}
-
-// Each passage goes from a landmark, or the top of a scene, to an entrance. If it would overlap the
-// passage before, the two are joined, so that no entrance comes up twice.
-fn passages_to(part: Part, entrances: [Size], is_landmark: [Bool]) -> List<Passage> {
-  proved require are_his(part, entrances)
-  claim lineup.are_apart(part.script.value, result)
-  claim every entrance in entrances {
-    if is_cued(part, entrance) { leads_to(result, entrance) }
-  }
-
-  claim every entrance in entrances { brings_up(part.script.value, result, entrance) }
-  claim every passage in result { entrances.has(passage.end - 1) }
-
-  script = part.script.value
-  var passages = List<Passage>()
-  for at, entrance in entrances {
-    invariant if passages.last() is some(last) { at > 0 and last.end == entrances[at - 1] + 1 }
-
-    top = script.scenes[script.speeches[entrance].scene].first
-    taken = passages.last()?.end else 0
-    var first = max(entrance - 1, top)
-    while first > top and first >= taken and not is_landmark[first] { first -= 1 }
-    if first < taken and passages.pop() is some(previous) { first = previous.first }
-    passages.push(Passage { first, end: entrance + 1 })
-  }
-
-  passages
-}
-
-// Where a passage starts if it adds up to `count` of the speeches just before `first`.
-fn lead_in(part: Part, first: Size, count: Size) -> Size {
-  // **Lead-in.** It adds no speech of his, and none from another scene.
-  claim first - count <= result <= first
-  claim every index in result..first {
-    not part.plays(part.script.speeches[index])
-      and part.script.speeches[index].scene == part.script.speeches[first].scene
-  }
-
-  speeches = part.script.speeches
-  top = max(part.script.scenes[speeches[first].scene].first, first - count)
-  var start = first
-  while start > top and not part.plays(speeches[start - 1]) { start -= 1 }
-  start
-}
-
-// The passages for his trouble spots. Each starts where a drill's would, or at random a little
-// sooner, so that he can't count on the first pause being his.
-pub fn trouble_passages(part: Part, entrances: [Size], edit rng: random.Rng) -> List<Passage> {
-  proved require are_his(part, entrances)
-
-  // **Each with its cue,** and no speech twice.
-  claim every entrance in entrances { brings_up(part.script.value, result, entrance) }
-  claim lineup.are_apart(part.script.value, result)
-
-  drilled = passages_to(part, entrances, landmarks(part))
-  var passages = List<Passage>()
-  for at, passage in drilled {
-    invariant passages.size == at and lineup.are_apart(part.script.value, passages)
-    invariant every done in 0..at {
-      passages[done].first <= drilled[done].first and passages[done].end == drilled[done].end
-    }
-
-    first = lead_in(part, passage.first, rng.below(max_lead_in + 1))
-
-    // The passages before end with speeches of his, so a lead-in can't reach into them.
-    prove every done in 0..at { part.plays(part.script.speeches[drilled[done].end - 1]) }
-    passages.push(Passage { first, end: passage.end })
-  }
-
-  passages
 }
 
 fn drill_for(part: Part, entrances: [Size], is_landmark: [Bool]) -> Drill {

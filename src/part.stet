@@ -300,6 +300,26 @@ pub spec fn Part.is_told_by(self, speech: Speech, count: Int) -> Bool {
     )
 }
 
+pub spec fn is_rising(entrances: [Size]) -> Bool {
+  every later in 0..entrances.size {
+    every earlier in 0..later { entrances[earlier] < entrances[later] }
+  }
+}
+
+// These are speeches of his, in the script's order.
+pub spec fn Part.has_entrances(self, entrances: [Size]) -> Bool {
+  is_rising(entrances) and every entrance in entrances {
+    entrance < @script.speeches.size and @plays(@script.speeches[entrance])
+  }
+}
+
+// The speech is his, and the one before it is in the same scene.
+pub spec fn Part.is_cued(self, index: Int) -> Bool {
+  0 < index < @script.speeches.size
+    and @plays(@script.speeches[index])
+    and @script.speeches[index - 1].scene == @script.speeches[index].scene
+}
+
 // Nothing that he can type would pass for two different speeches of his.
 pub proof fn no_answer_fits_two_speeches(part: Part, answer: Answer, one: Size, other: Size) {
   require one < part.script.speeches.size, other < part.script.speeches.size

@@ -2,7 +2,6 @@
 // carries on in memory.
 import io
 import json
-import ./drills
 import ./marks { Grade }
 import ./part { Part }
 import ./script { Script }
@@ -91,7 +90,7 @@ pub fn TroubleList.has(self, entrance: Size) -> Bool {
 
 pub fn TroubleList.entrances_for(self, part: Part) -> List<Size> {
   // He's offered each listed entrance of his roles once, and no other.
-  claim drills.are_his(part, result)
+  claim part.has_entrances(result)
   claim every index, speech in part.script.speeches {
     result.has(index) == (part.plays(speech) and @has(index))
   }
