@@ -4,26 +4,18 @@ import extra/term_ui as ui
 import extra/tui { Frame, Run, Style }
 import ./app { App }
 import ./lineup
-import ./marks { Grade, Mark }
+import ./marks { Mark }
 import ./pace
 import ./rehearsal { Rehearsal }
 import ./script { Speech }
+import ./styles { grade_style, heading, muted, title_label, warning }
 import ./words { Word }
 
 // The scene's time is counted in ticks, so it stands still while the program is suspended.
 const tick = 50ms
 const max_label_width = 16
 
-const muted = Style { dim: true }
 const direction_style = Style { dim: true, italic: true }
-pub const warning = Style { color: :yellow }
-
-pub table grade_style(grade: Grade) -> Style {
-  :mistaken       => Style { color: :red, bold: true }
-  :prompted       => Style { color: :magenta, bold: true }
-  :early or :late => Style { color: :yellow, bold: true }
-  :on_cue         => Style { color: :green, bold: true }
-}
 
 // All that's drawn. The code that draws is given only this, so it can't reach a hidden speech.
 data Stage {
@@ -58,22 +50,9 @@ pub proof fn stage_shows_nothing_hidden(a: Rehearsal, b: Rehearsal, is_paused: B
   }
 }
 
-// A long title gets a second row, which keeps its end, since that tells an act's scenes apart.
-pub fn title_label(title: Str, style: Style = Style {}) {
-  ui.with_size(height: :fit, (columns, _) => {
-    first_row = tui.wrap([Run { text: title }], max(columns, 1)).first() else return
-    start = first_row.map(run => run.text).join("")
-    rest = title.trim_prefix(start)
-    ui.label(start.trim_end(), style: style)
-    if not rest.is_empty() {
-      ui.label(unicode.truncate_start(rest, columns), style: style)
-    }
-  })
-}
-
 fn draw(stage: Stage) {
   ui.row(gap: 2, () => {
-    title_label(stage.title, Style { bold: true })
+    title_label(stage.title, heading)
     ui.label("{stage.pace} words a minute", style: muted)
   })
 

@@ -1,12 +1,9 @@
 // What the screens show, and what each key does.
 import extra/term_ui as ui
-import extra/tui { Style }
 import ./app { App }
 import ./notes { Note }
 import ./stage_view
-
-const heading = Style { bold: true }
-const muted = Style { dim: true }
+import ./styles { grade_style, heading, muted, title_label }
 
 // On a shorter screen, the scene needs the five rows that would be left blank.
 const min_rows_for_margins = 16
@@ -46,7 +43,7 @@ fn choose_exercise(edit app: App) {
   selected = ui.list("menu", app.menu_size(), app.selected_row(), row => {
     (title, detail) = app.describe(app.choice_at(row))
     ui.row(gap: 2, () => {
-      stage_view.title_label(title)
+      title_label(title)
       ui.label(detail)
     })
   })
@@ -73,7 +70,7 @@ fn read_notes(edit app: App) {
   })
 
   if notes.items.is_empty() {
-    ui.text("No notes.", style: stage_view.grade_style(:on_cue))
+    ui.text("No notes.", style: grade_style(:on_cue))
     ui.spacer()
   } else {
     ui.scroll_list("notes", notes.items.size, index => show_note(notes.items[index]))
@@ -85,7 +82,7 @@ fn read_notes(edit app: App) {
 }
 
 fn show_warning(app: App) {
-  if app.list.warning() is some(warning) { ui.text(warning, style: stage_view.warning) }
+  if app.list.warning() is some(warning) { ui.text(warning, style: styles.warning) }
 }
 
 fn trouble_tally(count: Size) -> Text {
@@ -95,7 +92,7 @@ fn trouble_tally(count: Size) -> Text {
 
 fn show_note(note: Note) {
   ui.row(gap: 2, () => {
-    style = stage_view.grade_style(note.grade else :early)
+    style = grade_style(note.grade else :early)
     ui.label((note.grade?.label else "stray").upper_ascii(), style: style, width: :fixed(8))
     ui.column(width: :fill, () => {
       ui.text(note.place, style: muted)
