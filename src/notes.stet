@@ -18,8 +18,9 @@ fn Place.of(speech: Speech) -> Place {
   Place { scene: speech.scene, line_number: speech.line_number }
 }
 
-// An entrance that wasn't on cue, and how many words he had to type there.
-data Fault { mark: Mark, required_words: Size }
+// An entrance that wasn't on cue, and how many words he had to type there. Each thing that was
+// wrong with it is a fault.
+data Miss { mark: Mark, required_words: Size }
 
 // An entrance at which he stopped the scene. Its speech hasn't been heard.
 data Stop { mark: Mark, line_number: Int }
@@ -28,7 +29,7 @@ data Stop { mark: Mark, line_number: Int }
 data Record {
   heard: [Speech],
   marks: [Mark],
-  faults: List<Fault>,
+  misses: List<Miss>,
   stop: Stop?,
   strays: List<FalseStart>,
   entrance_count: Size,
@@ -37,10 +38,10 @@ data Record {
   places: List<Place>,
 }
 
-fn Fault.of(run: Rehearsal, mark: Mark) -> Fault {
+fn Miss.of(run: Rehearsal, mark: Mark) -> Miss {
   claim result.mark == mark
 
-  Fault { mark, required_words: run.part.required_words(run.heard()[mark.turn]) }
+  Miss { mark, required_words: run.part.required_words(run.heard()[mark.turn]) }
 }
 
 fn Record.of(run: Rehearsal) -> Record {
@@ -48,7 +49,7 @@ fn Record.of(run: Rehearsal) -> Record {
   Record {
     heard: run.heard(),
     marks: run.marks,
-    faults: run.marks.filter(mark => mark.grade() is not :on_cue).map(mark => Fault.of(run, mark)),
+    misses: run.marks.filter(mark => mark.grade() is not :on_cue).map(mark => Miss.of(run, mark)),
     stop,
     // If he stopped partway, the pending false starts may have no entrance to count against.
     strays: if stop is none { run.strays + run.false_starts } else { run.strays },
@@ -123,12 +124,12 @@ fn describe_faults(record: Record, mark: Mark) -> List<Text> {
 
 fn quote_cue(cue: Speech) -> Text { "{cue.label}: {quote_end(cue.words)}" }
 
-fn entrance_note(record: Record, fault: Fault) -> Note {
-  claim result.grade == some(fault.mark.grade())
+fn miss_note(record: Record, miss: Miss) -> Note {
+  claim result.grade == some(miss.mark.grade())
 
-  mark = fault.mark
+  mark = miss.mark
   speech = record.heard[mark.turn]
-  opening = quote_start(speech.words, max(quoted_words, fault.required_words))
+  opening = quote_start(speech.words, max(quoted_words, miss.required_words))
   exchange: List<Text> = [quote_cue(record.heard[mark.turn - 1]), "{speech.label}: {opening}"]
   Note {
     grade: mark.grade(),
@@ -184,18 +185,19 @@ pub fn of(run: Rehearsal) -> Notes {
   claim result.cover(run)
 
   record = Record.of(run)
-  var faults = record.faults.map(fault => entrance_note(record, fault))
-  strays = record.strays.map(start => stray_note(record, start))
-  spec faulty = run.marks.filter(mark => mark.grade() is not :on_cue)
-  prove faults.size == faulty.size
-  prove every index in 0..faults.size { faults[index].grade == some(faulty[index].grade()) }
+  var miss_notes = record.misses.map(miss => miss_note(record, miss))
+  stray_notes = record.strays.map(start => stray_note(record, start))
+  spec missed = run.marks.filter(mark => mark.grade() is not :on_cue)
+  prove miss_notes.size == missed.size
+  prove every index in 0..miss_notes.size { miss_notes[index].grade == some(missed[index].grade()) }
   prove every grade: Grade {
-    faults.count(note => note.grade == some(grade)) == faulty.count(mark => mark.grade() == grade)
+    miss_notes.count(note => note.grade == some(grade))
+      == missed.count(mark => mark.grade() == grade)
   }
 
-  prove every grade: Grade { strays.count(note => note.grade == some(grade)) == 0 }
-  prove faults.count(note => note.grade is none) == 0
-  prove strays.count(note => note.grade is none) == strays.size
-  if record.stop is some(stop) { faults.push(stop_note(record, stop)) }
-  Notes { tally: tally(record), items: faults + strays }
+  prove every grade: Grade { stray_notes.count(note => note.grade == some(grade)) == 0 }
+  prove miss_notes.count(note => note.grade is none) == 0
+  prove stray_notes.count(note => note.grade is none) == stray_notes.size
+  if record.stop is some(stop) { miss_notes.push(stop_note(record, stop)) }
+  Notes { tally: tally(record), items: miss_notes + stray_notes }
 }
