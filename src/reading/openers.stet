@@ -59,6 +59,8 @@ pub fn is_mostly_capitals(text: Str) -> Bool {
 
 // Puts `&` for each of the other ways of joining two names.
 fn with_ampersands(text: Str) -> Text {
+  // Most names are one word, and this saves copying each of those five times.
+  if text.find_in(ascii_set(" \t/,")) is none { return text }
   spaced = text.replace("\t", " ")
   spaced.replace(" and ", "&").replace(" AND ", "&").replace("/", "&").replace(",", "&")
 }
