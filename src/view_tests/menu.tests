@@ -1,5 +1,6 @@
 // The cast list and the menu.
 import system { FakeDisk }
+import ../pace
 import ./seat { Seat, down, farm }
 
 with Fs, Disk, FileInfo, FileControl = FakeDisk.new()
@@ -28,4 +29,13 @@ test "the sample play has four scenes and three drills for Mabel" {
   expect screen.contains("playing MABEL")
     and screen.count("ACT I") == 4
     and screen.count("Drill") == 3
+}
+
+test "the first rehearsal in README.md runs as it's shown" {
+  var seat = Seat.new(sample_play.utf8() else panic("it isn't UTF-8"), [1], pace: pace.usual)
+  expect seat.read("\r").contains("ACT I, SCENE 1. The kitchen")
+  seat.wait_for("gone out.")
+  expect seat.read("then light it\r").contains("On cue.")
+  seat.wait_for("MABEL  Then light it again, and wipe your feet.")
+  expect seat.stop().contains("5 entrances: 1 on cue, 4 not reached. You have no trouble spots.")
 }
